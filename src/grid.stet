@@ -1,0 +1,79 @@
+// The cutting table is a grid of square cells. This module finds the cells that a shape touches.
+
+pub const cell_mm = 5
+pub const cells_per_cm = 10 / cell_mm
+
+// x grows to the right, and y grows downward.
+pub data Point { x: Int, y: Int }
+
+pub table Direction | dx: Int | dy: Int {
+  left              | -1      | 0
+  right             | 1       | 0
+  up                | 0       | -1
+  down              | 0       | 1
+}
+
+// Cells that are side by side in one row, including both ends. The spans of a shape may overlap.
+pub data Span { y: Int, first: Int, last: Int }
+
+// Where the line through a and b, which isn't level, is at this height. It's rounded down.
+fn crossing(a: Point, b: Point, y: Int) -> Int {
+  a.x + ((b.x - a.x) * (y - a.y)).floor_div(b.y - a.y)
+}
+
+fn span_between(y: Int, a: Int, b: Int, scale: Int) -> Span {
+  Span { y, first: min(a, b).floor_div(scale), last: max(a, b).floor_div(scale) }
+}
+
+// The cells that a straight line passes through. A cell is `scale` of the points' units wide.
+pub fn line(a: Point, b: Point, scale: Int) -> List<Span> {
+  if a.y == b.y { return [span_between(a.y.floor_div(scale), a.x, b.x, scale)] }
+
+  (top, bottom) = (min(a.y, b.y), max(a.y, b.y))
+  var spans = List<Span>()
+  for y in top.floor_div(scale)..=bottom.floor_div(scale) {
+    enters = crossing(a, b, max(top, y * scale))
+    leaves = crossing(a, b, min(bottom, (y + 1) * scale))
+    spans.push(span_between(y, enters, leaves, scale))
+  }
+
+  spans
+}
+
+fn edges(corners: [Point]) -> List<(Point, Point)> {
+  List.filled_by(corners.size, i => (corners[i], corners[(i + 1) % corners.size]))
+}
+
+// Every cell that any part of a polygon touches, however slightly.
+pub fn polygon(corners: [Point], scale: Int) -> List<Span> {
+  heights = corners.map(corner => corner.y.floor_div(scale))
+  (some(top), some(bottom)) = (heights.min(), heights.max()) else return []
+  sides = edges(corners)
+  var spans = sides.flat_map(((a, b)) => line(a, b, scale))
+
+  // A cell that no side passes through is wholly inside or outside, so its middle decides.
+  for y in top..=bottom {
+    middle = y * scale + scale / 2
+    crossed = sides.filter(((a, b)) => (a.y <= middle) != (b.y <= middle))
+    crossings = crossed.map(((a, b)) => crossing(a, b, middle)).sorted()
+    for pair in crossings.chunks(2) { spans.push(span_between(y, pair[0], pair[1], scale)) }
+  }
+
+  spans
+}
+
+// The area of a polygon whose sides don't cross, in its own units and rounded down.
+pub fn area(corners: [Point]) -> Int {
+  edges(corners).sum(((a, b)) => a.x * b.y - b.x * a.y).abs() / 2
+}
+
+// A round patch of cells. With a radius of 0 it's the one cell.
+pub fn disc(center: Point, radius: Size) -> List<Span> {
+  List.filled_by(2 * radius + 1, row => {
+    dy = row - radius
+    reach = (radius * (radius + 1) - dy * dy).isqrt()
+    Span { y: center.y + dy, first: center.x - reach, last: center.x + reach }
+  })
+}
+
+pub fn points(pairs: [(Int, Int)]) -> List<Point> { pairs.map(((x, y)) => Point { x, y }) }
