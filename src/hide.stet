@@ -1,0 +1,84 @@
+// A hide on the cutting table: where there's leather, how good it is, and which way it stretches.
+import ./grid { Span }
+
+// From worst to best.
+pub table Grade | title: Str {
+  scarred       | "a scar"
+  c             | "grade C"
+  b             | "grade B"
+  a             | "grade A"
+}
+
+pub table Zone | grade: Grade {
+  a            | :a
+  b            | :b
+  c            | :c
+}
+
+// The slope of a line, in degrees counterclockwise from level. Leather stretches both ways along
+// it, so 180 would be the same as 0.
+pub type Axis = u8 where it < 180
+
+// One cell of leather. A scar is kept apart from the zone, so that painting a zone can't hide it.
+pub data Leather { zone: Zone = :c, is_scarred: Bool = false, stretch: Axis? = none }
+
+pub fn Leather.grade(self) -> Grade {
+  if @is_scarred { :scarred } else { @zone.grade }
+}
+
+pub type Paint = leather | hole | zone(Zone) | scar | no_scar | stretch(Axis)
+
+fn painted(cell: Leather?, paint: Paint) -> Leather? {
+  match paint {
+    :leather => cell else Leather {}
+    :hole => none
+    :zone(zone) => Leather { ..try cell, zone }
+    :scar => Leather { ..try cell, is_scarred: true }
+    :no_scar => Leather { ..try cell, is_scarred: false }
+    :stretch(axis) => Leather { ..try cell, stretch: axis }
+  }
+}
+
+// 5 m, which is larger than any hide. Without a limit, a damaged file could use up the memory.
+pub const max_extent = 1000
+
+// A side of the table, in cells.
+pub type Extent = Int where 1 <= it <= max_extent
+
+// Versions that are kept for undo share the rows that haven't changed.
+pub type Hide {
+  pub readonly width: Extent,
+  pub readonly height: Extent,
+  rows: List<Frozen<List<Leather?>>>,
+}
+
+// An empty table.
+pub fn Hide.new(width: Extent, height: Extent) -> Hide {
+  bare: Leather? = none
+  Hide { width, height, rows: List.filled(height, Frozen.of(List.filled(width, bare))) }
+}
+
+// It's none for a hole, for the bare table and for anywhere beyond the table.
+pub fn Hide.at(self, x: Int, y: Int) -> Leather? {
+  if 0 <= y < @rows.size and 0 <= x < @rows[y].value.size { @rows[y].value[x] } else { none }
+}
+
+// Paint that falls off the table is ignored.
+pub fn Hide.paint(edit self, spans: [Span], paint: Paint) {
+  for span in spans {
+    if not (0 <= span.y < @height) { continue }
+    (first, last) = (max(span.first, 0), min(span.last, @width - 1))
+    @rows[span.y].edit_value(row => {
+      for x in first..=last { row[x] = painted(row[x], paint) }
+    })
+  }
+}
+
+pub fn Hide.whole_table(self) -> List<Span> {
+  List.filled_by(@height, y => Span { y, first: 0, last: @width - 1 })
+}
+
+// In square millimeters. Scars count, and holes don't.
+pub fn Hide.area(self) -> Int {
+  @rows.sum(row => row.value.count(cell => cell is not none)) * grid.cell_mm * grid.cell_mm
+}
