@@ -1,0 +1,91 @@
+// A part of a shoe that's turned and set somewhere on the table, and the cells that it covers.
+import ./grid { Point, Span }
+import ./hide { Grade }
+import ./shoe { Part }
+
+// Degrees counterclockwise.
+pub type Turn = Int where 0 <= it < 360
+
+// A column or a row of the table.
+pub type Position = Int where 0 <= it < hide.max_extent
+
+// A pattern is turned in whole numbers, so that a saved piece covers the same cells on any machine.
+const sine_scale = 10_000
+
+const sines: List<Int> = List.filled_by(360, degrees => {
+  (F64(degrees).to_radians().sin() * F64(sine_scale)).round().to_int() else panic("it's finite")
+})
+
+const units_per_cell = grid.cell_mm * shoe.pattern_size * sine_scale
+
+// The cells that one of a pattern's polygons touches, with its middle at the middle of cell (0, 0).
+fn spans_of(corners: [Point], part: Part, turn: Turn) -> List<Span> {
+  (sine, cosine) = (sines[turn], sines[(turn + 90) % 360])
+  turned = corners.map(corner => {
+    x = corner.x * part.size
+    y = (if part.foot is :left { corner.y } else { -corner.y }) * part.size
+    Point {
+      x: x * cosine + y * sine + units_per_cell / 2,
+      y: y * cosine - x * sine + units_per_cell / 2,
+    }
+  })
+
+  grid.polygon(turned, units_per_cell)
+}
+
+// No part reaches further than this many cells from its middle.
+pub const reach = 30
+const side = 2 * reach + 1
+
+// The grade that's needed in each cell of a square around the part's middle, row by row.
+fn needs_of(part: Part, turn: Turn) -> List<Grade?> {
+  pattern = part.kind.pattern()
+  var needs: List<Grade?> = List.filled(side * side, none)
+  mark(edit needs, spans_of(pattern.outline, part, turn), :scarred)
+  mark(edit needs, spans_of(pattern.face, part, turn), part.kind.grade)
+  needs
+}
+
+fn mark(edit needs: List<Grade?>, spans: [Span], grade: Grade) {
+  for span in spans {
+    if span.first < -reach or span.last > reach { panic("a pattern is larger than `reach`") }
+    for x in span.first..=span.last { needs[(span.y + reach) * side + x + reach] = grade }
+  }
+}
+
+pub type Piece {
+  pub readonly part: Part,
+  pub readonly turn: Turn,
+  pub readonly x: Position,
+  pub readonly y: Position,
+  needs: Frozen<List<Grade?>>,
+} where needs.value.size == side * side
+
+pub fn Piece.new(part: Part, turn: Turn, x: Position, y: Position) -> Piece {
+  Piece { part, turn, x, y, needs: Frozen.of(needs_of(part, turn)) }
+}
+
+pub fn Piece.moved_to(self, x: Position, y: Position) -> Piece { Piece { ..self, x, y } }
+
+// The grade that the piece needs in this cell of the table, or none if it doesn't touch the cell.
+pub fn Piece.need_at(self, x: Int, y: Int) -> Grade? {
+  if not (@x - reach <= x <= @x + reach and @y - reach <= y <= @y + reach) { return none }
+  @needs.value[(y - @y + reach) * side + (x - @x + reach)]
+}
+
+pub fn Piece.covers(self, x: Int, y: Int) -> Bool { @need_at(x, y) is not none }
+
+// The slope along which the piece wants the leather to stretch.
+pub fn Piece.stretch(self) -> hide.Axis { u8((shoe.pattern_stretch + @turn) % 180) }
+
+// Each cell that the piece covers, with the grade that it needs there.
+pub fn Piece.cells(self) -> List<(Point, Grade)> {
+  var cells = List<(Point, Grade)>()
+  for y in @y - reach..=@y + reach {
+    for x in @x - reach..=@x + reach {
+      if @need_at(x, y) is some(need) { cells.push((Point { x, y }, need)) }
+    }
+  }
+
+  cells
+}

@@ -1,0 +1,50 @@
+import ./shoe { Foot, Kind }
+
+test "the largest size of every part is within reach, however it's turned" {
+  part = Part { kind: each(Kind.all), foot: each(Foot.all), size: shoe.largest_size }
+  for turn in 0..360 { expect Piece.new(part, turn, 0, 0).covers(0, 0) }
+}
+
+test "a piece has a face of its grade and a hidden edge that takes scars" (part: Part, turn: Turn) {
+  needs = Piece.new(part, turn, 50, 50).cells().map(((_, need)) => need)
+  expect Set.of(needs) == Set.of([part.kind.grade, :scarred])
+  expect needs.count(need => need == part.kind.grade) * 2 > needs.size
+}
+
+test "a piece's cells hold its area, with only a narrow margin" (part: Part, turn: Turn) {
+  covered = Piece.new(part, turn, 50, 50).cells().size * 25
+  expect part.area() <= covered <= part.area() * 13 / 10
+}
+
+test "the corners are where trigonometry puts them" (part: Part, turn: Turn) {
+  piece = Piece.new(part, turn, 50, 50)
+  pattern = part.kind.pattern()
+  for index, corner in pattern.face + pattern.outline {
+    upward = F64(if part.foot is :left { -corner.y } else { corner.y })
+    angle = upward.atan2(F64(corner.x)) + F64(turn).to_radians()
+
+    // This stops just short of the corner, so that rounding can't carry it over a cell's border.
+    cells = F64(corner.x).hypot(upward) * F64(part.size) / 40.0 / 5.0 - 0.02
+    x = (50.5 + cells * angle.cos()).floor().to_int_clamped(0, 100)
+    y = (50.5 - cells * angle.sin()).floor().to_int_clamped(0, 100)
+    expect piece.covers(x, y)
+    if index < pattern.face.size { expect piece.need_at(x, y) == part.kind.grade }
+  }
+}
+
+test "left and right differ, and so do the sizes" {
+  left = Part { kind: each(Kind.all), foot: :left, size: 40 }
+  cells = Piece.new(left, 0, 50, 50).cells()
+  expect cells != Piece.new(Part { ..left, foot: :right }, 0, 50, 50).cells()
+  expect cells.size < Piece.new(Part { ..left, size: 43 }, 0, 50, 50).cells().size
+}
+
+test "the stretch turns with the piece" {
+  part = Part { kind: :vamp, foot: each(Foot.all), size: 40 }
+  expect [0, 30, 90, 180, 345].map(turn => Int(Piece.new(part, turn, 0, 0).stretch()))
+    == [90, 120, 0, 90, 75]
+}
+
+test "moving a piece is the same as making it there" (part: Part, turn: Turn, x: Position) {
+  expect Piece.new(part, turn, 3, 4).moved_to(x, 7) == Piece.new(part, turn, x, 7)
+}
