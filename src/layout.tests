@@ -1,0 +1,85 @@
+import ./grid { Point }
+import ./helpers { left_piece, one_cell, perfect_layout }
+import ./shoe { Kind }
+
+// Why a piece at (30, 30) is refused, once the cell at (x, 30) has been painted.
+fn refusal_over(kind: Kind, x: Int, paint: Paint) -> Refusal? {
+  var layout = perfect_layout(60, 60)
+  layout.paint(one_cell(x, 30), paint)
+  layout.refusal(left_piece(kind, 30, 30))
+}
+
+test "toe pieces need the best leather, and the others less" {
+  expect refusal_over(each(Kind.toe_cap, Kind.vamp), 30, :zone(:b)) == :poor_leather(:a, :b)
+  expect refusal_over(:outer_quarter, 30, :zone(:b)) is none
+  expect refusal_over(:outer_quarter, 30, :zone(:c)) == :poor_leather(:b, :c)
+  expect refusal_over(:tongue, 30, :zone(:c)) is none
+  expect refusal_over(:tongue, 30, :scar) == :poor_leather(:c, :scarred)
+}
+
+test "a hidden edge takes a scar, but not a hole" {
+  // The toe cap's face ends 30 mm from its middle, and its edge 45 mm.
+  expect refusal_over(:toe_cap, 36, :scar) == :poor_leather(:a, :scarred)
+  expect refusal_over(:toe_cap, each(37..=39), :scar) is none
+  expect refusal_over(:toe_cap, 39, :hole) == :off_leather
+  expect refusal_over(:toe_cap, 40, :hole) is none
+}
+
+test "a piece can't hang off the table" {
+  (x, y) = each((2, 30), (57, 30), (30, 2), (30, 57))
+  expect perfect_layout(60, 60).refusal(left_piece(:tongue, x, y)) == :off_leather
+}
+
+test "a piece may be turned as far as its tolerance, either way up" {
+  layout = perfect_layout(60, 60)
+  for turn in [0, 10, 170, 180, 190, 350] {
+    expect layout.refusal(left_piece(:toe_cap, 30, 30, turn)) is none
+  }
+
+  for turn in [11, 169, 191, 349] {
+    expect layout.refusal(left_piece(:toe_cap, 30, 30, turn)) == :turned_too_far(11, 10)
+  }
+}
+
+test "one cell that stretches another way is enough to refuse a piece" {
+  expect refusal_over(:toe_cap, 38, :stretch(0)) == :turned_too_far(90, 10)
+}
+
+test "leather with no stretch marked takes no piece" {
+  var layout = Layout.new(Hide.new(60, 60))
+  layout.paint(layout.hide.whole_table(), :leather)
+  expect layout.place(left_piece(:tongue, 30, 30)) fails :stretch_unmarked
+}
+
+test "pieces may touch but not overlap, and lifting one frees its place" {
+  var layout = perfect_layout(90, 60)
+  layout.place(left_piece(:tongue, 30, 30))
+  expect layout.place(left_piece(:tongue, 51, 30)) fails :overlaps(Part { kind: :tongue, .. })
+  layout.place(left_piece(:tongue, 52, 30))
+  expect layout.lift(0, 0) is none
+  expect layout.lift(35, 31) == left_piece(:tongue, 30, 30)
+  expect layout.pieces == [left_piece(:tongue, 52, 30)]
+  layout.place(left_piece(:tongue, 29, 30))
+}
+
+test "a new scar lifts just the piece whose face is on it" {
+  var layout = perfect_layout(90, 60)
+  layout.place(left_piece(:tongue, 30, 30))
+  layout.place(left_piece(:tongue, 60, 30))
+  layout.paint(one_cell(30, 30) + one_cell(70, 30), :scar)
+  expect layout.pieces == [left_piece(:tongue, 60, 30)]
+}
+
+test "no leather is ever cut twice" (tries: [(Part, u8, u8); 12]) {
+  var layout = perfect_layout(120, 120), cut = Set<Point>()
+  for (part, x, y) in tries {
+    piece = Piece.new(part, 0, 30 + x % 60, 30 + y % 60)
+    cells = piece.cells().map(((cell, _)) => cell)
+    if cells.any(cell => cut.has(cell)) {
+      expect layout.place(piece) fails :overlaps(_)
+    } else {
+      layout.place(piece)
+      cut.extend(cells)
+    }
+  }
+}
