@@ -1,0 +1,65 @@
+import ./helpers { perfect_layout }
+import ./hide { Hide }
+
+fn pieces_of(parts: [Part]) -> List<Piece> { parts.map(part => Piece.new(part, 0, 0, 0)) }
+
+test "a pair takes twelve pieces, and any one of them can hold it back" {
+  var parts = parts_of_pair(40) + parts_of_pair(40)
+  expect parts.size == 24 and pairs_of(pieces_of(parts), 40) == 2
+
+  absent = parts.remove(each(0..12))
+  pieces = pieces_of(parts)
+  expect pairs_of(pieces, 40) == 1
+  expect holding_back(pieces, 40) == absent and missing(pieces, 40) == [absent]
+}
+
+test "neither the other foot nor another size stands in for a piece" {
+  var parts = parts_of_pair(40)
+  absent = parts[0]
+  parts[0] = each(Part { ..absent, foot: :right }, Part { ..absent, size: 41 })
+  expect pairs_of(pieces_of(parts), 40) == 0 and pairs_of(pieces_of(parts), 41) == 0
+  expect missing(pieces_of(parts), 40) == [absent]
+}
+
+test "with nothing placed, the hardest part is named" {
+  expect holding_back([], 38) == Part { kind: :vamp, foot: :left, size: 38 }
+  expect missing([], 38).size == 12
+}
+
+// Takes one shoe's parts from the heap, as a stitcher would. Returns false if any isn't there.
+fn take_shoe(edit heap: List<Part>, foot: Foot) -> Bool {
+  for kind in Kind.all {
+    heap.remove(heap.find(Part { kind, foot, size: 40 }) else return false)
+  }
+
+  true
+}
+
+test "the count is what a stitcher would get" (extra: [Part; 8], lost: [u8; 3]) {
+  var heap = parts_of_pair(40) + parts_of_pair(40) + parts_of_pair(41)
+  heap.extend(extra)
+  for index in lost { heap.remove(index % heap.size) }
+  counted = pairs_of(pieces_of(heap), 40)
+
+  var stitched = 0
+  while take_shoe(edit heap, :left) and take_shoe(edit heap, :right) { stitched += 1 }
+  expect counted == stitched
+}
+
+test "spare pieces use leather but add nothing to the yield" {
+  var layout = perfect_layout(200, 200)
+  for index, part in parts_of_pair(40) + [Part { kind: :heel, foot: :left, size: 36 }] {
+    layout.place(Piece.new(part, 0, 25 + index % 4 * 50, 25 + index / 4 * 50))
+  }
+
+  tally = Tally.new(layout)
+  expect tally.sizes.map(row => (row.size, row.pairs, row.next_pair_needs.size))
+    == [(36, 0, 11), (40, 1, 12)]
+  expect tally.report().lines()[0] == "1 pair from 100.0 dm²: yield 13.8%, used 14.4%"
+  expect tally.report().lines()[2].starts_with("Size 40: 1 pair. The next needs: left vamp, right")
+}
+
+test "an empty table yields nothing" {
+  expect Tally.new(Layout.new(Hide.new(9, 9))).report()
+    == "0 pairs from 0.0 dm²: yield 0.0%, used 0.0%"
+}
