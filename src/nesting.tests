@@ -1,0 +1,58 @@
+import ./helpers { left_piece, one_cell, perfect_layout }
+import ./hide { Paint }
+
+// An unturned left tongue of size 40 covers 11 cells to the left of its middle, 10 to the right, 6
+// above and 7 below.
+test "a piece slides up to its neighbor, and doesn't jump over it" {
+  var layout = perfect_layout(140, 40)
+  layout.place(left_piece(:tongue, 60, 20))
+  expect slide(layout, left_piece(:tongue, 120, 20), :left) == left_piece(:tongue, 82, 20)
+}
+
+test "a piece slides up to the hide's edge" {
+  (layout, tongue) = (perfect_layout(60, 40), left_piece(:tongue, 30, 20))
+  expect slide(layout, tongue, :left) == left_piece(:tongue, 11, 20)
+  expect slide(layout, tongue, :right) == left_piece(:tongue, 49, 20)
+  expect slide(layout, tongue, :up) == left_piece(:tongue, 30, 6)
+  expect slide(layout, tongue, :down) == left_piece(:tongue, 30, 32)
+}
+
+test "a hidden edge slides over a scar, and the face stops at it" {
+  var layout = perfect_layout(90, 60)
+  layout.paint(one_cell(60, 30), :scar)
+  expect slide(layout, left_piece(:toe_cap, 20, 30), :right) == left_piece(:toe_cap, 53, 30)
+}
+
+test "a piece that's on another slides just clear of it, if there's room" {
+  var layout = perfect_layout(140, 30)
+  tongue = left_piece(:tongue, 60, 15)
+  layout.place(tongue)
+  expect slide(layout, tongue, :right) == left_piece(:tongue, 82, 15)
+  expect slide(layout, tongue, :up) is none
+}
+
+test "a piece is turned only as far as it takes to find room" {
+  var layout = perfect_layout(60, 60)
+  expect find_room(layout, left_piece(:tongue, 30, 30)) == left_piece(:tongue, 11, 6)
+  layout.paint(layout.hide.whole_table(), :stretch(30))
+  expect find_room(layout, left_piece(:toe_cap, 30, 30))?.turn == 310
+}
+
+test "the search finds what trying every place would" (flaws: [(u8, u8, Paint); 5]) {
+  var layout = perfect_layout(40, 36)
+  layout.place(left_piece(:tongue, 11, 6))
+  for (x, y, paint) in flaws {
+    layout.paint(one_cell((Int(x) + 20) % 40, (Int(y) + 20) % 36), paint)
+  }
+
+  tongue = left_piece(:tongue, 0, 0, 15)
+  places = List.filled_by(40 * 36, index => tongue.moved_to(index / 36, index % 36))
+  expect leftmost_place(offcut(layout), tongue)
+    == places.first_where(place => layout.refusal(place) is none)
+}
+
+test "there's no room for a toe cap without grade A" {
+  var layout = perfect_layout(60, 60)
+  layout.paint(layout.hide.whole_table(), :zone(:b))
+  expect find_room(layout, left_piece(:toe_cap, 30, 30)) is none
+}
