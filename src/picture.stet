@@ -3,7 +3,7 @@ import extra/tui { Frame, Style }
 import ./camera { Camera }
 import ./grid { Point }
 import ./hide { Axis, Grade, Hide }
-import ./layout { Layout }
+import ./layout { Layout, cell_refusal }
 import ./piece { Piece, reach }
 
 // Where two inks fall on one pixel or letter, the later one here shows. So a small scar or hole
@@ -14,11 +14,15 @@ pub table Ink | color: u8 | letter: Str {
   grade_b     | 179       | ":"
   grade_c     | 130       | "~"
   scar        | 52        | "x"
-  bare_table  | 236       | " "
   left_piece  | 74        | "<"
   right_piece | 72        | ">"
   left_rim    | 24        | "o"
   right_rim   | 22        | "o"
+  bare_table  | 236       | " "
+  held_edge   | 141       | "+"
+  held_face   | 57        | "#"
+  fault       | 196       | "!"
+  cursor      | 226       | "@"
 }
 
 pub table ink_of(grade: Grade) -> Ink {
@@ -66,6 +70,10 @@ fn Picture.ink_at(self, x: Int, y: Int) -> Ink? {
 
 fn Picture.add_pixel(edit self, at: Point, ink: Ink) {
   if @ink_at(at.x, at.y) is some(below) { @pixels[at.y * @width + at.x] = stronger(below, ink) }
+}
+
+pub fn Picture.add_cell(edit self, cell: Point, ink: Ink) {
+  @add_pixel(@camera.pixel_of(cell), ink)
 }
 
 fn Picture.add_hide(edit self, hide: Hide) {
@@ -126,6 +134,18 @@ fn Picture.add_placed(edit self, piece: Piece) {
 fn Picture.shows(self, piece: Piece, x: Int, y: Int) -> Bool {
   corner = @camera.cell_of(x, y)
   piece.covers(corner.x + @camera.scale / 2, corner.y + @camera.scale / 2)
+}
+
+// Draws the piece that's in hand, and marks each bit of it that breaks a rule.
+pub fn Picture.add_held(edit self, piece: Piece, layout: Layout) {
+  for (cell, need) in piece.cells() {
+    is_faulty = cell_refusal(layout.hide.at(cell.x, cell.y), need, piece) is not none
+      or layout.pieces.any(other => other.covers(cell.x, cell.y))
+    @add_cell(
+      cell,
+      if is_faulty { :fault } else if need is :scarred { :held_edge } else { :held_face },
+    )
+  }
 }
 
 // The upper and lower pixels of a character.

@@ -37,3 +37,11 @@ test "in color, a character shows two pixels" {
   style = Style { color: :numbered(Ink.grade_a.color), background: :numbered(Ink.scar.color) }
   expect frame.runs() == [[tui.Run { text: "▀", style }]]
 }
+
+test "the piece in hand is marked just where it breaks a rule" {
+  var layout = perfect_layout(40, 40)
+  layout.paint(one_cell(20, 20) + one_cell(30, 20), :scar)
+  var picture = Picture.new(layout, Camera { scale: 1 }, 40, 20)
+  picture.add_held(left_piece(:tongue, 20, 20), layout)
+  expect in_letters(picture).count("!") == 1 and in_letters(picture).contains("#!#######+++.")
+}

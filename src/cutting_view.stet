@@ -1,0 +1,78 @@
+// The trainee's panel and keys.
+part of view
+
+const cutting_hint = "arrows wasd move  WASD slide  r R turn  Enter place  x lift  q quit"
+
+fn cutting_keys(edit app: App) {
+  for direction in Direction.all {
+    (arrow, letter) = keys_for(direction)
+    if ui.is_pressed(arrow, mods: :shift) or ui.is_pressed(:char(letter.upper_ascii())) {
+      app.slide(direction)
+    }
+  }
+
+  for index, kind in Kind.all {
+    if is_typed("{index + 1}") { app.choose_kind(kind) }
+  }
+
+  if is_typed("m") { app.switch_foot() }
+  if is_typed("[") { app.change_size(-1) }
+  if is_typed("]") { app.change_size(1) }
+  if is_typed("n") { app.choose_needed() }
+  if typed_turn() is some(degrees) { app.turn_piece(degrees) }
+  if is_typed("t") { app.turn_piece(180) }
+  if is_typed("f") { app.find_room() }
+  if ui.is_pressed(:enter) or is_typed(" ") { app.place() }
+  if is_typed("x") { app.lift() }
+}
+
+fn typed_turn() -> Int? {
+  if is_typed("r") { return coarse_turn }
+  if is_typed("R") { return -coarse_turn }
+  if is_typed(",") { return nesting.turn_step }
+  if is_typed(".") { return -nesting.turn_step }
+  none
+}
+
+fn cutting_panel(app: App) {
+  (part, pieces) = (app.part, app.layout().pieces)
+  ui.label("{part.title()}, size {part.size}", style: heading)
+  ui.label("Its face needs {part.kind.grade.title}")
+  ui.label("Its stretch is {app.in_hand().stretch()}° ± {part.kind.tolerance}°")
+  ui.label("")
+
+  missing = tally.missing(pieces, part.size)
+  parts_table(app, missing)
+  ui.label("")
+
+  ui.label("Pair {tally.pairs_of(pieces, part.size) + 1} is held back by the")
+  others = if missing.size > 1 { " + {missing.size - 1} more" } else { "" }
+  ui.label("{tally.holding_back(pieces, part.size).title()}{others}", style: wanted)
+
+  by_size = app.tally().sizes.map(row => "{row.size}×{row.pairs}")
+  if not by_size.is_empty() { ui.text("\nPairs by size: {by_size.join(" ")}") }
+}
+
+// How many of each part are placed. A mark shows those that the next pair lacks.
+fn parts_table(app: App, missing: [Part]) {
+  ui.label("Size {app.part.size}          left  right", style: heading)
+  for index, kind in Kind.all {
+    ui.row(() => {
+      chosen = Style { reverse: kind == app.part.kind }
+      ui.label("{index + 1} {kind.title}", style: chosen, width: :fixed(15))
+      for foot in Foot.all {
+        part = Part { kind, foot, size: app.part.size }
+        (mark, style) = if missing.has(part) { ("!", wanted) } else { (" ", Style {}) }
+        ui.label("{tally.count_of(app.layout().pieces, part)}{mark} ".pad_start(7), style: style)
+      }
+    })
+  }
+}
+
+fn cutting_status(app: App) {
+  if app.layout().refusal(app.in_hand()) is some(refusal) {
+    ui.label("Not here: {refusal.message()}.", style: wanted)
+  } else {
+    ui.label("It fits here.", style: good)
+  }
+}
