@@ -1,6 +1,7 @@
 // The state of the interface, and what the user can do to it. It knows nothing about keys.
 import ./camera { Camera }
-import ./grid { Direction, Point }
+import ./grid { Direction, Point, Span }
+import ./hide { Axis, Paint }
 import ./layout { Layout }
 import ./nesting
 import ./picture { Look }
@@ -8,16 +9,20 @@ import ./piece { Piece, Turn }
 import ./shoe { Kind, Part, ShoeSize }
 import ./tally { Tally }
 
-part cutting
+part cutting, marking
+
+pub type Mode = marking | cutting
 
 // What the last key did. The next key clears it.
-pub type Notice = done(Text) | refused(Text)
+pub type Notice = done(Text) | warning(Text)
 
 pub type App {
   current: Layout,
   pub camera: Camera = Camera {},
   pub look: Look,
   pub notice: Notice? = none,
+  pub readonly mode: Mode,
+  pub readonly marker: Marker = Marker {},
   pub readonly cursor: Point,
   // The piece in hand, whose middle is at the cursor.
   pub readonly part: Part,
@@ -28,6 +33,7 @@ pub type App {
 pub fn App.new(take layout: Layout, look: Look) -> App {
   size = layout.pieces.last().map(piece => piece.part.size) else shoe.pattern_size
   App {
+    mode: if layout.hide.area() == 0 { :marking } else { :cutting },
     cursor: Point { x: layout.hide.width / 2, y: layout.hide.height / 2 },
     part: tally.holding_back(layout.pieces, size),
     current: layout,
@@ -40,11 +46,18 @@ pub fn App.tally(self) -> Tally { Tally.new(@current) }
 
 // The cursor stops at the table's edge.
 pub fn App.move(edit self, direction: Direction, pixels: Size) {
-  cells = pixels * @camera.scale
+  (start, cells) = (@cursor, pixels * @camera.scale)
   @cursor = Point {
     x: (@cursor.x + direction.dx * cells).clamp(0, @layout().hide.width - 1),
     y: (@cursor.y + direction.dy * cells).clamp(0, @layout().hide.height - 1),
   }
+
+  if @marker.is_brush_down { @brush_from(start) }
+}
+
+pub fn App.switch_mode(edit self) {
+  @mode = if @mode is :marking { :cutting } else { :marking }
+  @marker.is_brush_down = false
 }
 
 pub fn App.switch_look(edit self) {
@@ -52,4 +65,4 @@ pub fn App.switch_look(edit self) {
 }
 
 fn App.say(edit self, message: Str) { @notice = :done(message) }
-fn App.refuse(edit self, message: Str) { @notice = :refused(message) }
+fn App.warn(edit self, message: Str) { @notice = :warning(message) }

@@ -15,7 +15,7 @@ pub fn App.switch_foot(edit self) {
 
 pub fn App.change_size(edit self, change: Int) {
   @part.size = ShoeSize.of(@part.size + change)
-    else return @refuse("Sizes run from {shoe.smallest_size} to {shoe.largest_size}.")
+    else return @warn("Sizes run from {shoe.smallest_size} to {shoe.largest_size}.")
 }
 
 pub fn App.choose_needed(edit self) { @part = tally.holding_back(@layout().pieces, @part.size) }
@@ -24,14 +24,14 @@ pub fn App.turn_piece(edit self, degrees: Int) { @turn = (@turn + degrees).floor
 
 pub fn App.slide(edit self, direction: Direction) {
   slid = nesting.slide(@layout(), @in_hand(), direction)
-    else return @refuse("It doesn't fit anywhere in that direction.")
+    else return @warn("It doesn't fit anywhere in that direction.")
 
   @hold(slid)
 }
 
 pub fn App.find_room(edit self) {
   found = nesting.find_room(@layout(), @in_hand())
-    else return @refuse("There's no room left for a {@part.title()} in size {@part.size}.")
+    else return @warn("There's no room left for a {@part.title()} in size {@part.size}.")
 
   @hold(found)
 }
@@ -39,7 +39,7 @@ pub fn App.find_room(edit self) {
 // Places the piece in hand, and takes up the one that's needed next.
 pub fn App.place(edit self) {
   var next: Layout = @layout()
-  next.place(@in_hand()) catch refusal { return @refuse("Refused: {refusal.message()}.") }
+  next.place(@in_hand()) catch refusal { return @warn("Refused: {refusal.message()}.") }
 
   pairs_before = @tally().pairs
   @current = next
@@ -50,7 +50,7 @@ pub fn App.place(edit self) {
 
 pub fn App.lift(edit self) {
   var next: Layout = @layout()
-  lifted = next.lift(@cursor.x, @cursor.y) else return @refuse("No piece is under the cursor.")
+  lifted = next.lift(@cursor.x, @cursor.y) else return @warn("No piece is under the cursor.")
   @current = next
   @hold(lifted)
   @say("Picked up the {@part.title()}.")

@@ -1,8 +1,6 @@
 // The trainee's panel and keys.
 part of view
 
-const cutting_hint = "arrows wasd move  WASD slide  r R turn  Enter place  x lift  q quit"
-
 fn cutting_keys(edit app: App) {
   for direction in Direction.all {
     (arrow, letter) = keys_for(direction)

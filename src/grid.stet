@@ -26,7 +26,7 @@ fn span_between(y: Int, a: Int, b: Int, scale: Int) -> Span {
 }
 
 // The cells that a straight line passes through. A cell is `scale` of the points' units wide.
-pub fn line(a: Point, b: Point, scale: Int) -> List<Span> {
+fn line(a: Point, b: Point, scale: Int) -> List<Span> {
   if a.y == b.y { return [span_between(a.y.floor_div(scale), a.x, b.x, scale)] }
 
   (top, bottom) = (min(a.y, b.y), max(a.y, b.y))
@@ -60,6 +60,17 @@ pub fn polygon(corners: [Point], scale: Int) -> List<Span> {
   }
 
   spans
+}
+
+// In half cells.
+fn middle_of(cell: Point) -> Point { Point { x: 2 * cell.x + 1, y: 2 * cell.y + 1 } }
+
+// The cells on and inside a loop through these cells.
+pub fn within(cells: [Point]) -> List<Span> { polygon(cells.map(middle_of), 2) }
+
+// The cells on a loop through these cells.
+pub fn around(cells: [Point]) -> List<Span> {
+  edges(cells.map(middle_of)).flat_map(((a, b)) => line(a, b, 2))
 }
 
 // The area of a polygon whose sides don't cross, in its own units and rounded down.

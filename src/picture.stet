@@ -1,7 +1,7 @@
 // Draws the table: the leather, its stretch and the pieces on it.
 import extra/tui { Frame, Style }
 import ./camera { Camera }
-import ./grid { Point }
+import ./grid { Point, Span }
 import ./hide { Axis, Grade, Hide }
 import ./layout { Layout, cell_refusal }
 import ./piece { Piece, reach }
@@ -22,6 +22,8 @@ pub table Ink | color: u8 | letter: Str {
   held_edge   | 141       | "+"
   held_face   | 57        | "#"
   fault       | 196       | "!"
+  trail       | 39        | "+"
+  pin         | 231       | "*"
   cursor      | 226       | "@"
 }
 
@@ -74,6 +76,12 @@ fn Picture.add_pixel(edit self, at: Point, ink: Ink) {
 
 pub fn Picture.add_cell(edit self, cell: Point, ink: Ink) {
   @add_pixel(@camera.pixel_of(cell), ink)
+}
+
+pub fn Picture.add_spans(edit self, spans: [Span], ink: Ink) {
+  for span in spans {
+    for x in span.first..=span.last { @add_cell(Point { x, y: span.y }, ink) }
+  }
 }
 
 fn Picture.add_hide(edit self, hide: Hide) {

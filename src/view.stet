@@ -1,7 +1,7 @@
 // What the screen shows, and what each key does.
 import extra/term_ui as ui
 import extra/tui { Run, Style }
-import ./app { App }
+import ./app { App, Mode, Tool }
 import ./grid { Direction }
 import ./hide { Grade }
 import ./nesting
@@ -9,7 +9,7 @@ import ./picture { Picture }
 import ./shoe { Foot, Kind, Part }
 import ./tally
 
-part cutting_view
+part cutting_view, marking_view
 
 const side_columns = 29
 const stride_pixels = 8
@@ -32,16 +32,34 @@ pub fn show(edit app: App) {
   ui.row(height: :fill, gap: 1, () => {
     cutting_table(edit app)
     ui.column(width: :fixed(side_columns), () => {
-      cutting_panel(app)
+      match app.mode {
+        :marking => marking_panel(app)
+        :cutting => cutting_panel(app)
+      }
+
       ui.spacer()
       legend(app)
     })
   })
 
   status_line(app)
-  ui.label(cutting_hint, style: muted)
-  cutting_keys(edit app)
+  ui.label(hint(app.mode), style: muted)
+  match app.mode {
+    :marking => marking_keys(edit app)
+    :cutting => cutting_keys(edit app)
+  }
+
   common_keys(edit app)
+}
+
+table title(mode: Mode) -> Str {
+  :marking => "Marking the hide"
+  :cutting => "Placing pieces"
+}
+
+table hint(mode: Mode) -> Str {
+  :marking => "wasd move  Space pin  Enter fill  b brush  f whole hide  Tab pieces"
+  :cutting => "wasd move  WASD slide  r R turn  Enter place  x lift  Tab hide"
 }
 
 table keys_for(direction: Direction) -> (tui.Key, Char) {
@@ -62,6 +80,7 @@ fn common_keys(edit app: App) {
     if ui.is_pressed(:char(letter)) { app.move(direction, stride_pixels) }
   }
 
+  if ui.is_pressed(:tab) { app.switch_mode() }
   if is_typed("+=") { app.camera.zoom_in() }
   if is_typed("-") { app.camera.zoom_out() }
   if is_typed("v") { app.switch_look() }
@@ -71,7 +90,7 @@ fn common_keys(edit app: App) {
 fn title_bar(app: App) {
   totals = app.tally()
   ui.row(gap: 3, padding: (1, 0), style: Style { reverse: true }, () => {
-    ui.label("Placing pieces", style: heading)
+    ui.label(title(app.mode), style: heading)
     ui.spacer()
     ui.label(totals.pairs.with_noun("pair", "pairs"), style: heading)
     ui.label("yield {totals.yield_percent()}")
@@ -84,7 +103,16 @@ fn cutting_table(edit app: App) {
     // Following the cursor a second time changes nothing, so it's safe outside a handler.
     app.camera.follow(app.cursor, app.layout().hide, frame.columns, frame.rows * 2)
     var scene = Picture.new(app.layout(), app.camera, frame.columns, frame.rows)
-    scene.add_held(app.in_hand(), app.layout())
+    match app.mode {
+      :cutting => scene.add_held(app.in_hand(), app.layout())
+      :marking if app.marker.pins.is_empty() =>
+        scene.add_spans(grid.disc(app.cursor, app.marker.radius), :trail)
+      :marking => {
+        scene.add_spans(grid.around(app.marker.pins + [app.cursor]), :trail)
+        for pin in app.marker.pins { scene.add_cell(pin, :pin) }
+      }
+    }
+
     scene.add_cell(app.cursor, :cursor)
     scene.draw(edit frame, app.look)
   })
@@ -112,7 +140,10 @@ fn under_cursor(app: App) -> Text {
 fn status_line(app: App) {
   match app.notice {
     some(:done(message)) => ui.label(message, style: good)
-    some(:refused(message)) => ui.label(message, style: bad)
-    none => cutting_status(app)
+    some(:warning(message)) => ui.label(message, style: bad)
+    none => match app.mode {
+      :marking => marking_status(app)
+      :cutting => cutting_status(app)
+    }
   }
 }

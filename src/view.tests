@@ -1,5 +1,6 @@
 // A Session runs the view with no terminal.
 import ./helpers { left_piece, perfect_layout }
+import ./hide { Hide, Leather }
 import ./layout { Layout }
 
 const shift_left = "\x1b[1;2D"
@@ -78,4 +79,53 @@ test "a screen of any size can be drawn" (columns: u8, rows: u8) {
   var user = User.new(perfect_layout(30, 30))
   user.session.resize((columns, rows))
   _ = user.press("")
+}
+
+fn User.leather_at(self, x: Int, y: Int) -> Leather? { @app.layout().hide.at(x, y) }
+
+test "a trainer traces and marks a hide, and a trainee cuts from it" {
+  var user = User.new(Layout.new(Hide.new(80, 80)))
+  expect user.press("").contains("Marking the hide")
+
+  // A square from cell 8 to cell 72. The cursor is its last corner.
+  pinned = user.press("wwaa dddd ssss aaaa")
+  expect pinned.contains("3 pins.") and pinned.count("*") == 3
+  expect user.press("\r").contains("of 10.5 dm²") and user.app.layout().hide.area() == 65 * 65 * 25
+
+  expect user.press("wwdd\t6").contains("Not here: the stretch isn't marked there.")
+  expect user.press("\trr,f\t").contains("It fits here.")
+  expect user.press("2rr").contains("Not here: it needs grade A but lies on grade C.")
+  expect user.press("\t2f").contains("Here: grade A, stretch 125°")
+  expect user.press("\t\r").contains("Placed the left toe cap.")
+}
+
+test "pins can be taken out, and an outline canceled" {
+  var user = User.new(Layout.new(Hide.new(80, 80)))
+  expect user.press("  d s \x7f").contains("2 pins.")
+  expect user.press("\x1b").contains("Go around an area")
+  expect user.press("f").contains("Outline that") and user.app.layout().hide.area() == 0
+}
+
+test "the brush leaves no gaps, and stops when it's lifted" {
+  var user = User.new(perfect_layout(80, 80))
+  lift = each("b", "2", "\t", " ")
+  _ = user.press("\t5[bd{lift}d")
+  for x in 0..80 {
+    expect user.leather_at(x, 40)?.is_scarred == (40 <= x <= 56)
+    expect user.leather_at(x, 41)?.is_scarred == false
+  }
+}
+
+test "each tool paints what it says" {
+  var user = User.new(perfect_layout(8, 8))
+  _ = user.press("\t")
+  steps = [("3", "grade B"), ("4", "grade C"), ("5", "a scar"), ("2", "a scar"), ("8", "grade A")]
+  for (key, shown) in steps { expect user.press("{key}\r").contains("Here: {shown}") }
+  expect user.press("7\r").contains("Here: no leather")
+}
+
+test "the trainer is told when a new scar lifts a piece" {
+  var user = User.new(perfect_layout(60, 60))
+  expect user.press("\r\t5\r").contains("Lifted 1 piece that the leather no longer suits.")
+  expect user.app.layout().pieces.is_empty()
 }

@@ -1,0 +1,100 @@
+// What the trainer does: tracing a hide, and painting its zones, scars and stretch.
+part of app
+
+pub table Tool | title: Str {
+  trace        | "trace the hide"
+  grade_a      | "grade A (best)"
+  grade_b      | "grade B"
+  grade_c      | "grade C"
+  scar         | "scar"
+  stretch      | "stretch"
+  hole         | "hole, or trim"
+  no_scar      | "erase a scar"
+}
+
+// In cells. Anything wider is quicker to outline.
+type BrushRadius = Int where 0 <= it <= 20
+
+pub data Marker {
+  tool: Tool = :trace,
+  stretch: Axis = 90,
+  radius: BrushRadius = 1,
+  is_brush_down: Bool = false,
+  // The corners so far of an outline.
+  pins: List<Point> = [],
+}
+
+fn Marker.paint(self) -> Paint {
+  match @tool {
+    :trace => :leather
+    :grade_a => :zone(:a)
+    :grade_b => :zone(:b)
+    :grade_c => :zone(:c)
+    :scar => :scar
+    :stretch => :stretch(@stretch)
+    :hole => :hole
+    :no_scar => :no_scar
+  }
+}
+
+pub fn App.choose_tool(edit self, tool: Tool) {
+  (@marker.tool, @marker.is_brush_down) = (tool, false)
+}
+
+pub fn App.turn_stretch(edit self, degrees: Int) {
+  @choose_tool(:stretch)
+  @marker.stretch = u8((Int(@marker.stretch) + degrees).floor_mod(180))
+}
+
+pub fn App.resize_brush(edit self, change: Int) {
+  if BrushRadius.of(@marker.radius + change) is some(radius) { @marker.radius = radius }
+}
+
+pub fn App.add_pin(edit self) {
+  @marker.is_brush_down = false
+  if @marker.pins.last() != @cursor { @marker.pins.push(@cursor) }
+}
+
+pub fn App.remove_pin(edit self) { _ = @marker.pins.pop() }
+
+pub fn App.cancel_marking(edit self) { (@marker.pins, @marker.is_brush_down) = ([], false) }
+
+// Paints inside the pins, with the cursor as the last corner. With no pins, it dabs the brush.
+pub fn App.fill_outline(edit self) {
+  if @marker.pins.is_empty() { return @brush_from(@cursor) }
+  @paint(grid.within(@marker.pins + [@cursor]))
+  @marker.pins.clear()
+}
+
+pub fn App.fill_hide(edit self) {
+  if @marker.tool is :trace | :hole { return @warn("Outline that with Space and Enter.") }
+  @paint(@layout().hide.whole_table())
+}
+
+pub fn App.switch_brush(edit self) {
+  @marker.is_brush_down = not @marker.is_brush_down
+  if @marker.is_brush_down { @brush_from(@cursor) }
+}
+
+// Paints all the way from `start` to the cursor, which is in the same row or column.
+fn App.brush_from(edit self, start: Point) {
+  var spans = List<Span>()
+  for y in min(start.y, @cursor.y)..=max(start.y, @cursor.y) {
+    for x in min(start.x, @cursor.x)..=max(start.x, @cursor.x) {
+      spans.append(grid.disc(Point { x, y }, @marker.radius))
+    }
+  }
+
+  @paint(spans)
+}
+
+fn App.paint(edit self, spans: [Span]) {
+  var next: Layout = @layout()
+  next.paint(spans, @marker.paint())
+  lifted = @layout().pieces.size - next.pieces.size
+  if lifted > 0 {
+    @warn("Lifted {lifted.with_noun("piece", "pieces")} that the leather no longer suits.")
+  }
+
+  @current = next
+}
