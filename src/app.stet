@@ -2,6 +2,7 @@
 import ./camera { Camera }
 import ./grid { Direction, Point, Span }
 import ./hide { Axis, Paint }
+import ./history { History }
 import ./layout { Layout }
 import ./nesting
 import ./picture { Look }
@@ -17,7 +18,7 @@ pub type Mode = marking | cutting
 pub type Notice = done(Text) | warning(Text)
 
 pub type App {
-  current: Layout,
+  history: History,
   pub camera: Camera = Camera {},
   pub look: Look,
   pub notice: Notice? = none,
@@ -36,13 +37,13 @@ pub fn App.new(take layout: Layout, look: Look) -> App {
     mode: if layout.hide.area() == 0 { :marking } else { :cutting },
     cursor: Point { x: layout.hide.width / 2, y: layout.hide.height / 2 },
     part: tally.holding_back(layout.pieces, size),
-    current: layout,
+    history: History.new(layout),
     look,
   }
 }
 
-pub fn App.layout(self) -> read Layout { @current }
-pub fn App.tally(self) -> Tally { Tally.new(@current) }
+pub fn App.layout(self) -> read Layout { @history.layout() }
+pub fn App.tally(self) -> Tally { Tally.new(@layout()) }
 
 // The cursor stops at the table's edge.
 pub fn App.move(edit self, direction: Direction, pixels: Size) {
@@ -58,6 +59,16 @@ pub fn App.move(edit self, direction: Direction, pixels: Size) {
 pub fn App.switch_mode(edit self) {
   @mode = if @mode is :marking { :cutting } else { :marking }
   @marker.is_brush_down = false
+}
+
+pub fn App.undo(edit self) {
+  @marker.is_brush_down = false
+  if @history.undo() { @say("Undone.") } else { @warn("There's nothing to undo.") }
+}
+
+pub fn App.redo(edit self) {
+  @marker.is_brush_down = false
+  if @history.redo() { @say("Redone.") } else { @warn("There's nothing to redo.") }
 }
 
 pub fn App.switch_look(edit self) {

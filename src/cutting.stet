@@ -42,7 +42,8 @@ pub fn App.place(edit self) {
   next.place(@in_hand()) catch refusal { return @warn("Refused: {refusal.message()}.") }
 
   pairs_before = @tally().pairs
-  @current = next
+  @history.begin_step()
+  @history.change(next)
   cheer = if @tally().pairs > pairs_before { " That completes a pair!" } else { "" }
   @say("Placed the {@part.title()}.{cheer}")
   @choose_needed()
@@ -51,7 +52,8 @@ pub fn App.place(edit self) {
 pub fn App.lift(edit self) {
   var next: Layout = @layout()
   lifted = next.lift(@cursor.x, @cursor.y) else return @warn("No piece is under the cursor.")
-  @current = next
+  @history.begin_step()
+  @history.change(next)
   @hold(lifted)
   @say("Picked up the {@part.title()}.")
 }

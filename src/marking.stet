@@ -61,17 +61,20 @@ pub fn App.cancel_marking(edit self) { (@marker.pins, @marker.is_brush_down) = (
 
 // Paints inside the pins, with the cursor as the last corner. With no pins, it dabs the brush.
 pub fn App.fill_outline(edit self) {
+  @history.begin_step()
   if @marker.pins.is_empty() { return @brush_from(@cursor) }
   @paint(grid.within(@marker.pins + [@cursor]))
   @marker.pins.clear()
 }
 
 pub fn App.fill_hide(edit self) {
+  @history.begin_step()
   if @marker.tool is :trace | :hole { return @warn("Outline that with Space and Enter.") }
   @paint(@layout().hide.whole_table())
 }
 
 pub fn App.switch_brush(edit self) {
+  @history.begin_step()
   @marker.is_brush_down = not @marker.is_brush_down
   if @marker.is_brush_down { @brush_from(@cursor) }
 }
@@ -96,5 +99,5 @@ fn App.paint(edit self, spans: [Span]) {
     @warn("Lifted {lifted.with_noun("piece", "pieces")} that the leather no longer suits.")
   }
 
-  @current = next
+  @history.change(next)
 }

@@ -83,6 +83,8 @@ fn common_keys(edit app: App) {
   if ui.is_pressed(:tab) { app.switch_mode() }
   if is_typed("+=") { app.camera.zoom_in() }
   if is_typed("-") { app.camera.zoom_out() }
+  if is_typed("u") { app.undo() }
+  if is_typed("U") { app.redo() }
   if is_typed("v") { app.switch_look() }
   if is_typed("q") { ui.quit() }
 }

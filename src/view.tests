@@ -1,4 +1,5 @@
 // A Session runs the view with no terminal.
+import ./grid { Point }
 import ./helpers { left_piece, perfect_layout }
 import ./hide { Hide, Leather }
 import ./layout { Layout }
@@ -128,4 +129,45 @@ test "the trainer is told when a new scar lifts a piece" {
   var user = User.new(perfect_layout(60, 60))
   expect user.press("\r\t5\r").contains("Lifted 1 piece that the leather no longer suits.")
   expect user.app.layout().pieces.is_empty()
+}
+
+test "undo takes away a scar and puts back the piece that it lifted" {
+  var user = User.new(perfect_layout(60, 60))
+  _ = user.press("\r")
+  before = copy user.app.layout()
+  expect user.press("\t5bdsabu").contains("Undone.") and user.app.layout() == before
+  expect user.press("U").contains("Redone.") and user.app.layout().pieces.is_empty()
+  expect user.press("uuu").contains("There's nothing to undo.")
+  expect user.press("\rU").contains("There's nothing to redo.")
+}
+
+test "a stroke that begins by changing nothing is still a step of its own" {
+  var user = User.new(perfect_layout(60, 60))
+  _ = user.press("\t5\r")
+  before = copy user.app.layout()
+  _ = user.press("bdud")
+  expect user.app.layout() == before
+}
+
+const some_keys = "\r\r\r\t wasdWASD12345678m[]nrR,.tfxbuU+-v\x7f"
+
+test "whatever is typed, only good leather is cut, and it can all be undone" (choices: [u8; 30]) {
+  start = perfect_layout(70, 60)
+  var user = User.new(start), keys = "f\rf\r"
+  for choice in choices { keys.push_char(Char(some_keys[choice % some_keys.size])) }
+  _ = user.press(keys)
+
+  var cut = Set<Point>()
+  for piece in user.app.layout().pieces {
+    for (cell, need) in piece.cells() {
+      expect user.leather_at(cell.x, cell.y) is some(leather) and Int(leather.grade()) >= Int(need)
+      expect not cut.has(cell)
+      cut.add(cell)
+    }
+  }
+
+  totals = user.app.tally()
+  expect totals.pairs_mm2 <= totals.pieces_mm2 <= totals.hide_mm2
+  for _ in 0..keys.size { user.app.undo() }
+  expect user.app.layout() == start
 }
