@@ -21,6 +21,7 @@ pub type App {
   history: History,
   pub camera: Camera = Camera {},
   pub look: Look,
+  pub shows_help: Bool = false,
   pub notice: Notice? = none,
   pub readonly mode: Mode,
   pub readonly marker: Marker = Marker {},

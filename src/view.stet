@@ -9,7 +9,7 @@ import ./picture { Picture }
 import ./shoe { Foot, Kind, Part }
 import ./tally
 
-part cutting_view, marking_view
+part cutting_view, help_view, marking_view
 
 const side_columns = 29
 const stride_pixels = 8
@@ -50,6 +50,7 @@ pub fn show(edit app: App) {
   }
 
   common_keys(edit app)
+  if app.shows_help { help_dialog(edit app) }
 }
 
 table title(mode: Mode) -> Str {
@@ -58,8 +59,8 @@ table title(mode: Mode) -> Str {
 }
 
 table hint(mode: Mode) -> Str {
-  :marking => "wasd move  Space pin  Enter fill  b brush  f whole hide  Tab pieces"
-  :cutting => "wasd move  WASD slide  r R turn  Enter place  x lift  Tab hide"
+  :marking => "? keys  wasd move  Space pin  Enter fill  b brush  f all  Tab pieces  q quit"
+  :cutting => "? keys  wasd move  WASD slide  r R turn  Enter place  x lift  Tab hide  q quit"
 }
 
 table keys_for(direction: Direction) -> (tui.Key, Char) {
@@ -86,6 +87,7 @@ fn common_keys(edit app: App) {
   if is_typed("u") { app.undo() }
   if is_typed("U") { app.redo() }
   if is_typed("v") { app.switch_look() }
+  if is_typed("?") { app.shows_help = true }
   if is_typed("q") { ui.quit() }
 }
 

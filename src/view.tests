@@ -171,3 +171,12 @@ test "whatever is typed, only good leather is cut, and it can all be undone" (ch
   for _ in 0..keys.size { user.app.undo() }
   expect user.app.layout() == start
 }
+
+test "the help lists each mode's keys, and takes every key while it's open" {
+  var user = User.new(perfect_layout(60, 60))
+  expect user.press("?\r").contains("slide it until it nestles")
+  expect user.app.layout().pieces.is_empty()
+  help = user.press("q\t?")
+  expect help.contains("pin a corner") and help.contains("Esc closes this.")
+  expect not user.press("\x1b").contains("Esc closes this.")
+}
