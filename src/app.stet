@@ -23,6 +23,8 @@ pub type App {
   pub look: Look,
   pub shows_help: Bool = false,
   pub notice: Notice? = none,
+  // Why the last save failed, if it did.
+  pub save_problem: Text? = none,
   pub readonly mode: Mode,
   pub readonly marker: Marker = Marker {},
   pub readonly cursor: Point,

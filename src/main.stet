@@ -1,43 +1,93 @@
-// hidecut
+// hidecut FILE
 //
-// Shows a screen on the terminal until the user quits.
+// Plans how to cut shoes from a hide. The layout is saved in FILE as it changes.
 import cli
 import io
 import screen_io { ScreenIo }
 import terminal
 import extra/term_ui as ui
 import ./app { App }
+import ./document
+import ./grid
+import ./hide { Hide }
 import ./layout { Layout }
-import ./sample
+import ./storage { Storage }
 import ./view
 
-// Plans how to cut shoes from a hide.
-data Options is cli.Cli {}
+// Plans how to cut shoes from a hide, and keeps the layout and its yield in FILE.
+data Options { file: cli.File }
+
+Options is cli.Cli { file as "FILE" }
 
 // How long the program has to finish after a signal such as SIGTERM.
 const time_to_stop = 5s
+const save_interval = 1s
 
-// Takes over the terminal, runs the view until it ends, and then puts the terminal back.
-fn run_on_screen(edit app: App) -> ui.Ending {
+type Failure { message: LogLine }
+type State { app: App, storage: Storage }
+
+fn open(path: Path) -> (Storage, Layout?) {
+  storage.open(path) catch e {
+    message: LogLine = match e {
+      io.Error(problem) => "can't read {problem}"
+      document.Invalid(invalid) => "{path.display()} isn't a valid layout: {invalid.reason}"
+    }
+
+    fail Failure { message }
+  }
+}
+
+// Work goes on after a failure, and the save is tried again.
+fn autosave(path: Path, edit state: State) {
+  if ui.every("save", save_interval) {
+    state.app.save_problem = none
+    state.storage.save(path, state.app.layout()) catch e { state.app.save_problem = "{e}" }
+  }
+}
+
+fn run_on_screen(path: Path, edit state: State) -> ui.Ending {
+  options = ui.Options { uses_mouse: false, uses_alt: false }
   (ending, received) = terminal.full_screen(time_to_stop, screen => with ScreenIo = screen.io() {
-    ui.run(edit app, (edit draft, edit provider) => with ui.View = edit provider {
-      view.show(edit draft)
+    ui.run(edit state, options, (edit draft, edit provider) => with ui.View = edit provider {
+      view.show(edit draft.app)
+      autosave(path, edit draft)
     })
-  })
+  }) catch e {
+    fail Failure { message: "can't use the terminal: {e}" }
+  }
 
   // If a signal stopped the program, it exits by that signal once main has returned.
   if received is some(signal) { Signals.exit_with_signal(signal) }
   ending
 }
 
-fn main() -> u8 {
-  _ = cli.read<Options>("hidecut") catch e { return cli.report(e) }
-  var app = App.new(Layout.new(sample.calf_side()), :colors)
-  ending = run_on_screen(edit app) catch e {
-    return io.report(1, "hidecut: can't use the terminal: {e}")
-  }
+fn save_at_exit(path: Path, edit state: State) {
+  layout = state.app.layout()
+  state.storage.save(path, layout) catch e {
+    name = storage.rescue(layout) catch _ {
+      Console.print(document.encode(layout))
+      fail Failure { message: "can't save the layout, so it's printed above: {e}" }
+    }
 
-  // Save the user's work however it ended, but act on what they chose only after a quit.
+    fail Failure { message: "the layout is saved in {name} instead: {e}" }
+  }
+}
+
+fn run(options: Options) -> ui.Ending {
+  path = options.file.path()
+  (storage, saved) = open(path)
+  layout = saved else Layout.new(Hide.new(240 * grid.cells_per_cm, 140 * grid.cells_per_cm))
+  has_colors = terminal.palette(:output) is :ansi256 | :true_color
+  var state = State { app: App.new(layout, if has_colors { :colors } else { :letters }), storage }
+  ending = run_on_screen(path, edit state)
+  save_at_exit(path, edit state)
+  Console.print(state.app.tally().report())
+  ending
+}
+
+pub fn main() -> u8 {
+  options = cli.read<Options>("hidecut") catch e { return cli.report(e) }
+  ending = run(options) catch failure { return io.report(1, "hidecut: {failure.message}") }
   match ending {
     :quit => 0
     :interrupted => 130  // as a shell reports Ctrl-C

@@ -42,6 +42,7 @@ pub fn show(edit app: App) {
     })
   })
 
+  if app.save_problem is some(problem) { ui.label("Not saved: {problem}", style: bad) }
   status_line(app)
   ui.label(hint(app.mode), style: muted)
   match app.mode {

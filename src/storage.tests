@@ -1,0 +1,126 @@
+// These tests run the real program on a simulated machine.
+import extra/tui
+import server/scenarios {
+  HostProcess, becomes_true, power_loss, read_file, run_command, set_disk_fault, start_command,
+  wait, write_file,
+}
+import ./helpers { perfect_layout }
+import ./main as program
+
+fn with_hide(scene: fn()) {
+  scenarios.run(program.main, autostart: false, () => {
+    write_file("hide.json", document.encode(perfect_layout(60, 60)))
+    scene()
+  })
+}
+
+fn shows(app: HostProcess, text: Str) -> Bool {
+  becomes_true(3s, () => {
+    var pane = tui.Pane.new(80, 24, 0)
+    _ = pane.push(app.terminal_output().bytes)
+    pane.frame(0).text().contains(text)
+  })
+}
+
+fn start(arguments: Str = "hide.json") -> HostProcess {
+  app = start_command(arguments, has_terminal: true)
+  expect shows(app, "q quit")
+  app
+}
+
+fn finish(app: HostProcess, keys: Str) -> Int? {
+  app.type_text(keys)
+  app.wait_for_exit(10s)
+}
+
+fn layout_in(name: Str) -> Layout {
+  document.decode(read_file(name) else panic("there's no {name}"))
+}
+
+fn parts_in(name: Str) -> List<Text> { layout_in(name).pieces.map(piece => piece.part.title()) }
+
+test "the work is saved however the program ends" with scenarios {
+  ending = each("q", "\x03", "term", "hup")
+  with_hide(() => {
+    app = start()
+    app.type_text("\r")
+    expect shows(app, "Placed")
+    match ending {
+      "term" => app.signal(:term)
+      "hup" => app.signal(:hup)
+      else => app.type_text(ending)
+    }
+
+    expect app.wait_for_exit(10s) is not none and parts_in("hide.json") == ["left vamp"]
+    expect shows(start(), "right vamp + 10 more")
+  })
+}
+
+test "a change survives a power cut a moment later" with scenarios {
+  with_hide(() => {
+    start().type_text("\r?")
+    wait(1500ms)
+    power_loss()
+    expect parts_in("hide.json") == ["left vamp"]
+  })
+}
+
+test "whatever fails, the file holds the old layout or the new one" with scenarios {
+  with_hide(() => {
+    app = start()
+    exit_code = simulate(() => finish(app, "\rq"))
+    parts = parts_in("hide.json")
+    expect parts == ["left vamp"] or (parts.is_empty() and exit_code != 0)
+  })
+}
+
+test "two trainees who quit at once on one file both keep their work" with scenarios {
+  with_hide(() => {
+    write_file("rescued-1.json", "taken")
+    (first, second) = (start(), start())
+    first.type_text("5\rq")
+    second.type_text("6\rq")
+    expect Set.of([first.wait_for_exit(10s), second.wait_for_exit(10s)])
+      == Set.of([some(0), some(1)])
+    expect (parts_in("hide.json") + parts_in("rescued-2.json")).sorted()
+      == ["left heel", "left tongue"]
+    expect read_file("rescued-1.json") == "taken"
+  })
+}
+
+test "somebody who only looks doesn't undo another's work" with scenarios {
+  with_hide(() => {
+    (trainer, trainee) = (start(), start())
+    expect finish(trainee, "\rq") == 0 and finish(trainer, "ddq") == 0
+    expect parts_in("hide.json") == ["left vamp"]
+  })
+}
+
+test "a failing disk is reported, and saving resumes when it works" with scenarios {
+  fault: scenarios.DiskFault = each(:full, :error, :error_after(1))
+  with_hide(() => {
+    app = start()
+    set_disk_fault(fault)
+    app.type_text("5f\r")
+    expect shows(app, "Not saved")
+    set_disk_fault(:ok)
+    expect finish(app, "6f\rq") == 0 and parts_in("hide.json") == ["left heel", "left tongue"]
+  })
+}
+
+test "a layout that can't be saved anywhere is printed" with scenarios {
+  with_hide(() => {
+    app = start()
+    set_disk_fault(:full)
+    expect finish(app, "\rq") == 1 and app.terminal_output().contains(`"turn":0,"x":30,"y":30`)
+  })
+}
+
+test "a file that isn't a layout is left alone" with scenarios {
+  with_hide(() => {
+    write_file("notes.txt", "buy thread")
+    outcome = run_command("notes.txt")
+    expect outcome.exit_code == 1 and outcome.stderr.contains("isn't a valid layout")
+    expect read_file("notes.txt") == "buy thread"
+  })
+}
