@@ -11,13 +11,35 @@ import ./document
 import ./grid
 import ./hide { Hide }
 import ./layout { Layout }
+import ./sample
 import ./storage { Storage }
+import ./tally { Tally }
 import ./view
 
-// Plans how to cut shoes from a hide, and keeps the layout and its yield in FILE.
-data Options { file: cli.File }
+type Centimeters = Int where 1 <= it <= hide.max_extent / grid.cells_per_cm
 
-Options is cli.Cli { file as "FILE" }
+// This is room for a side of cowhide.
+const usual_width_cm = 240
+const usual_height_cm = 140
+
+// Plans how to cut shoes from a hide, and keeps the layout and its yield in FILE.
+data Options {
+  file: cli.File,
+  sample: Bool,          // start a new FILE with a hide to practice on
+  hide: cli.File?,       // start a new FILE with the hide from OTHER, without its pieces
+  width: Centimeters?,   // start a new FILE with an empty table this wide, instead of 240
+  height: Centimeters?,  // and this high, instead of 140
+  report: Bool,          // print FILE's pairs and yield, and exit
+}
+
+Options is cli.Cli {
+  file as "FILE", hide as "--hide OTHER", width as "--width CM", height as "--height CM"
+}
+
+// How many ways of starting a new file were asked for.
+fn Options.starts(self) -> Int {
+  Int(@sample) + Int(@hide is not none) + Int(@width is not none or @height is not none)
+}
 
 // How long the program has to finish after a signal such as SIGTERM.
 const time_to_stop = 5s
@@ -35,6 +57,18 @@ fn open(path: Path) -> (Storage, Layout?) {
 
     fail Failure { message }
   }
+}
+
+fn existing_layout(path: Path) -> Layout {
+  open(path).1 else fail Failure { message: "{path.display()} doesn't exist" }
+}
+
+fn new_hide(options: Options) -> Hide {
+  if options.sample { return sample.calf_side() }
+  if options.hide is some(other) { return existing_layout(other.path()).hide }
+
+  (width, height) = (options.width else usual_width_cm, options.height else usual_height_cm)
+  Hide.new(width * grid.cells_per_cm, height * grid.cells_per_cm)
 }
 
 // Work goes on after a failure, and the save is tried again.
@@ -75,8 +109,19 @@ fn save_at_exit(path: Path, edit state: State) {
 
 fn run(options: Options) -> ui.Ending {
   path = options.file.path()
+  if options.report {
+    Console.print(Tally.new(existing_layout(path)).report())
+    return :quit
+  }
+
   (storage, saved) = open(path)
-  layout = saved else Layout.new(Hide.new(240 * grid.cells_per_cm, 140 * grid.cells_per_cm))
+  if saved is not none and options.starts() > 0 {
+    fail Failure {
+      message: "{path.display()} already exists. Open it with no options, or name a new file",
+    }
+  }
+
+  layout = saved else Layout.new(new_hide(options))
   has_colors = terminal.palette(:output) is :ansi256 | :true_color
   var state = State { app: App.new(layout, if has_colors { :colors } else { :letters }), storage }
   ending = run_on_screen(path, edit state)
@@ -87,6 +132,12 @@ fn run(options: Options) -> ui.Ending {
 
 pub fn main() -> u8 {
   options = cli.read<Options>("hidecut") catch e { return cli.report(e) }
+  if options.starts() + Int(options.report) > 1 {
+    return cli.report(
+      cli.invalid("hidecut", "choose one of --sample, --hide, --report and a table size")
+    )
+  }
+
   ending = run(options) catch failure { return io.report(1, "hidecut: {failure.message}") }
   match ending {
     :quit => 0

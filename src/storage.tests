@@ -5,6 +5,7 @@ import server/scenarios {
   wait, write_file,
 }
 import ./helpers { perfect_layout }
+import ./hide { Hide }
 import ./main as program
 
 fn with_hide(scene: fn()) {
@@ -122,5 +123,43 @@ test "a file that isn't a layout is left alone" with scenarios {
     outcome = run_command("notes.txt")
     expect outcome.exit_code == 1 and outcome.stderr.contains("isn't a valid layout")
     expect read_file("notes.txt") == "buy thread"
+  })
+}
+
+test "a trainee starts afresh on the trainer's hide" with scenarios {
+  with_hide(() => {
+    expect finish(start(), "\rq") == 0
+    expect finish(start("linh.json --hide hide.json"), "6\rq") == 0
+    expect parts_in("linh.json") == ["left tongue"] and parts_in("hide.json") == ["left vamp"]
+    expect layout_in("linh.json").hide == layout_in("hide.json").hide
+    expect run_command("linh.json --report").stdout
+      .starts_with("0 pairs from 9.0 dm²: yield 0.0%, used 6.2%\nSize 40: 0 pairs.")
+  })
+}
+
+test "a new file starts with the practice hide, or with an empty table" with scenarios {
+  with_hide(() => {
+    expect finish(start("calf.json --sample"), "q") == 0
+    expect run_command("calf.json --report").stdout.starts_with("0 pairs from 55.9 dm²")
+    expect finish(start("goat.json --width 70 --height 50"), "q") == 0
+    expect layout_in("goat.json").hide == Hide.new(140, 100)
+  })
+}
+
+test "a wrong command line changes no file" with scenarios {
+  (arguments, exit_code, message) = each(
+    ("hide.json --sample", 1, "already exists"),
+    ("hide.json --hide hide.json", 1, "already exists"),
+    ("new.json --hide other.json", 1, "doesn't exist"),
+    ("new.json --report", 1, "doesn't exist"),
+    ("new.json --sample --width 90", 2, "choose one"),
+    ("new.json --width 501", 2, "--width"),
+  )
+
+  with_hide(() => {
+    before = read_file("hide.json")
+    outcome = run_command(arguments)
+    expect outcome.exit_code == exit_code and outcome.stderr.contains(message)
+    expect read_file("hide.json") == before and read_file("new.json") is none
   })
 }
