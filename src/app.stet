@@ -66,7 +66,12 @@ pub fn App.switch_mode(edit self) {
 
 pub fn App.undo(edit self) {
   @marker.is_brush_down = false
-  if @history.undo() { @say("Undone.") } else { @warn("There's nothing to undo.") }
+  placed = copy @layout().pieces
+  if not @history.undo() { return @warn("There's nothing to undo.") }
+
+  // If that step had placed a piece, it comes back to the hand.
+  if placed.get(@layout().pieces.size) is some(piece) { @hold(piece) }
+  @say("Undone.")
 }
 
 pub fn App.redo(edit self) {

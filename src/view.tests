@@ -141,6 +141,12 @@ test "undo takes away a scar and puts back the piece that it lifted" {
   expect user.press("\rU").contains("There's nothing to redo.")
 }
 
+test "undo returns a piece to the hand" {
+  var user = User.new(perfect_layout(60, 60))
+  _ = user.press("5r\rdsu")
+  expect user.app.in_hand() == left_piece(:heel, 30, 30, 15)
+}
+
 test "a stroke that begins by changing nothing is still a step of its own" {
   var user = User.new(perfect_layout(60, 60))
   _ = user.press("\t5\r")
