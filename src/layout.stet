@@ -97,6 +97,8 @@ pub fn Layout.place(edit self, piece: Piece) {
 
 // Removes and returns the piece that covers this cell.
 pub fn Layout.lift(edit self, x: Int, y: Int) -> Piece? {
+  claim every piece in old @pieces { @pieces.has(piece) == not piece.covers(x, y) }
+
   @pieces.remove(try @pieces.find_where(piece => piece.covers(x, y)))
 }
 

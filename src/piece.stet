@@ -60,6 +60,8 @@ pub type Piece {
   pub readonly y: Position,
   needs: Frozen<List<Grade?>>,
 } where needs.value.size == side * side
+  // The cells that the rules look at are always those of this part, at this turn.
+  claim @needs.value == needs_of(@part, @turn)
 
 pub fn Piece.new(part: Part, turn: Turn, x: Position, y: Position) -> Piece {
   Piece { part, turn, x, y, needs: Frozen.of(needs_of(part, turn)) }
