@@ -1,11 +1,14 @@
 // Types into the built program, PROGRAM, on a terminal of its own, and checks what it draws.
 //
-// Keep this to starting, a key or two and quitting. Test whole screens with a ui.Session.
+// It uses the largest table that's allowed. Whole screens are tested in src/view.tests.
 import exec
 import net
 import settings
 import tasks
 import extra/tui
+import /src/hide { Hide, max_extent }
+import /src/layout { Layout }
+import /src/storage
 
 // Plays the program's output on `screen`, which is a terminal emulator, until that shows `text`.
 fn wait_for(terminal: net.Conn, edit screen: tui.Pane, text: Str) {
@@ -25,12 +28,26 @@ fn main() {
     input_permit: exec.any_input(),
   }
 
+  var file = storage.open("hide.json").0
+  file.save("hide.json", Layout.new(Hide.new(max_extent, max_extent)))
   :started(child) = exec.start("{program} hide.json", options) else panic("it didn't start")
   terminal = Exec.stream(child, :input) else panic("it has no terminal")
   var screen = tui.Pane.new(80, 24, 0)
   wait_for(terminal, edit screen, "Marking the hide")
+
+  // Zoom out, trace the whole table, and make it all grade A with one stretch.
+  terminal.add("----wwaa dddd ssss aaaa\r2f6f".bytes)
+  wait_for(terminal, edit screen, "of 2500.0 dm²")
   terminal.add("\t]".bytes)
   wait_for(terminal, edit screen, "left vamp, size 41")
+  for pairs in 1..=3 {
+    terminal.add("f\r".repeat(12).bytes)
+    wait_for(terminal, edit screen, "Pairs by size: 41×{pairs}")
+  }
+
+  // With no grade A left, the search has to try every place at every turn.
+  terminal.add("\t3f\tf".bytes)
+  wait_for(terminal, edit screen, "There's no room left for a left vamp")
   terminal.add("q".bytes)
 
   // Read to the end, since it can't end while the terminal's buffer is full.
