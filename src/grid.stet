@@ -16,6 +16,10 @@ pub table Direction | dx: Int | dy: Int {
 // Cells that are side by side in one row, including both ends. The spans of a shape may overlap.
 pub data Span { y: Int, first: Int, last: Int }
 
+pub spec fn includes(spans: [Span], x: Int, y: Int) -> Bool {
+  any span in spans { span.y == y and span.first <= x <= span.last }
+}
+
 // Where the line through a and b, which isn't level, is at this height. It's rounded down.
 fn crossing(a: Point, b: Point, y: Int) -> Int {
   a.x + ((b.x - a.x) * (y - a.y)).floor_div(b.y - a.y)

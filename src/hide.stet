@@ -29,6 +29,21 @@ pub fn Leather.grade(self) -> Grade {
 pub type Paint = leather | hole | zone(Zone) | scar | no_scar | stretch(Axis)
 
 fn painted(cell: Leather?, paint: Paint) -> Leather? {
+  // Only tracing makes leather, and only a hole takes it away.
+  claim (result is not none) == (paint is :leather or (cell is not none and paint is not :hole))
+
+  // New leather is grade C, with no scar and no stretch marked.
+  claim if cell is none and result is some(traced) {
+    traced.zone is :c and not traced.is_scarred and traced.stretch is none
+  }
+
+  // Each paint changes just the mark that it's for. So a zone keeps a scar.
+  claim if cell is some(before) and result is some(after) {
+    after.zone == (if paint is :zone(zone) { zone } else { before.zone })
+      and after.is_scarred == (paint is :scar or (before.is_scarred and paint is not :no_scar))
+      and after.stretch == (if paint is :stretch(axis) { axis } else { before.stretch })
+  }
+
   match paint {
     :leather => cell else Leather {}
     :hole => none
@@ -51,21 +66,49 @@ pub type Hide {
   pub readonly height: Extent,
   rows: List<Frozen<List<Leather?>>>,
 }
+  claim @rows.size == @height and every row in @rows { row.value.size == @width }
+
+pub spec fn Hide.is_on_table(self, x: Int, y: Int) -> Bool { 0 <= x < @width and 0 <= y < @height }
 
 // An empty table.
 pub fn Hide.new(width: Extent, height: Extent) -> Hide {
+  claim result.width == width and result.height == height
+  claim every y: Int {
+    every x: Int { result.at(x, y) is none }
+  }
+
   bare: Leather? = none
   Hide { width, height, rows: List.filled(height, Frozen.of(List.filled(width, bare))) }
 }
 
 // It's none for a hole, for the bare table and for anywhere beyond the table.
 pub fn Hide.at(self, x: Int, y: Int) -> Leather? {
+  claim result is none or @is_on_table(x, y)
+
   if 0 <= y < @rows.size and 0 <= x < @rows[y].value.size { @rows[y].value[x] } else { none }
+}
+
+// Whether this is `before` with the spans' cells painted, and with every other cell as it was.
+pub spec fn Hide.is_painted_from(self, before: Hide, spans: [Span], paint: Paint) -> Bool {
+  @width == before.width and @height == before.height and every y: Int {
+    every x: Int {
+      @at(x, y)
+        == if @is_on_table(x, y) and grid.includes(spans, x, y) {
+          painted(before.at(x, y), paint)
+        } else {
+          before.at(x, y)
+        }
+    }
+  }
 }
 
 // Paint that falls off the table is ignored.
 pub fn Hide.paint(edit self, spans: [Span], paint: Paint) {
-  for span in spans {
+  claim @is_painted_from(old self, spans, paint)
+
+  for done, span in spans {
+    invariant @is_painted_from(old self, spans[..done], paint)
+
     if not (0 <= span.y < @height) { continue }
     (first, last) = (max(span.first, 0), min(span.last, @width - 1))
     @rows[span.y].edit_value(row => {

@@ -34,6 +34,13 @@ test "paint changes just the cells of its span" (y: i8, first: i8, last: i8) {
   }
 }
 
+test "painting a copy leaves the original alone, though they share their rows" {
+  bare = Hide.new(3, 3)
+  var traced = copy bare
+  traced.paint([Span { y: 1, first: 0, last: 1 }, Span { y: 1, first: 1, last: 2 }], :leather)
+  expect bare.area() == 0 and traced.area() == 3 * 25
+}
+
 test "the area counts scars but not holes" {
   var hide = Hide.new(4, 2)
   hide.paint(hide.whole_table(), :leather)

@@ -104,6 +104,7 @@ pub fn Layout.lift(edit self, x: Int, y: Int) -> Piece? {
 
 // Changes the hide, and lifts the pieces that it no longer suits.
 pub fn Layout.paint(edit self, spans: [Span], paint: Paint) {
+  claim @hide.is_painted_from(old @hide, spans, paint)
   claim every piece in old @pieces { @pieces.has(piece) == rules.suits(@hide, piece) }
   claim every piece in @pieces { (old @pieces).has(piece) }
 
