@@ -14,7 +14,11 @@ pub type Layout { pub readonly hide: Hide, pub readonly pieces: List<Piece> }
   // All of each piece is on leather that's good enough, and that stretches the right way.
   claim every piece in @pieces { rules.suits(@hide, piece) }
 
-pub fn Layout.new(take hide: Hide) -> Layout { Layout { hide, pieces: [] } }
+pub fn Layout.new(take hide: Hide) -> Layout {
+  claim result.hide == hide and result.pieces.is_empty()
+
+  Layout { hide, pieces: [] }
+}
 
 pub type Refusal =
   | overlaps(Part)
@@ -97,7 +101,13 @@ pub fn Layout.place(edit self, piece: Piece) {
 
 // Removes and returns the piece that covers this cell.
 pub fn Layout.lift(edit self, x: Int, y: Int) -> Piece? {
+  claim (result is none) == every piece in old @pieces { not piece.covers(x, y) }
+  claim if result is some(lifted) { (old @pieces).has(lifted) and lifted.covers(x, y) }
   claim every piece in old @pieces { @pieces.has(piece) == not piece.covers(x, y) }
+
+  // No piece is added or repeated, and the rest stay in order.
+  claim @pieces == (old @pieces).filter(piece => not piece.covers(x, y))
+  claim @hide == old @hide
 
   @pieces.remove(try @pieces.find_where(piece => piece.covers(x, y)))
 }

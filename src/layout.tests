@@ -62,6 +62,17 @@ test "pieces may touch but not overlap, and lifting one frees its place" {
   layout.place(left_piece(:tongue, 29, 30))
 }
 
+test "the piece that's lifted is the one on that cell, and not the nearest or the last" {
+  var layout = perfect_layout(90, 60)
+  (vamp, tongue) = (left_piece(:vamp, 50, 30), left_piece(:tongue, 31, 30))
+  layout.place(vamp)
+  layout.place(tongue)
+
+  // The tongue lies between the vamp's wings. This cell is in a wing, nearer the tongue's middle.
+  expect layout.lift(35, 44) == vamp
+  expect layout.pieces == [tongue] and layout.hide == perfect_layout(90, 60).hide
+}
+
 test "a new scar lifts just the piece whose face is on it" {
   var layout = perfect_layout(90, 60)
   layout.place(left_piece(:tongue, 30, 30))
