@@ -17,6 +17,18 @@ test "toe pieces need the best leather, and the others less" {
   expect refusal_over(:tongue, 30, :scar) == :poor_leather(:c, :scarred)
 }
 
+test "each part's face takes its own grade, and not the next one down" {
+  (kind, enough, too_poor, refusal): (Kind, Paint, Paint, Refusal) = each(
+    (:vamp, :zone(:a), :zone(:b), :poor_leather(:a, :b)),
+    (:toe_cap, :zone(:a), :zone(:b), :poor_leather(:a, :b)),
+    (:outer_quarter, :zone(:b), :zone(:c), :poor_leather(:b, :c)),
+    (:inner_quarter, :zone(:b), :zone(:c), :poor_leather(:b, :c)),
+    (:heel, :zone(:c), :scar, :poor_leather(:c, :scarred)),
+    (:tongue, :zone(:c), :scar, :poor_leather(:c, :scarred)),
+  )
+  expect refusal_over(kind, 30, enough) is none and refusal_over(kind, 30, too_poor) == refusal
+}
+
 test "a hidden edge takes a scar, but not a hole" {
   // The toe cap's face ends 30 mm from its middle, and its edge 45 mm.
   expect refusal_over(:toe_cap, 36, :scar) == :poor_leather(:a, :scarred)
@@ -38,6 +50,28 @@ test "a piece may be turned as far as its tolerance, either way up" {
 
   for turn in [11, 169, 191, 349] {
     expect layout.refusal(left_piece(:toe_cap, 30, 30, turn)) == :turned_too_far(11, 10)
+  }
+}
+
+test "each part is refused one degree past its tolerance, whichever way the leather stretches" {
+  (kind, tolerance): (Kind, Int) = each(
+    (:vamp, 15),
+    (:toe_cap, 10),
+    (:outer_quarter, 20),
+    (:inner_quarter, 25),
+    (:heel, 30),
+    (:tongue, 45),
+  )
+
+  var layout = perfect_layout(62, 62)
+  for (axis, aligned) in [(90, 0), (0, 90), (35, 125), (179, 89)] {
+    layout.paint(layout.hide.whole_table(), :stretch(u8(axis)))
+    for (turn, sense) in [(aligned, 1), (aligned, -1), (aligned + 180, 1), (aligned + 180, -1)] {
+      at_limit = left_piece(kind, 30, 30, (turn + sense * tolerance).floor_mod(360))
+      past_limit = left_piece(kind, 30, 30, (turn + sense * (tolerance + 1)).floor_mod(360))
+      expect layout.refusal(at_limit) is none
+      expect layout.refusal(past_limit) == :turned_too_far(tolerance + 1, tolerance)
+    }
   }
 }
 

@@ -33,21 +33,60 @@ fn spans_of(corners: [Point], part: Part, turn: Turn) -> List<Span> {
   grid.polygon(turned, units_per_cell)
 }
 
+fn outline_of(part: Part, turn: Turn) -> List<Span> {
+  spans_of(part.kind.pattern().outline, part, turn)
+}
+
+fn face_of(part: Part, turn: Turn) -> List<Span> { spans_of(part.kind.pattern().face, part, turn) }
+
 // No part reaches further than this many cells from its middle.
 pub const reach = 30
 const side = 2 * reach + 1
 
+// What a square of needs has at this offset from its middle.
+spec fn need_in(needs: [Grade?], x: Int, y: Int) -> Grade? {
+  if x.abs() > reach or y.abs() > reach or needs.size != side * side { return none }
+  needs[(y + reach) * side + x + reach]
+}
+
 // The grade that's needed in each cell of a square around the part's middle, row by row.
 fn needs_of(part: Part, turn: Turn) -> List<Grade?> {
-  pattern = part.kind.pattern()
+  claim every y: Int {
+    every x: Int {
+      need_in(result, x, y)
+        == if grid.includes(face_of(part, turn), x, y) {
+          some(part.kind.grade)
+        } else if grid.includes(outline_of(part, turn), x, y) {
+          some(Grade.scarred)
+        } else {
+          none
+        }
+    }
+  }
+
   var needs: List<Grade?> = List.filled(side * side, none)
-  mark(edit needs, spans_of(pattern.outline, part, turn), :scarred)
-  mark(edit needs, spans_of(pattern.face, part, turn), part.kind.grade)
+  mark(edit needs, outline_of(part, turn), :scarred)
+  mark(edit needs, face_of(part, turn), part.kind.grade)
   needs
 }
 
+spec fn is_marked(needs: [Grade?], before: [Grade?], spans: [Span], grade: Grade) -> Bool {
+  every y: Int {
+    every x: Int {
+      need_in(needs, x, y)
+        == if grid.includes(spans, x, y) { some(grade) } else { need_in(before, x, y) }
+    }
+  }
+}
+
 fn mark(edit needs: List<Grade?>, spans: [Span], grade: Grade) {
-  for span in spans {
+  proved require needs.size == side * side
+
+  claim is_marked(needs, old needs, spans, grade)
+
+  for done, span in spans {
+    invariant is_marked(needs, old needs, spans[..done], grade)
+
     if span.first < -reach or span.last > reach { panic("a pattern is larger than `reach`") }
     for x in span.first..=span.last { needs[(span.y + reach) * side + x + reach] = grade }
   }
@@ -76,6 +115,14 @@ pub fn Piece.need_at(self, x: Int, y: Int) -> Grade? {
 }
 
 pub fn Piece.covers(self, x: Int, y: Int) -> Bool { @need_at(x, y) is not none }
+
+pub spec fn Piece.has_outline_on(self, x: Int, y: Int) -> Bool {
+  grid.includes(outline_of(@part, @turn), x - @x, y - @y)
+}
+
+pub spec fn Piece.has_face_on(self, x: Int, y: Int) -> Bool {
+  grid.includes(face_of(@part, @turn), x - @x, y - @y)
+}
 
 // The slope along which the piece wants the leather to stretch.
 pub fn Piece.stretch(self) -> hide.Axis { u8((shoe.pattern_stretch + @turn) % 180) }

@@ -2,6 +2,40 @@
 // apart from the checks in layout.stet, so that one slip can't change both.
 import ./hide { Grade, Hide, Leather }
 import ./piece { Piece }
+import ./shoe { Kind }
+
+// This and `tolerance_of` are README.md's table. The code has its own in shoe.stet.
+spec fn face_grade(kind: Kind) -> Grade {
+  match kind {
+    :vamp | :toe_cap => :a
+    :outer_quarter | :inner_quarter => :b
+    :heel | :tongue => :c
+  }
+}
+
+spec fn tolerance_of(kind: Kind) -> Int {
+  match kind {
+    :vamp => 15
+    :toe_cap => 10
+    :outer_quarter => 20
+    :inner_quarter => 25
+    :heel => 30
+    :tongue => 45
+  }
+}
+
+// A piece needs its part's grade wherever its face lies, any leather under the rest of its outline,
+// and nothing elsewhere.
+pub proof fn needs_follow_the_pattern(piece: Piece, x: Int, y: Int) {
+  claim piece.need_at(x, y)
+    == if piece.has_face_on(x, y) {
+      some(face_grade(piece.part.kind))
+    } else if piece.has_outline_on(x, y) {
+      some(Grade.scarred)
+    } else {
+      none
+    }
+}
 
 pub spec fn is_good_enough(leather: Leather, need: Grade) -> Bool {
   match need {
@@ -16,7 +50,7 @@ pub spec fn is_good_enough(leather: Leather, need: Grade) -> Bool {
 pub spec fn is_within_tolerance(piece: Piece, leather: Leather) -> Bool {
   axis = leather.stretch else return false
   apart = 90 + piece.turn - Int(axis)
-  tolerance = piece.part.kind.tolerance
+  tolerance = tolerance_of(piece.part.kind)
   apart.abs() <= tolerance or (apart - 180).abs() <= tolerance or (apart - 360).abs() <= tolerance
 }
 
