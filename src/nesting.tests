@@ -17,6 +17,13 @@ test "a piece slides up to the hide's edge" {
   expect slide(layout, tongue, :down) == left_piece(:tongue, 30, 32)
 }
 
+test "a piece that's already against a pinhole stays there, though there's room beyond it" {
+  var layout = perfect_layout(90, 40)
+  layout.paint(one_cell(41, 20), :hole)
+  tongue = left_piece(:tongue, 30, 20)
+  expect slide(layout, tongue, :right) == tongue
+}
+
 test "a hidden edge slides over a scar, and the face stops at it" {
   var layout = perfect_layout(90, 60)
   layout.paint(one_cell(60, 30), :scar)

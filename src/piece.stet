@@ -103,10 +103,16 @@ pub type Piece {
   claim @needs.value == needs_of(@part, @turn)
 
 pub fn Piece.new(part: Part, turn: Turn, x: Position, y: Position) -> Piece {
+  claim result.part == part and result.turn == turn and result.x == x and result.y == y
+
   Piece { part, turn, x, y, needs: Frozen.of(needs_of(part, turn)) }
 }
 
-pub fn Piece.moved_to(self, x: Position, y: Position) -> Piece { Piece { ..self, x, y } }
+pub fn Piece.moved_to(self, x: Position, y: Position) -> Piece {
+  claim result.part == @part and result.turn == @turn and result.x == x and result.y == y
+
+  Piece { ..self, x, y }
+}
 
 // The grade that the piece needs in this cell of the table, or none if it doesn't touch the cell.
 pub fn Piece.need_at(self, x: Int, y: Int) -> Grade? {
