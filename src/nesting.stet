@@ -114,11 +114,9 @@ pub fn slide(layout: Layout, piece: Piece, direction: Direction) -> Piece? {
 pub fn find_room(layout: Layout, piece: Piece) -> Piece? {
   remaining = offcut(layout)
   for degrees in 0..=180 by turn_step {
-    for turn in Set.of([(piece.turn + degrees) % 360, (piece.turn + 360 - degrees) % 360]) {
-      if leftmost_place(remaining, Piece.new(piece.part, turn, 0, 0)) is some(found) {
-        return found
-      }
-    }
+    turns = Set.of([(piece.turn + degrees) % 360, (piece.turn + 360 - degrees) % 360]).keys()
+    places = turns.filter_map(turn => leftmost_place(remaining, Piece.new(piece.part, turn, 0, 0)))
+    if places.min_by(place => place.x) is some(found) { return found }
   }
 
   none

@@ -45,6 +45,16 @@ test "a piece is turned only as far as it takes to find room" {
   expect find_room(layout, left_piece(:toe_cap, 30, 30))?.turn == 310
 }
 
+test "if turning either way finds room, the place that's further left is chosen" {
+  (left_axis, right_axis, turn): (u8, u8, Int) = each((60, 120, 340), (120, 60, 20))
+  var layout = perfect_layout(100, 50)
+  layout.paint(layout.hide.whole_table(), :stretch(right_axis))
+  layout.paint(grid.within(grid.points([(0, 0), (49, 0), (49, 49), (0, 49)])), :stretch(left_axis))
+  expect find_room(layout, left_piece(:toe_cap, 50, 25)) is some(found)
+    and found.turn == turn
+    and found.x < 25
+}
+
 test "the search finds what trying every place would" (flaws: [(u8, u8, Paint); 5]) {
   var layout = perfect_layout(40, 36)
   layout.place(left_piece(:tongue, 11, 6))
