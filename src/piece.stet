@@ -133,11 +133,31 @@ pub spec fn Piece.has_face_on(self, x: Int, y: Int) -> Bool {
 // The slope along which the piece wants the leather to stretch.
 pub fn Piece.stretch(self) -> hide.Axis { u8((shoe.pattern_stretch + @turn) % 180) }
 
+spec fn Piece.is_listed_in(self, cells: [(Point, Grade)], x: Int, y: Int) -> Bool {
+  need = @need_at(x, y) else return true
+  cells.has((Point { x, y }, need))
+}
+
 // Each cell that the piece covers, with the grade that it needs there.
 pub fn Piece.cells(self) -> List<(Point, Grade)> {
+  claim every (cell, need) in result { @need_at(cell.x, cell.y) == need }
+  claim every y: Int {
+    every x: Int { @is_listed_in(result, x, y) }
+  }
+
   var cells = List<(Point, Grade)>()
   for y in @y - reach..=@y + reach {
+    invariant every row in @y - reach..y {
+      every x: Int { @is_listed_in(cells, x, row) }
+    }
+
     for x in @x - reach..=@x + reach {
+      invariant every row in @y - reach..y {
+        every column: Int { @is_listed_in(cells, column, row) }
+      }
+
+      invariant every column in @x - reach..x { @is_listed_in(cells, column, y) }
+
       if @need_at(x, y) is some(need) { cells.push((Point { x, y }, need)) }
     }
   }
