@@ -121,7 +121,13 @@ pub fn Hide.whole_table(self) -> List<Span> {
   List.filled_by(@height, y => Span { y, first: 0, last: @width - 1 })
 }
 
+spec fn Hide.leather_cells_in_row(self, y: Int) -> Int {
+  range_list(0, @width).count(x => @is_on_table(x, y) and @at(x, y) is not none)
+}
+
 // In square millimeters. Scars count, and holes don't.
 pub fn Hide.area(self) -> Int {
+  claim result == 25 * range_list(0, @height).sum(y => @leather_cells_in_row(y))
+
   @rows.sum(row => row.value.count(cell => cell is not none)) * grid.cell_mm * grid.cell_mm
 }

@@ -19,6 +19,9 @@ pub type Foot = left | right
 pub const smallest_size = 35
 pub const largest_size = 46
 pub type ShoeSize = Int where smallest_size <= it <= largest_size
+pub const all_sizes: List<ShoeSize> = [35, 36, 37, 38, 39, 40, 41, 42, 43, 44, 45, 46]
+
+claim every size: ShoeSize { all_sizes.count(other => other == size) == 1 }
 
 // The size at which the patterns are drawn. EU sizes are proportional to length.
 pub const pattern_size = 40
@@ -99,7 +102,9 @@ pub fn Kind.pattern(self) -> Pattern {
   }
 }
 
+const pattern_areas: List<u32> = Kind.all.map(kind => u32(grid.area(kind.pattern().outline)))
+
 // In square millimeters, however the part is turned.
 pub fn Part.area(self) -> Int {
-  grid.area(@kind.pattern().outline) * @size * @size / (pattern_size * pattern_size)
+  Int(pattern_areas[Int(@kind)]) * @size * @size / (pattern_size * pattern_size)
 }

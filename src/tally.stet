@@ -1,7 +1,7 @@
 // What a layout yields: its complete pairs, what the next pair lacks, and the leather that's used.
 import ./layout { Layout }
 import ./piece { Piece }
-import ./shoe { Foot, Kind, Part, ShoeSize }
+import ./shoe { Foot, Kind, Part, ShoeSize, all_sizes }
 
 pub fn count_of(pieces: [Piece], part: Part) -> Size {
   claim result == placed(pieces, part.kind, part.foot, part.size)
@@ -20,6 +20,21 @@ spec fn can_make(pieces: [Piece], size: Int, pairs: Int) -> Bool {
   every kind: Kind {
     placed(pieces, kind, :left, size) >= pairs and placed(pieces, kind, :right, size) >= pairs
   }
+}
+
+// The most pairs that the pieces of this size can make.
+spec fn most_pairs(pieces: [Piece], size: Int) -> Int {
+  opaque
+
+  claim result >= 0
+  claim can_make(pieces, size, result) and not can_make(pieces, size, result + 1)
+
+  var fewest: Int = pieces.size
+  for kind in Kind.all {
+    fewest = min(fewest, min(placed(pieces, kind, :left, size), placed(pieces, kind, :right, size)))
+  }
+
+  fewest
 }
 
 // Those that are hardest to place come first.
@@ -43,6 +58,7 @@ pub fn holding_back(pieces: [Piece], size: ShoeSize) -> Part {
 
 pub fn pairs_of(pieces: [Piece], size: ShoeSize) -> Size {
   claim can_make(pieces, size, result) and not can_make(pieces, size, result + 1)
+  claim result == most_pairs(pieces, size)
 
   count_of(pieces, holding_back(pieces, size))
 }
@@ -73,14 +89,68 @@ pub data Tally {
   sizes: List<SizeTally>,
 }
 
+// The area of a left and a right of every part.
+spec fn pair_mm2(size: ShoeSize) -> Int {
+  opaque
+  Kind.all.sum(
+    kind => Part { kind, foot: :left, size }.area() + Part { kind, foot: :right, size }.area()
+  )
+}
+
+fn area_of_pair(size: ShoeSize) -> Int {
+  claim result == pair_mm2(size)
+
+  parts_of_pair(size).sum(part => part.area())
+}
+
+pub spec fn total_pairs(pieces: [Piece], sizes: [ShoeSize]) -> Int {
+  sizes.sum(size => most_pairs(pieces, size))
+}
+
+pub spec fn mm2_in_pairs(pieces: [Piece], sizes: [ShoeSize]) -> Int {
+  sizes.sum(size => most_pairs(pieces, size) * pair_mm2(size))
+}
+
+fn is_begun(pieces: [Piece], size: ShoeSize) -> Bool {
+  pieces.any(piece => piece.part.size == size)
+}
+
+fn tallies_by_size(pieces: [Piece]) -> List<SizeTally> {
+  claim result.sum(row => row.pairs) == total_pairs(pieces, all_sizes)
+  claim result.sum(row => row.pairs * pair_mm2(row.size)) == mm2_in_pairs(pieces, all_sizes)
+  claim result.map(row => row.size)
+    == all_sizes.filter(size => pieces.any(piece => piece.part.size == size))
+  claim every row in result {
+    row.pairs == most_pairs(pieces, row.size) and row.next_pair_needs == missing(pieces, row.size)
+  }
+
+  var rows = List<SizeTally>()
+  for done, size in all_sizes {
+    invariant rows.sum(row => row.pairs) == total_pairs(pieces, all_sizes[..done])
+    invariant rows.sum(row => row.pairs * pair_mm2(row.size))
+      == mm2_in_pairs(pieces, all_sizes[..done])
+
+    prove is_begun(pieces, size) or placed(pieces, :vamp, :left, size) == 0
+    prove is_begun(pieces, size) or most_pairs(pieces, size) == 0
+    if is_begun(pieces, size) { rows.push(tally_of_size(pieces, size)) }
+  }
+
+  rows
+}
+
 pub fn Tally.new(layout: Layout) -> Tally {
-  begun = Set.of(layout.pieces.map(piece => piece.part.size)).keys().sorted()
-  sizes = begun.map(size => tally_of_size(layout.pieces, size))
+  claim result.pairs == total_pairs(layout.pieces, all_sizes)
+  claim result.pairs_mm2 == mm2_in_pairs(layout.pieces, all_sizes)
+  claim result.pieces_mm2 == layout.pieces.sum(piece => piece.part.area())
+  claim result.hide_mm2 == layout.hide.area()
+  claim result.sizes == tallies_by_size(layout.pieces)
+
+  sizes = tallies_by_size(layout.pieces)
   Tally {
     pairs: sizes.sum(row => row.pairs),
     hide_mm2: layout.hide.area(),
     pieces_mm2: layout.pieces.sum(piece => piece.part.area()),
-    pairs_mm2: sizes.sum(row => row.pairs * parts_of_pair(row.size).sum(part => part.area())),
+    pairs_mm2: sizes.sum(row => row.pairs * area_of_pair(row.size)),
     sizes,
   }
 }

@@ -59,6 +59,18 @@ test "spare pieces use leather but add nothing to the yield" {
   expect tally.report().lines()[2].starts_with("Size 40: 1 pair. The next needs: left vamp, right")
 }
 
+test "the smallest and largest sizes add up, and a lone left shoe adds nothing" {
+  left_shoe = parts_of_pair(40).filter(part => part.foot is :left)
+  var layout = perfect_layout(400, 350)
+  for index, part in parts_of_pair(46) + left_shoe + parts_of_pair(35) + parts_of_pair(35) {
+    layout.place(Piece.new(part, 0, 25 + index % 8 * 50, 25 + index / 8 * 50))
+  }
+
+  tally = Tally.new(layout)
+  expect tally.sizes.map(row => (row.size, row.pairs)) == [(35, 2), (40, 0), (46, 1)]
+  expect tally.report().lines()[0] == "3 pairs from 350.0 dm²: yield 11.2%, used 13.2%"
+}
+
 test "an empty table yields nothing" {
   expect Tally.new(Layout.new(Hide.new(9, 9))).report()
     == "0 pairs from 0.0 dm²: yield 0.0%, used 0.0%"
