@@ -106,5 +106,7 @@ const pattern_areas: List<u32> = Kind.all.map(kind => u32(grid.area(kind.pattern
 
 // In square millimeters, however the part is turned.
 pub fn Part.area(self) -> Int {
+  claim result > 0
+
   Int(pattern_areas[Int(@kind)]) * @size * @size / (pattern_size * pattern_size)
 }

@@ -3,6 +3,8 @@ import ./layout { Layout }
 import ./piece { Piece }
 import ./shoe { Foot, Kind, Part, ShoeSize, all_sizes }
 
+part proofs/tally
+
 pub fn count_of(pieces: [Piece], part: Part) -> Size {
   claim result == placed(pieces, part.kind, part.foot, part.size)
 
@@ -145,6 +147,9 @@ pub fn Tally.new(layout: Layout) -> Tally {
   claim result.hide_mm2 == layout.hide.area()
   claim result.sizes == tallies_by_size(layout.pieces)
 
+  // A trainee is never credited with more leather than their pieces have.
+  claim 0 <= result.pairs_mm2 <= result.pieces_mm2 by { pairs_are_made_of_pieces(layout.pieces) }
+
   sizes = tallies_by_size(layout.pieces)
   Tally {
     pairs: sizes.sum(row => row.pairs),
@@ -155,8 +160,18 @@ pub fn Tally.new(layout: Layout) -> Tally {
   }
 }
 
+// Whether the text gives this share as a percentage, to the tenth that's at or just below it.
+pub spec fn shows_share(text: Str, part: Int, whole: Int) -> Bool {
+  if whole == 0 { return text == "0.0%" }
+  any tenths: Int {
+    text == "{tenths / 10}.{tenths % 10}%" and tenths * whole <= part * 1000 < (tenths + 1) * whole
+  }
+}
+
 // It's rounded down, so that a yield is never overstated.
 fn percent(part: Int, whole: Int) -> Text {
+  claim if part >= 0 and whole >= 0 { shows_share(result, part, whole) }
+
   tenths = if whole == 0 { 0 } else { part * 1000 / whole }
   "{tenths / 10}.{tenths % 10}%"
 }
@@ -166,6 +181,20 @@ pub fn Tally.yield_percent(self) -> Text { percent(@pairs_mm2, @hide_mm2) }
 
 // The share of the hide that's under any piece.
 pub fn Tally.used_percent(self) -> Text { percent(@pieces_mm2, @hide_mm2) }
+
+// The percentages that a trainee sees are true of the layout.
+pub proof fn percentages_are_true(layout: Layout) {
+  claim shows_share(
+    Tally.new(layout).yield_percent(),
+    mm2_in_pairs(layout.pieces, all_sizes),
+    layout.hide.area(),
+  )
+  claim shows_share(
+    Tally.new(layout).used_percent(),
+    layout.pieces.sum(piece => piece.part.area()),
+    layout.hide.area(),
+  )
+}
 
 pub fn square_decimeters(mm2: Int) -> Text { "{mm2 / 10_000}.{mm2 / 1000 % 10} dm²" }
 
