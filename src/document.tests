@@ -52,6 +52,32 @@ test "an edited file can't break a rule" {
   expect objection_to(two_tongues().replace(from, to)) == reason
 }
 
+// The round trip would still hold if writing and reading both changed, so this one is spelled out.
+test "a file from the first version still means the same" {
+  contents = [
+    `{"yield":"0.0%","tally":{"pairs":0,"hide_mm2":75,"pieces_mm2":0,"pairs_mm2":0,"sizes":[]},`,
+    `"pieces":[],"width":3,"rows":[`,
+    `[{"cells":1},{"cells":2,"leather":{"zone":"b","is_scarred":true,"stretch":135}}],`,
+    `[{"cells":1,"leather":{"zone":"c","is_scarred":false}},{"cells":2}]]}`,
+  ].join("")
+  hide = decode(contents).hide
+  scarred = Leather { zone: :b, is_scarred: true, stretch: 135 }
+  expect (hide.width, hide.height) == (3, 2)
+  expect [0, 1, 2].map(x => hide.at(x, 0)) == [none, scarred, scarred]
+  expect [0, 1, 2].map(x => hide.at(x, 1)) == [Leather { zone: :c, stretch: none }, none, none]
+  expect encode(decode(contents)) == contents + "\n"
+}
+
+test "a table with no rows, or too many, is refused" {
+  rows = each(0, 1001)
+  document = Document {
+    ..document_of(perfect_layout(1, 1)),
+    rows: List.filled(rows, [Run { cells: 1 }]),
+  }
+
+  expect objection_to(json.encode(document)) == "it has {rows} rows"
+}
+
 test "a damaged file is read or refused, and never panics" (position: u16, byte: u8?) {
   var contents = two_tongues().into_bytes()
   index = position % contents.size
