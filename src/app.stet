@@ -7,6 +7,7 @@ import ./layout { Layout }
 import ./nesting
 import ./picture { Look }
 import ./piece { Piece, Turn }
+import ./rules
 import ./shoe { Kind, Part, ShoeSize }
 import ./tally { Tally }
 
@@ -32,6 +33,7 @@ pub type App {
   pub readonly part: Part,
   pub readonly turn: Turn = 0,
 }
+  claim @history.layout().hide.is_on_table(@cursor.x, @cursor.y)
 
 // Work carries on in the size that was placed last.
 pub fn App.new(take layout: Layout, look: Look) -> App {
@@ -67,6 +69,10 @@ pub fn App.switch_mode(edit self) {
 pub fn App.undo(edit self) {
   @marker.is_brush_down = false
   placed = copy @layout().pieces
+  prove every piece in placed { @layout().hide.is_on_table(piece.x, piece.y) } by {
+    rules.middle_is_on_table(@layout().hide, piece)
+  }
+
   if not @history.undo() { return @warn("There's nothing to undo.") }
 
   // If that step had placed a piece, it comes back to the hand.

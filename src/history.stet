@@ -7,6 +7,16 @@ pub type History {
   future: List<Frozen<Layout>> = [],
   has_step_changed: Bool = false,
 }
+  // The table keeps the size that it was made with.
+  claim every version in @past { is_same_table(version.value, @current.value) }
+  claim every version in @future { is_same_table(version.value, @current.value) }
+
+pub spec fn is_same_table(a: Layout, b: Layout) -> Bool {
+  a.hide.width == b.hide.width and a.hide.height == b.hide.height
+}
+
+// From the first to the last, including those that have been undone.
+spec fn History.versions(self) -> [Frozen<Layout>] { @past + [@current] + @future.reversed() }
 
 pub fn History.new(take layout: Layout) -> History { History { current: Frozen.of(layout) } }
 
@@ -16,6 +26,18 @@ pub fn History.layout(self) -> read Layout { @current.value }
 pub fn History.begin_step(edit self) { @has_step_changed = false }
 
 pub fn History.change(edit self, take layout: Layout) {
+  proved require is_same_table(layout, @layout())
+
+  claim @layout() == layout
+
+  // The first change of each step adds a version to go back to, and none is ever lost.
+  claim @past
+    == if old @has_step_changed or layout == old @current.value {
+      old @past
+    } else {
+      old @past + [old @current]
+    }
+
   if layout == @current.value { return }
   if not @has_step_changed { @past.push(@current) }
   (@current, @future, @has_step_changed) = (Frozen.of(layout), [], true)
@@ -23,6 +45,9 @@ pub fn History.change(edit self, take layout: Layout) {
 
 // Returns false if there's nothing to undo.
 pub fn History.undo(edit self) -> Bool {
+  claim result == (old @past.size > 0) and @past.size == old @past.size - Int(result)
+  claim @versions() == old @versions()
+
   earlier = @past.pop() else return false
   @future.push(replace(edit @current, earlier))
   @begin_step()
@@ -31,6 +56,9 @@ pub fn History.undo(edit self) -> Bool {
 
 // Returns false if there's nothing to redo.
 pub fn History.redo(edit self) -> Bool {
+  claim result == (old @future.size > 0) and @past.size == old @past.size + Int(result)
+  claim @versions() == old @versions()
+
   later = @future.pop() else return false
   @past.push(replace(edit @current, later))
   @begin_step()

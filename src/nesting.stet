@@ -72,6 +72,8 @@ fn slide_until_stopped(layout: Layout, piece: Piece, direction: Direction) -> Pi
 // A piece that fits goes on until it touches something. One that doesn't fit stops as soon as it
 // does, beside whatever it was on. It's none if there's no such place in that direction.
 pub fn slide(layout: Layout, piece: Piece, direction: Direction) -> Piece? {
+  proved require layout.hide.is_on_table(piece.x, piece.y)
+
   claim if result is some(stopped) {
     went_straight(piece, direction, stopped) and rules.fits(layout.hide, layout.pieces, stopped)
   }
@@ -90,7 +92,7 @@ pub fn slide(layout: Layout, piece: Piece, direction: Direction) -> Piece? {
     every cells in 0..distance(piece, stopped) { not fits_after(layout, piece, direction, cells) }
   }
 
-  claim if result is none and layout.hide.is_on_table(piece.x, piece.y) {
+  claim if result is none {
     every cells: Size { not fits_after(layout, piece, direction, cells) }
   }
 

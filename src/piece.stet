@@ -92,13 +92,14 @@ fn mark(edit needs: List<Grade?>, spans: [Span], grade: Grade) {
   }
 }
 
+// A piece covers its own middle, so that the cursor can reach any place where it fits.
 pub type Piece {
   pub readonly part: Part,
   pub readonly turn: Turn,
   pub readonly x: Position,
   pub readonly y: Position,
   needs: Frozen<List<Grade?>>,
-} where needs.value.size == side * side
+} where needs.value.size == side * side and needs.value[reach * side + reach] is not none
   // The cells that the rules look at are always those of this part, at this turn.
   claim @needs.value == needs_of(@part, @turn)
 

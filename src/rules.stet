@@ -75,3 +75,9 @@ pub spec fn are_apart(a: Piece, b: Piece) -> Bool {
 pub spec fn fits(hide: Hide, placed: [Piece], piece: Piece) -> Bool {
   suits(hide, piece) and every other in placed { are_apart(other, piece) }
 }
+
+pub proof fn middle_is_on_table(hide: Hide, piece: Piece) {
+  claim if suits(hide, piece) { hide.is_on_table(piece.x, piece.y) }
+
+  prove if suits(hide, piece) { suits_cell(hide, piece, piece.x, piece.y) }
+}
