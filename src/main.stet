@@ -16,6 +16,9 @@ import ./storage { Storage }
 import ./tally { Tally }
 import ./view
 
+// A file is only ever replaced by `Storage.save`, which first looks at what it holds.
+claim never uses files except [files.read, io.save_new, Storage.save]
+
 type Centimeters = Int where 1 <= it <= hide.max_extent / grid.cells_per_cm
 
 // This is room for a side of cowhide.

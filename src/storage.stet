@@ -26,6 +26,9 @@ pub fn open(path: Path) -> (Storage, Layout?) {
 
 // Saves the layout if it has changed, unless that would replace somebody else's work.
 pub fn Storage.save(edit self, path: Path, layout: Layout) {
+  claim never uses files except [io.update]
+  claim before io.update(target, _, _, _) { target == path }
+
   if @saved is some(saved) and saved.value == layout { return }
 
   contents = document.encode(layout).into_bytes()

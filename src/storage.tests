@@ -89,6 +89,44 @@ test "two trainees who quit at once on one file both keep their work" with scena
   })
 }
 
+test "two trainers who start the same new file at once both keep their hides" with scenarios {
+  with_hide(() => {
+    first = start_command("new.json --width 10", has_terminal: true)
+    second = start_command("new.json --width 20", has_terminal: true)
+    expect shows(first, "q quit") and shows(second, "q quit")
+    expect Set.of([finish(first, "q"), finish(second, "q")]) == Set.of([some(0), some(1)])
+    widths = ["new.json", "rescued-1.json"].map(name => layout_in(name).hide.width)
+    expect widths.sorted() == [20, 40]
+  })
+}
+
+test "work that somebody else saves is kept, even just after one of our saves failed"
+    with scenarios {
+  fault: scenarios.DiskFault = each(:ok, :full, :error_after(1))
+  with_hide(() => {
+    app = start()
+    set_disk_fault(fault)
+    app.type_text("5f\r")
+    wait(1500ms)
+    set_disk_fault(:ok)
+
+    theirs = document.encode(perfect_layout(50, 50))
+    write_file("hide.json", theirs)
+    app.type_text("6f\r")
+    expect shows(app, "Not saved: somebody else has changed the file")
+    expect finish(app, "q") == 1 and read_file("hide.json") == theirs
+    expect parts_in("rescued-1.json") == ["left heel", "left tongue"]
+  })
+}
+
+test "a file that can't be read isn't taken for a new one" with scenarios {
+  with_hide(() => {
+    write_file("hides/notes.txt", "buy thread")
+    outcome = run_command("hides")
+    expect outcome.exit_code == 1 and outcome.stderr.contains("can't read")
+  })
+}
+
 test "somebody who only looks doesn't undo another's work" with scenarios {
   with_hide(() => {
     (trainer, trainee) = (start(), start())

@@ -26,6 +26,13 @@ test "with nothing placed, the hardest part is named" {
   expect missing([], 38).size == 12
 }
 
+test "missing pieces are named in the order of README.md's table, left before right" {
+  var parts = List<Part>()
+  for _ in 0..12 { parts.push(holding_back(pieces_of(parts), 40)) }
+  kinds = ["vamp", "toe cap", "outer quarter", "inner quarter", "heel", "tongue"]
+  expect parts.map(part => part.title()) == kinds.flat_map(kind => ["left {kind}", "right {kind}"])
+}
+
 // Takes one shoe's parts from the heap, as a stitcher would. Returns false if any isn't there.
 fn take_shoe(edit heap: List<Part>, foot: Foot) -> Bool {
   for kind in Kind.all {

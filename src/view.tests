@@ -29,6 +29,26 @@ test "a trainee slides a piece into a corner, and nestles another against it" {
   expect user.app.layout().pieces == [left_piece(:tongue, 11, 6), left_piece(:tongue, 33, 6)]
 }
 
+test "each sliding key goes its own way" {
+  (keys, x, y) = each(
+    (["W", "\x1b[1;2A"], 30, 6),
+    (["A", shift_left], 11, 20),
+    (["S", "\x1b[1;2B"], 30, 32),
+    (["D", "\x1b[1;2C"], 49, 20),
+  )
+
+  for key in keys {
+    var user = User.new(perfect_layout(60, 40))
+    _ = user.press("6{key}")
+    expect user.app.in_hand() == left_piece(:tongue, x, y)
+  }
+}
+
+test "the title bar tells the yield from the leather that's used" {
+  var user = User.new(perfect_layout(160, 100))
+  expect user.press("f\r".repeat(13)).contains("1 pair   yield 34.6%   used 39.9% of 40.0 dm²")
+}
+
 test "a piece that's turned too far is refused until it's turned back" {
   var user = User.new(perfect_layout(60, 60))
   expect user.press("2r\r").contains("Refused: it's 15° off the stretch, and may be 10°.")
