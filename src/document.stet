@@ -1,7 +1,7 @@
 // A layout as JSON, with its yield.
 import json { Json }
 import ./grid { Span }
-import ./hide { Extent, Hide, Leather, max_extent, same_cells_make_same_hide }
+import ./hide { Extent, Hide, Leather, max_extent }
 import ./layout { Layout, Refusal }
 import ./piece { Piece, Position, Turn }
 import ./shoe { Part }
@@ -164,7 +164,6 @@ fn hide_in(document: Document) -> Hide {
   var hide = Hide.new(document.width, height)
   for y, runs in document.rows {
     invariant document.is_read_up_to(hide, y, [])
-    invariant every row in 0..y { width_of(document.rows[row]) == document.width }
 
     if runs.sum(run => run.cells) != document.width {
       fail Invalid { reason: "row {y + 1} isn't as wide as the table" }
@@ -193,24 +192,10 @@ fn layout_in(document: Document) -> Layout {
   }
 
   var layout = Layout.new(hide_in(document))
-  prove every original: Layout {
-    if document.describes(original) { layout.hide == original.hide }
-  } by {
-    same_cells_make_same_hide(layout.hide, original.hide)
-  }
-
   for index, saved in document.pieces {
-    invariant document.describes_hide(layout.hide)
-    invariant describes_pieces(document.pieces[..index], layout.pieces)
     invariant every original: Layout {
       if document.describes(original) {
         layout.hide == original.hide and layout.pieces == original.pieces[..index]
-      }
-    }
-
-    prove every original: Layout {
-      if document.describes(original) {
-        original.pieces[index] == Piece.new(saved.part, saved.turn, saved.x, saved.y)
       }
     }
 

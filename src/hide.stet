@@ -88,21 +88,6 @@ pub fn Hide.at(self, x: Int, y: Int) -> Leather? {
   if 0 <= y < @rows.size and 0 <= x < @rows[y].value.size { @rows[y].value[x] } else { none }
 }
 
-pub proof fn same_cells_make_same_hide(a: Hide, b: Hide) {
-  require a.width == b.width and a.height == b.height
-  require every y in 0..a.height {
-    every x in 0..a.width { a.at(x, y) == b.at(x, y) }
-  }
-
-  claim a == b
-
-  prove every y in 0..a.height { a.rows[y].value == b.rows[y].value } by {
-    prove every x in 0..a.width { a.rows[y].value[x] == b.rows[y].value[x] } by {
-      prove a.at(x, y) == b.at(x, y)
-    }
-  }
-}
-
 // Whether this is `before` with the spans' cells painted, and with every other cell as it was.
 pub spec fn Hide.is_painted_from(self, before: Hide, spans: [Span], paint: Paint) -> Bool {
   @width == before.width and @height == before.height and every y: Int {

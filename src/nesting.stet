@@ -56,13 +56,6 @@ fn slide_until_stopped(layout: Layout, piece: Piece, direction: Direction) -> Pi
 
   var slid = piece
   while step(layout.hide, slid, direction) is some(next) and layout.refusal(next) is none {
-    invariant went_straight(piece, direction, slid)
-    invariant rules.fits(layout.hide, layout.pieces, slid)
-    invariant every cells in 1..=distance(piece, slid) {
-      fits_after(layout, piece, direction, cells)
-    }
-
-    prove next == piece.moved_to(next.x, next.y)
     slid = next
   }
 
@@ -105,7 +98,6 @@ pub fn slide(layout: Layout, piece: Piece, direction: Direction) -> Piece? {
       not fits_after(layout, piece, direction, cells)
     }
 
-    prove slid == piece.moved_to(slid.x, slid.y)
     slid = try step(layout.hide, slid, direction)
   }
 
@@ -143,10 +135,6 @@ pub fn find_room(layout: Layout, piece: Piece) -> Piece? {
 
   remaining = offcut(layout)
   for degrees in 0..=180 by turn_step {
-    invariant every other: Piece {
-      if is_room_for(layout, piece, other) { turning(piece, other) >= degrees }
-    }
-
     if place_turned_by(remaining, piece, degrees) is some(found) { return found }
   }
 
@@ -218,6 +206,7 @@ spec fn suits_at(hide: Hide, piece: Piece, x: Int, y: Int) -> Bool {
   hide.is_on_table(x, y) and rules.suits(hide, piece.moved_to(x, y))
 }
 
+// Looking at the template's cells, shifted to a place, is as good as moving it there.
 proof fn cells_decide(hide: Hide, template: Piece, x: Int, y: Int) {
   require template.x == 0 and template.y == 0 and hide.is_on_table(x, y)
   claim suits_at(hide, template, x, y) == every dy in -reach..=reach {
@@ -226,11 +215,6 @@ proof fn cells_decide(hide: Hide, template: Piece, x: Int, y: Int) {
         cell_refusal(hide.at(x + dx, y + dy), need, template) is none
       }
     }
-  }
-
-  moved = template.moved_to(x, y)
-  prove every dy in -reach..=reach {
-    every dx in -reach..=reach { moved.need_at(x + dx, y + dy) == template.need_at(dx, dy) }
   }
 }
 
@@ -252,8 +236,6 @@ fn leftmost_place(hide: Hide, template: Piece) -> Piece? {
     if is_place_for(hide, template.part, other) and other.turn == template.turn {
       suits_at(hide, template, other.x, other.y)
     }
-  } by {
-    prove other == template.moved_to(other.x, other.y)
   }
 
   // The cell that ruled out one place usually rules out the one below it too, so it's tried first.

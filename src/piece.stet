@@ -148,10 +148,6 @@ pub fn Piece.cells(self) -> List<(Point, Grade)> {
 
   var cells = List<(Point, Grade)>()
   for y in @y - reach..=@y + reach {
-    invariant every row in @y - reach..y {
-      every x: Int { @is_listed_in(cells, x, row) }
-    }
-
     for x in @x - reach..=@x + reach {
       invariant every row in @y - reach..y {
         every column: Int { @is_listed_in(cells, column, row) }

@@ -102,7 +102,7 @@ spec fn pair_mm2(size: ShoeSize) -> Int {
 fn area_of_pair(size: ShoeSize) -> Int {
   claim result == pair_mm2(size)
 
-  parts_of_pair(size).sum(part => part.area())
+  Kind.all.sum(kind => Foot.all.sum(foot => Part { kind, foot, size }.area()))
 }
 
 pub spec fn total_pairs(pieces: [Piece], sizes: [ShoeSize]) -> Int {
