@@ -6,6 +6,8 @@ import ./piece { Piece, reach }
 import ./rules
 import ./shoe { Part }
 
+part search
+
 // The finest turn that a key makes, in degrees.
 pub const turn_step = 5
 
@@ -102,167 +104,4 @@ pub fn slide(layout: Layout, piece: Piece, direction: Direction) -> Piece? {
   }
 
   slid
-}
-
-// How many degrees one is turned from the other, going the shorter way around.
-spec fn turning(a: Piece, b: Piece) -> Int {
-  apart = (a.turn - b.turn).abs()
-  min(apart, 360 - apart)
-}
-
-// Whether the keys could move and turn the piece to lie as `other` does, and it would fit there.
-spec fn is_room_for(layout: Layout, piece: Piece, other: Piece) -> Bool {
-  other.part == piece.part
-    and turning(piece, other) % 5 == 0
-    and layout.hide.is_on_table(other.x, other.y)
-    and rules.fits(layout.hide, layout.pieces, other)
-}
-
-// The leftmost place where the piece fits, turning it no more than it has to. It's none only if
-// the piece fits nowhere, however the keys turn it.
-pub fn find_room(layout: Layout, piece: Piece) -> Piece? {
-  claim if result is some(found) { is_room_for(layout, piece, found) }
-
-  // If there's room, it's found, and no other place takes less turning, or as much and is further
-  // left.
-  claim every other: Piece {
-    if is_room_for(layout, piece, other) {
-      result is some(found)
-        and turning(piece, found) <= turning(piece, other)
-        and (turning(piece, found) < turning(piece, other) or found.x <= other.x)
-    }
-  }
-
-  remaining = offcut(layout)
-  for degrees in 0..=180 by turn_step {
-    if place_turned_by(remaining, piece, degrees) is some(found) { return found }
-  }
-
-  none
-}
-
-// The leftmost place for the piece once it's turned so far, in either direction.
-fn place_turned_by(hide: Hide, piece: Piece, degrees: Int) -> Piece? {
-  proved require 0 <= degrees <= 180
-
-  claim if result is some(found) {
-    is_place_for(hide, piece.part, found) and turning(piece, found) == degrees
-  }
-
-  claim every other: Piece {
-    if is_place_for(hide, piece.part, other) and turning(piece, other) == degrees {
-      result is some(found) and found.x <= other.x
-    }
-  }
-
-  (forward, back) = ((piece.turn + degrees) % 360, (piece.turn + 360 - degrees) % 360)
-  counterclockwise = leftmost_place(hide, Piece.new(piece.part, forward, 0, 0))
-  if back == forward { return counterclockwise }
-
-  clockwise = leftmost_place(hide, Piece.new(piece.part, back, 0, 0)) else return counterclockwise
-  if counterclockwise is some(place) and place.x <= clockwise.x { place } else { clockwise }
-}
-
-spec fn is_place_for(hide: Hide, part: Part, place: Piece) -> Bool {
-  place.part == part and hide.is_on_table(place.x, place.y) and rules.suits(hide, place)
-}
-
-spec fn is_cut_from(rest: Hide, whole: Hide, pieces: [Piece]) -> Bool {
-  every y: Int {
-    every x: Int {
-      if any piece in pieces { piece.covers(x, y) } {
-        rest.at(x, y) is none
-      } else {
-        rest.at(x, y) == whole.at(x, y)
-      }
-    }
-  }
-}
-
-// What's left of the hide once the placed pieces are cut out.
-fn offcut(layout: Layout) -> Hide {
-  claim result.width == layout.hide.width and result.height == layout.hide.height
-  claim every piece: Piece {
-    rules.suits(result, piece) == rules.fits(layout.hide, layout.pieces, piece)
-  }
-
-  var hide = layout.hide
-  for done, piece in layout.pieces {
-    invariant is_cut_from(hide, layout.hide, layout.pieces[..done])
-
-    cut = piece.cells().map(((cell, _)) => Span { y: cell.y, first: cell.x, last: cell.x })
-    prove every y: Int {
-      every x: Int { grid.includes(cut, x, y) == piece.covers(x, y) }
-    }
-
-    hide.paint(cut, :hole)
-  }
-
-  hide
-}
-
-spec fn suits_at(hide: Hide, piece: Piece, x: Int, y: Int) -> Bool {
-  opaque
-  hide.is_on_table(x, y) and rules.suits(hide, piece.moved_to(x, y))
-}
-
-// Looking at the template's cells, shifted to a place, is as good as moving it there.
-proof fn cells_decide(hide: Hide, template: Piece, x: Int, y: Int) {
-  require template.x == 0 and template.y == 0 and hide.is_on_table(x, y)
-  claim suits_at(hide, template, x, y) == every dy in -reach..=reach {
-    every dx in -reach..=reach {
-      if template.need_at(dx, dy) is some(need) {
-        cell_refusal(hide.at(x + dx, y + dy), need, template) is none
-      }
-    }
-  }
-}
-
-// `template` is at (0, 0), so its cells are offsets from its middle.
-fn leftmost_place(hide: Hide, template: Piece) -> Piece? {
-  proved require template.x == 0 and template.y == 0
-
-  claim if result is some(found) {
-    is_place_for(hide, template.part, found) and found.turn == template.turn
-  }
-
-  claim every other: Piece {
-    if is_place_for(hide, template.part, other) and other.turn == template.turn {
-      result is some(found) and found.x <= other.x
-    }
-  }
-
-  prove every other: Piece {
-    if is_place_for(hide, template.part, other) and other.turn == template.turn {
-      suits_at(hide, template, other.x, other.y)
-    }
-  }
-
-  // The cell that ruled out one place usually rules out the one below it too, so it's tried first.
-  // The lowest such cell does so for longest.
-  lowest_first = template.cells().reversed()
-  var obstacle = Point { x: 0, y: 0 }
-  for x in 0..hide.width {
-    invariant every column in 0..x {
-      every row in 0..hide.height { not suits_at(hide, template, column, row) }
-    }
-
-    for y in 0..hide.height {
-      invariant every row in 0..y { not suits_at(hide, template, x, row) }
-
-      proof cells_decide(hide, template, x, y)
-      if template.need_at(obstacle.x - x, obstacle.y - y) is some(need)
-          and cell_refusal(hide.at(obstacle.x, obstacle.y), need, template) is not none {
-        continue
-      }
-
-      (blocked, _) = lowest_first.first_where(((offset, need)) => {
-        cell_refusal(hide.at(x + offset.x, y + offset.y), need, template) is not none
-      }) else return template.moved_to(x, y)
-
-      obstacle = Point { x: x + blocked.x, y: y + blocked.y }
-    }
-  }
-
-  none
 }
