@@ -1,7 +1,7 @@
 # Notes
 
 ## Open questions
-- **Which shoe?** SPEC.md gives no patterns. One cap-toe derby is built in, in EU sizes 35 to 46. Its shapes, grades and stretch tolerances are guesses, which the factory should check. Changing them in src/shoe.stet can make a saved layout break a rule, and then it won't open.
+- **Which shoe?** SPEC.md gives no patterns. One cap-toe derby is built in, in EU sizes 35 to 46. Its shapes, grades and stretch tolerances are guesses, which the factory should check. Changing them in src/shoe.stet can make a saved layout break a rule, and then it won't open. The claims keep their own copy of the grades and tolerances in src/rules.stet, and test/patterns.stet has a fingerprint of the shapes, so a change has to be made there too.
 - **Is a scar a blemish that a hidden edge may take?** Here it is. Damage that no part may take is painted as a hole.
 - **What if a piece lies across two areas that stretch differently?** It has to be within its tolerance of both. Leather whose stretch isn't marked takes no piece.
 - **Should the screen be in Vietnamese?** It's in English, as SPEC.md is.
@@ -22,9 +22,9 @@
 - Newly traced leather is grade C. Painting a zone doesn't erase a scar.
 - A piece that doesn't fit slides to the first place in that direction where it does.
 - If the next pair lacks several pieces, the one that's named is the first in README.md's table, left before right. It's for the size that's in hand.
-- `f` finds the leftmost place with the least turning, in steps of 5°. It doesn't try to save good leather, which is the trainee's job.
+- `f` finds the leftmost place with the least turning, in steps of 5°, and turns counterclockwise if both ways are as good. It doesn't try to save good leather, which is the trainee's job.
 - The table is at most 5 m each way, and keeps the size that it was made with.
 - Undo goes back as far as when the file was opened.
 - A terminal with fewer than 256 colors, or with NO_COLOR set, starts with letters in place of colors.
 - A file that's damaged, or whose pieces break a rule, isn't opened or changed. The options that start a new file refuse one that exists.
-- If the file can't be saved, or somebody else has changed it, the screen says so. If that's still so at the end, the layout goes to rescued-N.json in the working folder, or failing that to standard output, and the exit code is 1.
+- If a change can't be saved, because of the disk or because somebody else has changed the file, the screen says so. If that's still so at the end, the layout goes to rescued-N.json in the working folder, or failing that to standard output, and the exit code is 1.

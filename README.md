@@ -30,12 +30,35 @@ A pair is a left and a right of each of these parts, in one EU size from 35 to 4
 *Yield* is the share of the hide that's in complete pairs. *Used* counts the spare pieces too.
 
 ## What's proved
-The hide is a grid of 5 mm cells, and these hold cell by cell for every layout, even one that has been repainted, undone or read from an edited file.
-- Pieces never overlap.
-- All of each piece lies on leather of the grade that it needs or better, and within its tolerance of that leather's stretch.
-- A piece is refused only if it breaks one of those rules. Repainting lifts just the pieces that then would.
-- The pairs in a size are exactly as many as its left and right pieces can make, and the piece that's named as holding back the next is one that it lacks.
-- A slide that's accepted ends at a place where the piece fits. If it fitted at the start, it couldn't go one cell further.
+The hide is a grid of 5 mm cells, and these hold cell by cell for every layout, even one that has been repainted, undone or read from an edited file. None of them says that the program can't crash.
 
-## What's only tested
-Which cells a turned pattern touches, and the grade that it needs in each. Tracing and painting. That a slide goes straight and jumps over nothing, and the search for room. Areas, the yield and the total of pairs over all sizes. Undo, the keys and the screen. Saving and opening, including power cuts, a failing disk and two people on one file.
+**Placing**
+- Pieces never overlap.
+- Each piece's face lies on the grade in the table above or better, and its hidden edge lies on leather. All of it is within the table's tolerance of that leather's stretch.
+- A piece is refused only if it breaks one of those rules. Repainting lifts just the pieces that then would.
+- Lifting takes the piece that's on the chosen cell, and changes nothing else in the layout.
+
+**Sliding and looking for room**
+- A slide goes straight, and ends where the piece fits. A piece that fitted at the start jumps over nothing, and couldn't go one cell further. One that didn't stops at the first place where it does, and is refused only if there's none.
+- The search finds no room only if the piece fits nowhere, however it's turned in steps of 5°. Otherwise it finds the leftmost place with the least turning.
+
+**Painting**
+- Paint changes the cells that it's given and no others, and only the mark that it's for. So a zone keeps a scar, only tracing makes leather, and only a hole takes it away.
+
+**Counting**
+- The pairs in a size are exactly as many as its left and right pieces can make, and the total is their sum over all sizes. The piece that's named as holding back the next pair is one that it lacks.
+- The yield is the area of the parts in complete pairs over the hide's area, rounded down to 0.1%. *Used* is the same for all the pieces, and is never less than the yield.
+
+**Keeping the work**
+- The text that a layout is saved as has that yield in it, and reads back as exactly the same layout.
+- Undo and redo each move by one version, and lose none.
+
+## Where the proofs stop
+These are only tested.
+- **Which cells a turned pattern's outline and face touch.** test/patterns.stet compares all 51,840 possible pieces with their true shapes. None misses a cell that it reaches into, or takes one that it stays clear of, to within 0.02 mm.
+- **Each part's own area,** and that *used* can't pass 100%.
+- **Which cells the trainer's outline or brush gives to the paint.**
+- **The keys and the screen:** which action a key calls, what counts as one step for undo, and that the screen and the report show the proved numbers.
+- **Getting the text to and from the disk,** including power cuts, a failing disk and two people on one file. The compiler checks that just one function can replace a file.
+
+That a piece is at most 61 cells across, and covers its own middle, is checked at run time whenever one is made.

@@ -30,7 +30,7 @@ pub fn History.change(edit self, take layout: Layout) {
 
   claim @layout() == layout
 
-  // The first change of each step adds a version to go back to, and none is ever lost.
+  // The first change of each step adds a version to go back to, and no earlier one is lost.
   claim @past
     == if old @has_step_changed or layout == old @current.value {
       old @past
