@@ -119,6 +119,30 @@ test "work that somebody else saves is kept, even just after one of our saves fa
   })
 }
 
+test "work isn't lost if its file is replaced after the last change" with scenarios {
+  with_hide(() => {
+    app = start()
+    app.type_text("\r")
+    wait(1500ms)
+
+    theirs = document.encode(perfect_layout(50, 50))
+    write_file("hide.json", theirs)
+    expect finish(app, "q") == 1 and read_file("hide.json") == theirs
+    expect parts_in("rescued-1.json") == ["left vamp"]
+  })
+}
+
+test "work isn't lost if its file is deleted after the last change" with scenarios {
+  with_hide(() => {
+    app = start()
+    app.type_text("\r")
+    wait(1500ms)
+    scenarios.remove_file("hide.json")
+    expect finish(app, "q") == 0 and read_file("hide.json") is not none
+    expect parts_in("hide.json") == ["left vamp"]
+  })
+}
+
 test "a file that can't be read isn't taken for a new one" with scenarios {
   with_hide(() => {
     write_file("hides/notes.txt", "buy thread")
