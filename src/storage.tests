@@ -1,4 +1,5 @@
-// These tests run the real program on a simulated machine.
+// These tests use a simulated machine, and most of them run the real program on it.
+import system { FakeDisk }
 import extra/tui
 import server/scenarios {
   HostProcess, becomes_true, power_loss, read_file, run_command, set_disk_fault, start_command,
@@ -224,4 +225,45 @@ test "a wrong command line changes no file" with scenarios {
     expect outcome.exit_code == exit_code and outcome.stderr.contains(message)
     expect read_file("hide.json") == before and read_file("new.json") is none
   })
+}
+
+type Happening = we_change | we_undo | we_save | they_write | they_delete | disk_fills | disk_clears
+
+test "whatever befalls the file, a save that succeeds leaves our work there, and none destroys theirs" (
+  happenings: List<Happening>,
+) with Fs, Disk, FileInfo, FileControl = FakeDisk.new() {
+  run_as_written()  // The disk's faults are among the happenings.
+
+  // Our versions are one cell high and theirs are two, and each change makes ours wider.
+  original = perfect_layout(1, 1)
+  Fs.files["hide.json"] = document.encode(original).into_bytes()
+  var storage = open("hide.json").0, width = 1, has_worked = false
+  var theirs: List<u8>? = none
+  for happening in happenings.first_items(30) {
+    match happening {
+      :we_change => width += 1
+      :we_undo => width = max(width - 1, 1)
+      :they_write => {
+        contents = document.encode(perfect_layout(width, 2)).into_bytes()
+        (Fs.files["hide.json"], theirs) = (contents, contents)
+      }
+      :they_delete => {
+        _ = Fs.files.swap_remove("hide.json")
+        theirs = none
+      }
+      :disk_fills => Fs.free_bytes = 0
+      :disk_clears => Fs.free_bytes = 1_000_000
+      :we_save => {
+        layout = perfect_layout(width, 1)
+        has_worked = has_worked or layout != original
+        var is_saved = true
+        storage.save("hide.json", layout) catch _ { is_saved = false }
+
+        held = Fs.files.get("hide.json")
+        if is_saved and has_worked { expect held == document.encode(layout).into_bytes() }
+        if theirs is not none { expect held == theirs }
+        if not has_worked or (theirs is none and Fs.free_bytes > 0) { expect is_saved }
+      }
+    }
+  }
 }
