@@ -27,4 +27,5 @@
 - Undo goes back as far as when the file was opened.
 - A terminal with fewer than 256 colors, or with NO_COLOR set, starts with letters in place of colors.
 - A file that's damaged, or whose pieces break a rule, isn't opened or changed. The options that start a new file refuse one that exists.
-- If a change can't be saved, because of the disk or because somebody else has changed the file, the screen says so. If that's still so at the end, the layout goes to rescued-N.json in the working folder, or failing that to standard output, and the exit code is 1.
+- Once a run has changed the layout, it keeps checking that the file holds it, and writes the file again if it's deleted. A run that only looks never writes.
+- If the layout can't be saved, because of the disk or because somebody else has changed the file, the screen says so. If that's still so at the end, the layout goes to rescued-N.json in the working folder, or failing that to standard output, and the exit code is 1.

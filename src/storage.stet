@@ -9,6 +9,8 @@ pub type Storage {
   // What the file may hold if nobody else has written it. A save that fails may still have taken
   // effect, so after one there are two possibilities.
   expected: List<List<u8>> = [],
+  // Until this run has something to save, it has nothing to lose if the file changes.
+  has_work: Bool = false,
 }
 
 pub data ChangedElsewhere {}
@@ -24,15 +26,23 @@ pub fn open(path: Path) -> (Storage, Layout?) {
   (Storage { saved: Frozen.of(layout), expected: [contents] }, layout)
 }
 
-// Saves the layout if it has changed, unless that would replace somebody else's work.
+// If the file can't be read, saving it again will say why.
+fn Storage.is_still_in(self, path: Path) -> Bool {
+  held = io.read(path) catch _ { return false }
+  @expected.has(held)
+}
+
+// Saves the layout if it has changed or the file has lost it, unless that would replace somebody
+// else's work.
 pub fn Storage.save(edit self, path: Path, layout: Layout) {
-  claim never uses files except [io.update]
+  claim never uses files except [files.read, io.update]
   claim before io.update(target, _, _, _) { target == path }
 
-  if @saved is some(saved) and saved.value == layout { return }
+  is_unchanged = @saved is some(saved) and saved.value == layout
+  if is_unchanged and (not @has_work or @is_still_in(path)) { return }
 
   contents = document.encode(layout).into_bytes()
-  @saved = none
+  (@saved, @has_work) = (none, true)
   io.update(path, wait: 2s, found => {
     if found is some(held) {
       if not @expected.any(ours => ours == held) { fail ChangedElsewhere {} }
