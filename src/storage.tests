@@ -58,6 +58,17 @@ test "the work is saved however the program ends" with scenarios {
   })
 }
 
+test "closing the window just after quitting doesn't lose the last change" with scenarios {
+  with_hide(() => {
+    app = start()
+    set_disk_fault(:slow(200ms))
+    app.type_text("\rq")
+    wait(100ms)
+    app.signal(:hup)
+    expect app.wait_for_exit(10s) is not none and parts_in("hide.json") == ["left vamp"]
+  })
+}
+
 test "a change survives a power cut a moment later" with scenarios {
   with_hide(() => {
     start().type_text("\r?")
