@@ -1,5 +1,6 @@
 // These tests use a simulated machine, and most of them run the real program on it.
 import system { FakeDisk }
+import unix
 import extra/tui
 import server/scenarios {
   HostProcess, becomes_true, power_loss, read_file, run_command, set_disk_fault, start_command,
@@ -66,6 +67,26 @@ test "closing the window just after quitting doesn't lose the last change" with 
     wait(100ms)
     app.signal(:hup)
     expect app.wait_for_exit(10s) is not none and parts_in("hide.json") == ["left vamp"]
+  })
+}
+
+// SIGINT after another signal is left out, since that's how a user insists on stopping at once.
+test "no signal loses the work, whenever it comes as the program ends" (percent_of_sync: u8)
+    with scenarios {
+  (ending, signal): (Str, unix.SignalKind) =
+    each(("q", :hup), ("q", :term), ("\x03", :int), ("\x03", :quit), ("hup", :hup), ("hup", :term))
+  (sync_time, is_file_taken) = (each(200ms, 3s), each(false, true))
+  with_hide(() => {
+    app = start()
+    if is_file_taken { write_file("hide.json", "taken") }
+    app.type_text("\r")
+    wait(50ms)
+    set_disk_fault(:slow(sync_time))
+    if ending == "hup" { app.signal(:hup) } else { app.type_text(ending) }
+    wait(sync_time * percent_of_sync / 100)
+    app.signal(signal)
+    expect app.wait_for_exit(60s) is not none
+    expect parts_in(if is_file_taken { "rescued-1.json" } else { "hide.json" }) == ["left vamp"]
   })
 }
 
