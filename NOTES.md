@@ -29,3 +29,4 @@
 - A file that's damaged, or whose pieces break a rule, isn't opened or changed. The options that start a new file refuse one that exists.
 - Once a run has changed the layout, it keeps checking that the file holds it, and writes the file again if it's deleted. A run that only looks never writes.
 - If the layout can't be saved, because of the disk or because somebody else has changed the file, the screen says so. If that's still so at the end, the layout goes to rescued-N.json in the working folder, or failing that to standard output, and the exit code is 1.
+- After a signal, such as when its window is closed, the program has 30 s to save or rescue the layout, and then exits by that signal.

@@ -4,6 +4,7 @@
 import cli
 import io
 import screen_io { ScreenIo }
+import tasks
 import terminal
 import extra/term_ui as ui
 import ./app { App }
@@ -44,12 +45,15 @@ fn Options.starts(self) -> Int {
   Int(@sample) + Int(@hide is not none) + Int(@width is not none or @height is not none)
 }
 
-// How long the program has to finish after a signal such as SIGTERM.
-const time_to_stop = 5s
+// How long the program has to finish after a signal such as SIGTERM, which includes its last save.
+const time_to_stop = 30s
 const save_interval = 1s
 
 type Failure { message: LogLine }
 type State { app: App, storage: Storage }
+
+// Why the last save failed, and which file has the layout instead, if any does.
+type Unsaved { reason: LogLine, rescued_as: Text? }
 
 fn open(path: Path) -> (Storage, Layout?) {
   storage.open(path) catch e {
@@ -82,32 +86,48 @@ fn autosave(path: Path, edit state: State) {
   }
 }
 
-fn run_on_screen(path: Path, edit state: State) -> ui.Ending {
+// Saves the layout in its file, or failing that under a new name.
+fn save_at_exit(path: Path, edit state: State) -> Unsaved? {
+  layout = state.app.layout()
+  state.storage.save(path, layout) catch e {
+    rescued_as: Text? = storage.rescue(layout) catch _ { none }
+    return Unsaved { reason: "{e}", rescued_as }
+  }
+
+  none
+}
+
+fn run_on_screen(path: Path, edit state: State) -> (ui.Ending, Unsaved?) {
   options = ui.Options { uses_mouse: false, uses_alt: false }
+  var unsaved: Unsaved? = none
   (ending, received) = terminal.full_screen(time_to_stop, screen => with ScreenIo = screen.io() {
-    ui.run(edit state, options, (edit draft, edit provider) => with ui.View = edit provider {
-      view.show(edit draft.app)
-      autosave(path, edit draft)
+    outcome = ui.run(edit state, options, (edit draft, edit provider) => {
+      with ui.View = edit provider {
+        view.show(edit draft.app)
+        autosave(path, edit draft)
+      }
     })
+
+    // This comes before the screen is left, since after that a signal ends the program at once.
+    unsaved = tasks.uncanceled(forever, () => save_at_exit(path, edit state))
+    outcome
   }) catch e {
     fail Failure { message: "can't use the terminal: {e}" }
   }
 
   // If a signal stopped the program, it exits by that signal once main has returned.
   if received is some(signal) { Signals.exit_with_signal(signal) }
-  ending
+  (ending, unsaved)
 }
 
-fn save_at_exit(path: Path, edit state: State) {
-  layout = state.app.layout()
-  state.storage.save(path, layout) catch e {
-    name = storage.rescue(layout) catch _ {
-      Console.print(document.encode(layout))
-      fail Failure { message: "can't save the layout, so it's printed above: {e}" }
-    }
-
-    fail Failure { message: "the layout is saved in {name} instead: {e}" }
+// Says where the layout is, and prints it if it's in no file at all.
+fn explain(unsaved: Unsaved, layout: Layout) -> LogLine {
+  if unsaved.rescued_as is some(name) {
+    return "the layout is saved in {name} instead: {unsaved.reason}"
   }
+
+  Console.print(document.encode(layout))
+  "can't save the layout, so it's printed above: {unsaved.reason}"
 }
 
 fn run(options: Options) -> ui.Ending {
@@ -127,8 +147,11 @@ fn run(options: Options) -> ui.Ending {
   layout = saved else Layout.new(new_hide(options))
   has_colors = terminal.palette(:output) is :ansi256 | :true_color
   var state = State { app: App.new(layout, if has_colors { :colors } else { :letters }), storage }
-  ending = run_on_screen(path, edit state)
-  save_at_exit(path, edit state)
+  (ending, unsaved) = run_on_screen(path, edit state)
+  if unsaved is some(problem) {
+    fail Failure { message: explain(problem, state.app.layout()) }
+  }
+
   Console.print(state.app.tally().report())
   ending
 }
