@@ -1,4 +1,5 @@
 // These tests use a simulated machine, and most of them run the real program on it.
+import file_details
 import system { FakeDisk }
 import unix
 import extra/tui
@@ -229,6 +230,21 @@ test "a trainee starts afresh on the trainer's hide" with scenarios {
     expect layout_in("linh.json").hide == layout_in("hide.json").hide
     expect run_command("linh.json --report").stdout
       .starts_with("0 pairs from 9.0 dm²: yield 0.0%, used 6.2%\nSize 40: 0 pairs.")
+  })
+}
+
+fn add_link(at: Path, target: Path) {
+  scenarios.main_host().run_function(() => {
+    file_details.make_symlink(target, at) catch e { panic("{e}") }
+  })
+}
+
+test "the trainer's hide can be read through a link to the class's folder" with scenarios {
+  with_hide(() => {
+    write_file("/share/class/hide.json", document.encode(perfect_layout(60, 60)))
+    add_link("class", "/share/class")
+    outcome = run_command("class/hide.json --report")
+    expect outcome.stderr == "" and outcome.stdout.starts_with("0 pairs from 9.0 dm²")
   })
 }
 
