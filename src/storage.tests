@@ -248,6 +248,32 @@ test "the trainer's hide can be read through a link to the class's folder" with 
   })
 }
 
+test "a file can be started, changed and copied from, however the path leads to it" with scenarios {
+  path = each(
+    "/share/class/linh.json",
+    "../share/class/linh.json",
+    "class/linh.json",
+    "mine/class/linh.json",
+    "mine.json",
+    "mine/again.json",
+  )
+
+  with_hide(() => {
+    write_file("/share/class/notes.txt", "buy thread")
+    write_file("mine/notes.txt", "buy thread")
+    add_link("class", "/share/class")
+    add_link("mine/class", "../../share/class")
+    add_link("mine.json", "/share/class/linh.json")
+    add_link("mine/again.json", "../mine.json")
+
+    expect finish(start("{path} --hide hide.json"), "5f\rq") == 0
+    expect finish(start(path), "6f\rq") == 0
+    expect parts_in("/share/class/linh.json") == ["left heel", "left tongue"]
+    expect finish(start("minh.json --hide {path}"), "q") == 0
+    expect layout_in("minh.json") == layout_in("hide.json")
+  })
+}
+
 test "a new file starts with the practice hide, or with an empty table" with scenarios {
   with_hide(() => {
     expect finish(start("calf.json --sample"), "q") == 0
