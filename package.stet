@@ -2,6 +2,7 @@ stet 55 sha384:26ddffcae810c9e652173bd82c143449b901fbec22662ef3d37be99e9c436ea6b
 
 // All that this program may access. If its code needs more, stet check says what to add.
 limits src/main.stet
-  may edit args, .
+  // Listing the whole working folder would stop a link in it from being followed.
+  may edit args, rescued-*.json
   may run nothing
   only src/storage may use files
