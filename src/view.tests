@@ -120,6 +120,18 @@ test "a trainer traces and marks a hide, and a trainee cuts from it" {
   expect user.press("\t\r").contains("Placed the left toe cap.")
 }
 
+test "an outline that goes on past its start still fills all that it went around" {
+  var user = User.new(perfect_layout(80, 80))
+
+  // Around the square from cell 24 to cell 56, and then along its first two sides again.
+  _ = user.press("\t5wa dd ss aa ww dd ss\r")
+  for y in 0..80 {
+    for x in 0..80 {
+      expect user.leather_at(x, y)?.is_scarred == (24 <= x <= 56 and 24 <= y <= 56)
+    }
+  }
+}
+
 test "pins can be taken out, and an outline canceled" {
   var user = User.new(Layout.new(Hide.new(80, 80)))
   expect user.press("  d s \x7f").contains("2 pins.")
