@@ -1,3 +1,5 @@
+import math
+
 fn has_cell(spans: [Span], x: Int, y: Int) -> Bool {
   spans.any(span => span.y == y and span.first <= x <= span.last)
 }
@@ -44,6 +46,27 @@ test "every point of a triangle is in one of its cells" (
       x = a.0 * i + b.0 * j + c.0 * (12 - i - j)
       y = a.1 * i + b.1 * j + c.1 * (12 - i - j)
       expect has_cell(spans, x.floor_div(120), y.floor_div(120))
+    }
+  }
+}
+
+// How many times a loop goes around a cell that it doesn't pass through, in either direction.
+fn laps_around(cell: Point, pins: [Point]) -> F64 {
+  angle = edges(pins).sum(((from, to)) => {
+    (ax, ay, bx, by) = (from.x - cell.x, from.y - cell.y, to.x - cell.x, to.y - cell.y)
+    F64(ax * by - ay * bx).atan2(F64(ax * bx + ay * by))
+  })
+
+  (angle / math.tau).abs().round()
+}
+
+test "any outline fills just its own trail and all that it goes around" (corners: List<(u8, u8)>) {
+  pins = corners.first_items(12).map(((x, y)) => Point { x: x % 16, y: y % 16 })
+  (filled, trail) = (within(pins), around(pins))
+  for y in -1..=16 {
+    for x in -1..=16 {
+      expect has_cell(filled, x, y)
+        == (has_cell(trail, x, y) or laps_around(Point { x, y }, pins) > 0.0)
     }
   }
 }
