@@ -19,6 +19,7 @@
 - A piece takes every cell that its outline touches, so neighbors may be a few millimeters apart. Its area in the yield is the pattern's own. Percentages are rounded down.
 - A hide's area includes its scars, but not its holes.
 - Angles are counterclockwise from level. An unturned piece points its toe to the right, and wants the stretch at 90°, across the foot. Turning it end for end makes no difference to that.
+- An outline fills all that it goes around, even twice. Going around a part of it again the other way leaves that part out.
 - Newly traced leather is grade C. Painting a zone doesn't erase a scar.
 - A piece that doesn't fit slides to the first place in that direction where it does.
 - If the next pair lacks several pieces, the one that's named is the first in README.md's table, left before right. It's for the size that's in hand.

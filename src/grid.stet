@@ -48,7 +48,8 @@ fn edges(corners: [Point]) -> List<(Point, Point)> {
   List.filled_by(corners.size, i => (corners[i], corners[(i + 1) % corners.size]))
 }
 
-// Every cell that any part of a polygon touches, however slightly.
+// Every cell that any part of a polygon touches, however slightly. Its sides may cross, and what
+// they go around twice is still inside.
 pub fn polygon(corners: [Point], scale: Int) -> List<Span> {
   heights = corners.map(corner => corner.y.floor_div(scale))
   (some(top), some(bottom)) = (heights.min(), heights.max()) else return []
@@ -59,8 +60,14 @@ pub fn polygon(corners: [Point], scale: Int) -> List<Span> {
   for y in top..=bottom {
     middle = y * scale + scale / 2
     crossed = sides.filter(((a, b)) => (a.y <= middle) != (b.y <= middle))
-    crossings = crossed.map(((a, b)) => crossing(a, b, middle)).sorted()
-    for pair in crossings.chunks(2) { spans.push(span_between(y, pair[0], pair[1], scale)) }
+    crossings = crossed.map(((a, b)) => (crossing(a, b, middle), (b.y - a.y).sign())).sorted()
+
+    // How many times the sides go around what's between one crossing and the next.
+    var laps = 0, previous = 0
+    for (x, direction) in crossings {
+      if laps != 0 { spans.push(span_between(y, previous, x, scale)) }
+      (laps, previous) = (laps + direction, x)
+    }
   }
 
   spans
