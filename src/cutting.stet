@@ -77,6 +77,12 @@ pub fn App.place(edit self) {
 }
 
 pub fn App.lift(edit self) {
+  spec before = old @layout()
+  spec at = old @cursor
+
+  claim @layout().hide == before.hide
+  claim @layout().pieces == before.pieces.filter(piece => not piece.covers(at.x, at.y))
+
   var next: Layout = @layout()
   lifted = next.lift(@cursor.x, @cursor.y) else return @warn("No piece is under the cursor.")
   proof rules.middle_is_on_table(@layout().hide, lifted)

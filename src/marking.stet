@@ -92,6 +92,15 @@ fn App.brush_from(edit self, start: Point) {
 }
 
 fn App.paint(edit self, spans: [Span]) {
+  spec before = old @layout()
+
+  claim @layout().hide.is_painted_from(before.hide, spans, old @marker.paint())
+  claim every piece in before.pieces {
+    @layout().pieces.has(piece) == rules.suits(@layout().hide, piece)
+  }
+
+  claim every piece in @layout().pieces { before.pieces.has(piece) }
+
   var next: Layout = @layout()
   next.paint(spans, @marker.paint())
   lifted = @layout().pieces.size - next.pieces.size
