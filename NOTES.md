@@ -1,10 +1,13 @@
 # Notes
 
 ## Open questions
-- **Which shoe?** SPEC.md gives no patterns. One cap-toe derby is built in, in EU sizes 35 to 46. Its shapes, grades and stretch tolerances are guesses, which the factory should check. Changing them in src/shoe.stet can make a saved layout break a rule, and then it won't open. The claims keep their own copy of the grades and tolerances in src/rules.stet, and test/patterns.stet has a fingerprint of the shapes, so a change has to be made there too.
+- **Which shoe?** SPEC.md gives no patterns. One cap-toe derby is built in, in EU sizes 35 to 46. Its shapes, grades and stretch tolerances are guesses, which the factory should check. Three corners of a face lie up to 0.13 mm outside their outline, so about 1 piece in 20 takes a little more leather than its outline touches. Changing them in src/shoe.stet can make a saved layout break a rule, and then it won't open. The claims keep their own copy of the grades and tolerances in src/rules.stet, and test/patterns.stet has a fingerprint of the shapes, so a change has to be made there too.
 - **Is a scar a blemish that a hidden edge may take?** Here it is. Damage that no part may take is painted as a hole.
 - **What if a piece lies across two areas that stretch differently?** It has to be within its tolerance of both. Leather whose stretch isn't marked takes no piece.
 - **Should the screen be in Vietnamese?** It's in English, as SPEC.md is.
+- **Will a Vietnamese input method be on?** It has to be off. Telex rewrites `w`, `aa`, `dd`, `s`, `f`, `r` and `x`, which are all keys here, and the Backspace that it may send takes out a pin. The alternative is to use other keys.
+- **Should an unfinished outline be protected?** Esc and `q` drop all its pins without asking, and undo doesn't bring them back, though a hide's edge can take dozens and `q` is next to `w` and `a`. The alternative is to ask first, or to save the pins.
+- **Should work that can't be saved be rescued at once?** The screen says "Not saved", and it's rescued when the program ends. So it's lost in a power cut, or if the program is stopped while its terminal is frozen. The alternative is to keep a rescued file up to date as well.
 
 ## Rules that must always hold
 1. Pieces never overlap.
@@ -24,6 +27,7 @@
 - A piece that doesn't fit slides to the first place in that direction where it does.
 - If the next pair lacks several pieces, the one that's named is the first in README.md's table, left before right. It's for the size that's in hand.
 - `f` finds the leftmost place with the least turning, in steps of 5°, and turns counterclockwise if both ways are as good. It doesn't try to save good leather, which is the trainee's job.
+- Saving waits for keys that were typed ahead. A search that finds no room can take over a second on the largest table, so holding `f` down there holds up the screen and the save.
 - The table is at most 5 m each way, and keeps the size that it was made with.
 - Undo goes back as far as when the file was opened.
 - A terminal with fewer than 256 colors, or with NO_COLOR set, starts with letters in place of colors.

@@ -9,7 +9,7 @@ A full-screen terminal program for teaching leather cutting. A trainer traces a 
     tmp/main linh.json --hide hide.json          # give a trainee a copy of a hide
     tmp/main linh.json --report                  # print the pairs and the yield
 
-It's laid out for 80 by 24 characters or more. Press `?` for all the keys, Tab to switch between the two jobs, `u` to undo and `q` to quit. The arrows move a little, `w a s d` move a lot, and `+` and `-` zoom. Changes are saved every second.
+It's laid out for 80 by 24 characters or more. Press `?` for all the keys, Tab to switch between the two jobs, `u` to undo and `q` to quit. The arrows move a little, `w a s d` move a lot, and `+` and `-` zoom. Changes are saved every second, but an outline's pins aren't kept until you fill it.
 
 **Marking a hide.** Go around its edge, pin each corner with Space, and press Enter at the last. Then choose another tool with `2` to `8`, and outline each zone, scar or area of stretch in the same way. `b` paints with a brush instead, and `f` paints the whole hide, so `6` `f` is a quick start on the stretch.
 
@@ -58,7 +58,7 @@ These are only tested.
 - **Which cells a turned pattern's outline and face touch.** test/patterns.stet compares all 51,840 possible pieces with their true shapes. None misses a cell that it reaches into, or takes one that it stays clear of, to within 0.02 mm.
 - **Each part's own area,** and that *used* can't pass 100%.
 - **Which cells the trainer's outline or brush gives to the paint.**
-- **The keys and the screen:** which action a key calls, what counts as one step for undo, and that the screen and the report show the proved numbers.
-- **Getting the text to and from the disk,** including power cuts, a failing disk and two people on one file. The compiler checks that just one function can replace a file.
+- **The keys and the screen:** which action a key calls, which paint a tool gives, what counts as one step for undo, that `u` and `U` take that step, and that the screen and the report show the proved numbers.
+- **Getting the text to and from the disk,** including power cuts, signals, links, a failing disk and two people on one file. The compiler checks that just one function can replace a file.
 
 That a piece is at most 61 cells across, and covers its own middle, is checked at run time whenever one is made.
