@@ -74,6 +74,7 @@ test "closing the window just after quitting doesn't lose the last change" with 
 // SIGINT after another signal is left out, since that's how a user insists on stopping at once.
 test "no signal loses the work, whenever it comes as the program ends" (percent_of_sync: u8)
     with scenarios {
+  set_time_limit(120s)
   (ending, signal): (Str, unix.SignalKind) =
     each(("q", :hup), ("q", :term), ("\x03", :int), ("\x03", :quit), ("hup", :hup), ("hup", :term))
   (sync_time, is_file_taken) = (each(200ms, 3s), each(false, true))
