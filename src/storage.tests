@@ -60,6 +60,19 @@ test "the work is saved however the program ends" with scenarios {
   })
 }
 
+test "saving goes on during a question, which doesn't hold up Ctrl-C or a signal" with scenarios {
+  (ending, exit_code) = each(("y", 0), ("\x03", 130), ("term", 143))
+  with_hide(() => {
+    app = start()
+    app.type_text("\r\t7 \tq")
+    wait(1500ms)
+    expect shows(app, "Quit and drop 1 pin?") and parts_in("hide.json") == ["left vamp"]
+    if ending == "term" { app.signal(:term) } else { app.type_text(ending) }
+    expect app.wait_for_exit(10s) == exit_code
+    expect layout_in("hide.json").hide == perfect_layout(60, 60).hide
+  })
+}
+
 test "closing the window just after quitting doesn't lose the last change" with scenarios {
   with_hide(() => {
     app = start()

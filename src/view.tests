@@ -139,6 +139,30 @@ test "pins can be taken out, and an outline canceled" {
   expect user.press("f").contains("Outline that") and user.app.layout().hide.area() == 0
 }
 
+const square = " dddd ssss aaaa "
+
+test "Esc and q ask before they drop an outline, which can then still be filled" {
+  var user = User.new(Layout.new(Hide.new(480, 280)))
+  expect user.press("{square}\x1b").contains("Drop 4 pins? y drops, any other key keeps.")
+  expect user.press("\x1b").contains("4 pins. Enter fills")
+  expect user.press("q").contains("Quit and drop 4 pins? y quits, any other key stays.")
+  expect user.press("\r").contains("4 pins. Enter fills")
+  expect not user.session.has_quit() and user.app.layout().hide.area() == 0
+  _ = user.press("\rq")
+  expect user.session.has_quit()
+  expect user.app.tally().report() == "0 pairs from 10.5 dm²: yield 0.0%, used 0.0%"
+}
+
+test "y drops the pins, or quits from either job" {
+  var user = User.new(Layout.new(Hide.new(480, 280)))
+  _ = user.press("{square}\x1by")
+  expect user.app.marker.pins.is_empty()
+  expect user.press(" \tq").contains("Quit and drop 1 pin? y quits, any other key stays.")
+  expect not user.session.has_quit()
+  _ = user.press("y")
+  expect user.session.has_quit()
+}
+
 test "the brush leaves no gaps, and stops when it's lifted" {
   var user = User.new(perfect_layout(80, 80))
   lift = each("b", "2", "\t", " ")
