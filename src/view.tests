@@ -163,6 +163,36 @@ test "y drops the pins, or quits from either job" {
   expect user.session.has_quit()
 }
 
+const outline_keys = "\x1b\x1b\x1bqqqyy  \t\t?\r\x7fYdsbfxuU5"
+
+test "whatever is typed, pins are dropped only by a y that answers a question" (choices: [u8; 30]) {
+  var user = User.new(Layout.new(Hide.new(40, 40))), question: Char? = none
+  _ = user.press(" d ")
+  for choice in choices {
+    key = Char(outline_keys[choice % outline_keys.size])
+    before = copy user.app
+    screen = user.press("{key}")
+    (had, pins) = (before.marker.pins, user.app.marker.pins)
+    if question.take() is some(asked) {
+      expect user.session.has_quit() == (asked == 'q' and key == 'y')
+      expect user.app.layout() == before.layout() and user.app.in_hand() == before.in_hand()
+      expect user.app.mode == before.mode and not user.app.shows_help
+      if key != 'y' { expect user.app.marker == before.marker }
+      if key == 'y' and asked != 'q' { expect pins.is_empty() }
+    } else if before.shows_help {
+      expect pins == had and not user.session.has_quit()
+    } else {
+      is_marking = before.mode is :marking
+      expect user.session.has_quit() == (key == 'q' and had.is_empty())
+      if not (is_marking and key is '\r' | '\x7f') { expect pins.first_items(had.size) == had }
+      if not had.is_empty() and (key == 'q' or (key == '\x1b' and is_marking)) { question = key }
+    }
+
+    if user.session.has_quit() { return }
+    expect screen.contains("any other key") == (question is not none)
+  }
+}
+
 test "the brush leaves no gaps, and stops when it's lifted" {
   var user = User.new(perfect_layout(80, 80))
   lift = each("b", "2", "\t", " ")
