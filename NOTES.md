@@ -6,7 +6,6 @@
 - **What if a piece lies across two areas that stretch differently?** It has to be within its tolerance of both. Leather whose stretch isn't marked takes no piece.
 - **Should the screen be in Vietnamese?** It's in English, as SPEC.md is.
 - **Will a Vietnamese input method be on?** It has to be off. Telex rewrites `w`, `aa`, `dd`, `s`, `f`, `r` and `x`, which are all keys here, and the Backspace that it may send takes out a pin. The alternative is to use other keys.
-- **Should an unfinished outline be protected?** Esc and `q` drop all its pins without asking, and undo doesn't bring them back, though a hide's edge can take dozens and `q` is next to `w` and `a`. The alternative is to ask first, or to save the pins.
 - **Should work that can't be saved be rescued at once?** The screen says "Not saved", and it's rescued when the program ends. So it's lost in a power cut, or if the program is stopped while its terminal is frozen. The alternative is to keep a rescued file up to date as well.
 
 ## Rules that must always hold
@@ -17,6 +16,7 @@
 5. A pair counts only when all its left and right pieces exist in one size.
 6. The piece that's said to hold back another pair really is missing from that pair.
 7. A saved layout opens as it was left, with its true yield, and saving never destroys somebody else's work.
+8. Esc and `q` never drop a pin without a `y`.
 
 ## Other rules
 - A piece takes every cell that its outline touches, so neighbors may be a few millimeters apart. Its area in the yield is the pattern's own. Percentages are rounded down.

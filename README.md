@@ -9,9 +9,11 @@ A full-screen terminal program for teaching leather cutting. A trainer traces a 
     tmp/main linh.json --hide hide.json          # give a trainee a copy of a hide
     tmp/main linh.json --report                  # print the pairs and the yield
 
-It's laid out for 80 by 24 characters or more. Press `?` for all the keys, Tab to switch between the two jobs, `u` to undo and `q` to quit. The arrows move a little, `w a s d` move a lot, and `+` and `-` zoom. Changes are saved every second, but an outline's pins aren't kept until you fill it.
+It's laid out for 80 by 24 characters or more. Press `?` for all the keys, Tab to switch between the two jobs, `u` to undo and `q` to quit. The arrows move a little, `w a s d` move a lot, and `+` and `-` zoom. Changes are saved every second.
 
 **Marking a hide.** Go around its edge, pin each corner with Space, and press Enter at the last. Then choose another tool with `2` to `8`, and outline each zone, scar or area of stretch in the same way. `b` paints with a brush instead, and `f` paints the whole hide, so `6` `f` is a quick start on the stretch.
+
+Pins aren't saved, so fill an outline before you leave. Esc and `q` ask before they drop any pins, and only `y` goes ahead. Ctrl-C and signals, as when the window is closed, end the program without asking.
 
 **Placing pieces.** `r` and `R` turn the piece in hand, and `W A S D` slide it until it nestles against something. Any bit of it that breaks a rule is red, and a line below says why. Enter places it and hands you the next piece that the pair needs. `x` picks a piece up again, and `f` looks for room anywhere on the hide.
 

@@ -18,12 +18,16 @@ pub type Mode = marking | cutting
 // What the last key did. The next key clears it.
 pub type Notice = done(Text) | warning(Text)
 
+// What the user has to confirm, since it would drop an outline's pins.
+pub type Question = drop_pins | quit
+
 pub type App {
   history: History,
   pub camera: Camera = Camera {},
   pub look: Look,
   pub shows_help: Bool = false,
   pub notice: Notice? = none,
+  pub readonly question: Question? = none,
   // Why the last save failed, if it did.
   pub save_problem: Text? = none,
   pub readonly mode: Mode,

@@ -57,7 +57,29 @@ pub fn App.add_pin(edit self) {
 
 pub fn App.remove_pin(edit self) { _ = @marker.pins.pop() }
 
-pub fn App.cancel_marking(edit self) { (@marker.pins, @marker.is_brush_down) = ([], false) }
+pub fn App.cancel_marking(edit self) {
+  claim @marker.pins == old @marker.pins
+
+  if @marker.pins.is_empty() { @marker.is_brush_down = false } else { @question = :drop_pins }
+}
+
+// Returns whether the program should end now.
+pub fn App.ask_to_quit(edit self) -> Bool {
+  claim @marker.pins == old @marker.pins and result == @marker.pins.is_empty()
+
+  if @marker.pins.is_empty() { return true }
+  @question = :quit
+  false
+}
+
+// Closes the question, and returns whether the program should end now.
+pub fn App.answer(edit self, is_yes: Bool) -> Bool {
+  claim is_yes or (@marker == old @marker and not result)
+
+  question = @question.take()
+  if is_yes and question == :drop_pins { (@marker.pins, @marker.is_brush_down) = ([], false) }
+  is_yes and question == :quit
+}
 
 // Paints inside the pins, with the cursor as the last corner. With no pins, it dabs the brush.
 pub fn App.fill_outline(edit self) {

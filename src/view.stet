@@ -1,7 +1,7 @@
 // What the screen shows, and what each key does.
 import extra/term_ui as ui
 import extra/tui { Run, Style }
-import ./app { App, Mode, Tool }
+import ./app { App, Mode, Question, Tool }
 import ./grid { Direction }
 import ./hide { Grade }
 import ./nesting
@@ -23,9 +23,9 @@ const wanted = Style { color: :yellow, bold: true }
 
 // This runs again after every key or timer, so the state changes only inside handlers.
 pub fn show(edit app: App) {
-  ui.intercept_keys(_ => {
+  ui.intercept_keys(event => {
     app.notice = none
-    false
+    takes_as_answer(edit app, event)
   })
 
   title_bar(app)
@@ -75,6 +75,13 @@ fn is_typed(letters: Str) -> Bool {
   letters.char_list().any(letter => ui.is_pressed(:char(letter)))
 }
 
+// A question takes every key but Ctrl-C.
+fn takes_as_answer(edit app: App, event: tui.Event) -> Bool {
+  if app.question is none or event is :key(:char('c'), :ctrl) { return false }
+  if app.answer(is_yes: event is :key(:char('y'), :plain)) { ui.quit() }
+  true
+}
+
 fn common_keys(edit app: App) {
   for direction in Direction.all {
     (arrow, letter) = keys_for(direction)
@@ -89,7 +96,7 @@ fn common_keys(edit app: App) {
   if is_typed("U") { app.redo() }
   if is_typed("v") { app.switch_look() }
   if is_typed("?") { app.shows_help = true }
-  if is_typed("q") { ui.quit() }
+  if is_typed("q") and app.ask_to_quit() { ui.quit() }
 }
 
 fn title_bar(app: App) {
@@ -142,7 +149,19 @@ fn under_cursor(app: App) -> Text {
   "Here: {leather.grade().title}, stretch {stretch}"
 }
 
+fn prompt(question: Question, pin_count: Int) -> Text {
+  pins = pin_count.with_noun("pin", "pins")
+  match question {
+    :drop_pins => "Drop {pins}? y drops, any other key keeps."
+    :quit => "Quit and drop {pins}? y quits, any other key stays."
+  }
+}
+
 fn status_line(app: App) {
+  if app.question is some(question) {
+    return ui.label(prompt(question, app.marker.pins.size), style: wanted)
+  }
+
   match app.notice {
     some(:done(message)) => ui.label(message, style: good)
     some(:warning(message)) => ui.label(message, style: bad)

@@ -135,7 +135,7 @@ test "an outline that goes on past its start still fills all that it went around
 test "pins can be taken out, and an outline canceled" {
   var user = User.new(Layout.new(Hide.new(80, 80)))
   expect user.press("  d s \x7f").contains("2 pins.")
-  expect user.press("\x1b").contains("Go around an area")
+  expect user.press("\x1by").contains("Go around an area")
   expect user.press("f").contains("Outline that") and user.app.layout().hide.area() == 0
 }
 
@@ -195,7 +195,7 @@ test "whatever is typed, pins are dropped only by a y that answers a question" (
 
 test "the brush leaves no gaps, and stops when it's lifted" {
   var user = User.new(perfect_layout(80, 80))
-  lift = each("b", "2", "\t", " ")
+  lift = each("b", "2", "\t", " ", "\x1b")
   _ = user.press("\t5[bd{lift}d")
   for x in 0..80 {
     expect user.leather_at(x, 40)?.is_scarred == (40 <= x <= 56)
