@@ -18,13 +18,13 @@ fn with_hide(scene: fn()) {
   })
 }
 
-fn shows(app: HostProcess, text: Str) -> Bool {
-  becomes_true(3s, () => {
-    var pane = tui.Pane.new(80, 24, 0)
-    _ = pane.push(app.terminal_output().bytes)
-    pane.frame(0).text().contains(text)
-  })
+fn screen(app: HostProcess) -> Text {
+  var pane = tui.Pane.new(80, 24, 0)
+  _ = pane.push(app.terminal_output().bytes)
+  pane.frame(0).text()
 }
+
+fn shows(app: HostProcess, text: Str) -> Bool { becomes_true(3s, () => screen(app).contains(text)) }
 
 fn start(arguments: Str = "hide.json") -> HostProcess {
   app = start_command(arguments, has_terminal: true)
@@ -354,4 +354,106 @@ test "whatever befalls the file, a save that succeeds leaves our work there, and
       }
     }
   }
+}
+
+fn rename(from: Path, to: Path) {
+  scenarios.main_host().run_function(() => {
+    io.rename(from, to) catch e { panic("{e}") }
+  })
+}
+
+fn set_mode(path: Path, mode: u16) {
+  scenarios.main_host().run_function(() => {
+    file_details.chmod(path, mode) catch e { panic("{e}") }
+  })
+}
+
+// Places pieces wherever there's room, and leaves time for a save.
+fn place(app: HostProcess, pieces: Size) {
+  app.type_text("f\r".repeat(pieces))
+  wait(1500ms)
+}
+
+fn start_and_lose_folder() -> HostProcess {
+  write_file("class/notes.txt", "buy thread")
+  app = start("class/linh.json --sample")
+  place(app, 1)
+  rename("class", "away")
+  app
+}
+
+test "work that can't be saved is rescued before the program is killed" with scenarios {
+  with_hide(() => {
+    app = start_and_lose_folder()
+    place(app, 11)
+    expect shows(app, `Not saved: "class/linh.json": no such file or folder`)
+    expect shows(app, "Kept in rescued-1.json")
+    app.type_text("6")
+    place(app, 1)
+    app.signal(:kill)
+    expect run_command("rescued-1.json --report").stdout
+      .starts_with("1 pair from 55.9 dm²: yield 24.7%, used 25.7%")
+    expect read_file("rescued-2.json") is none
+  })
+}
+
+test "once the folder is back, the warning goes and the rescued file is left" with scenarios {
+  with_hide(() => {
+    app = start_and_lose_folder()
+    place(app, 1)
+    expect shows(app, "Kept in rescued-1.json")
+    rename("away", "class")
+    wait(1500ms)
+    expect not screen(app).contains("Not saved") and not screen(app).contains("Kept in")
+    place(app, 10)
+    expect finish(app, "q") == 0
+    for (name, pieces, used) in [("class/linh.json", 12, "24.7%"), ("rescued-1.json", 2, "7.5%")] {
+      expect parts_in(name).size == pieces
+      expect run_command("{name} --report").stdout.contains("used {used}")
+    }
+  })
+}
+
+test "a rescued file that somebody else changes is left for the first free number" with scenarios {
+  with_hide(() => {
+    theirs = document.encode(perfect_layout(50, 50))
+    write_file("rescued-1.json", theirs)
+    app = start("linh.json --sample")
+    place(app, 1)
+    write_file("linh.json", theirs)
+    expect shows(app, "Kept in rescued-2.json")
+    write_file("rescued-2.json", theirs)
+    expect shows(app, "Kept in rescued-3.json")
+
+    expect finish(app, "f\rq") == 1 and parts_in("rescued-3.json").size == 2
+    expect app.terminal_output()
+      .contains("the layout is saved in rescued-3.json instead: somebody else has changed the file")
+    expect ["linh.json", "rescued-1.json", "rescued-2.json"].all(name => read_file(name) == theirs)
+    expect read_file("rescued-4.json") is none
+  })
+}
+
+test "a rescue that fails is reported, and tried again" with scenarios {
+  with_hide(() => {
+    app = start()
+    set_mode(".", 0o555)
+    place(app, 1)
+    expect shows(app, "Not saved") and shows(app, "Not rescued")
+    set_mode("hide.json", 0o444)
+    set_mode(".", 0o755)
+    expect shows(app, "Kept in rescued-1.json") and parts_in("rescued-1.json") == ["left vamp"]
+  })
+}
+
+test "neither a long path nor the help hides why the work isn't saved, or where it is"
+    with scenarios {
+  keys = each("", "?", "\t?")
+  with_hide(() => {
+    app = start("{"nowhere/".repeat(30)}linh.json --width 10")
+    app.type_text(keys)
+    wait(1500ms)
+    for words in ["Not saved: ", "no such file or folder", "Kept in rescued-1.json"] {
+      expect screen(app).contains(words)
+    }
+  })
 }
