@@ -457,3 +457,79 @@ test "neither a long path nor the help hides why the work isn't saved, or where 
     }
   })
 }
+
+table Target | path: Str {
+  own        | "class/linh.json"
+  first      | "rescued-1.json"
+  second     | "rescued-2.json"
+}
+
+type Step = place | undo | overwrite(Target) | delete(Target) | fill_disk | fail_syncs | mend_disk
+type Steps = List<Step> where it.size <= 16
+
+// Others write only the first two names, so there should never be a fourth.
+fn rescued_files() -> Map<Text, Text> {
+  var files = Map<Text, Text>()
+  for number in 1..=4 {
+    name = "rescued-{number}.json"
+    if read_file(name) is some(contents) { files[name] = contents }
+  }
+
+  files
+}
+
+test "whatever befalls the files, the work is where the screen says, and nobody's is destroyed" (
+  steps: Steps,
+) with scenarios {
+  set_time_limit(120s)
+  with_hide(() => {
+    write_file(Target.own.path, document.encode(perfect_layout(120, 60)))
+    app = start(Target.own.path)
+    place(app, 1)
+
+    theirs = document.encode(perfect_layout(50, 50))
+    var pieces = 1, taken = Set<Text>(), fault: scenarios.DiskFault = :ok
+    for step in steps {
+      match step {
+        :place => {
+          app.type_text("6f\r")
+          pieces += 1
+        }
+        :undo => {
+          app.type_text("u")
+          pieces = max(pieces - 1, 0)
+        }
+        :overwrite(target) => {
+          write_file(target.path, theirs)
+          taken.add(target.path)
+        }
+        :delete(target) => {
+          scenarios.remove_file(target.path)
+          _ = taken.swap_remove(target.path)
+        }
+        :fill_disk => fault = :full
+        :fail_syncs => fault = :error_after(1)
+        :mend_disk => fault = :ok
+      }
+
+      set_disk_fault(fault, optional: true)
+      before = rescued_files()
+      wait(1s)
+
+      (shown, rescued) = (screen(app), rescued_files())
+      ours = rescued.keys().filter(name => not taken.has(name))
+      expect taken.all(path => read_file(path) == theirs) and ours.size <= 1
+      if fault is :ok {
+        expect shown.contains("Not saved") == taken.has(Target.own.path)
+      }
+
+      if not shown.contains("Not saved") {
+        expect parts_in(Target.own.path).size == pieces and rescued == before
+      } else if shown.contains("Not rescued") {
+        expect fault is not :ok
+      } else {
+        expect ours is [name] and shown.contains("Kept in {name}") and parts_in(name).size == pieces
+      }
+    }
+  })
+}
