@@ -6,7 +6,6 @@
 - **What if a piece lies across two areas that stretch differently?** It has to be within its tolerance of both. Leather whose stretch isn't marked takes no piece.
 - **Should the screen be in Vietnamese?** It's in English, as SPEC.md is.
 - **Will a Vietnamese input method be on?** It has to be off. Telex rewrites `w`, `aa`, `dd`, `s`, `f`, `r` and `x`, which are all keys here, and the Backspace that it may send takes out a pin. The alternative is to use other keys.
-- **Should work that can't be saved be rescued at once?** The screen says "Not saved", and it's rescued when the program ends. So it's lost in a power cut, or if the program is stopped while its terminal is frozen. The alternative is to keep a rescued file up to date as well.
 
 ## Rules that must always hold
 1. Pieces never overlap.
@@ -15,8 +14,9 @@
 4. A piece that breaks none of those rules is never refused.
 5. A pair counts only when all its left and right pieces exist in one size.
 6. The piece that's said to hold back another pair really is missing from that pair.
-7. A saved layout opens as it was left, with its true yield, and saving never destroys somebody else's work.
+7. A saved layout opens as it was left, with its true yield. Neither saving nor rescuing ever destroys somebody else's work.
 8. Esc and `q` never drop a pin without a `y`.
+9. After each try at saving, the work is in its own file or in the one that the screen names, or the screen says "Not rescued".
 
 ## Other rules
 - A piece takes every cell that its outline touches, so neighbors may be a few millimeters apart. Its area in the yield is the pattern's own. Percentages are rounded down.
@@ -33,5 +33,7 @@
 - A terminal with fewer than 256 colors, or with NO_COLOR set, starts with letters in place of colors.
 - A file that's damaged, or whose pieces break a rule, isn't opened or changed. The options that start a new file refuse one that exists.
 - Once a run has changed the layout, it keeps checking that the file holds it, and writes the file again if it's deleted. A run that only looks never writes.
-- If the layout can't be saved, because of the disk or because somebody else has changed the file, the screen says so. If that's still so at the end, the layout goes to rescued-N.json in the working folder, or failing that to standard output, and the exit code is 1.
+- A run keeps to one rescued file, even through separate failures, and writes it again if it's deleted while needed. If somebody else changes it, protects it or puts something else in its place, that's left alone, and the run takes the first free number.
+- The warning that the layout isn't saved shows even with the help open. A reason that's too long for its line loses its start.
+- If the layout's own file still can't be saved at the end, the exit code is 1, and the message names the rescued file. If there's none that holds the layout, it goes to standard output.
 - After a signal, such as when its window is closed, the program has 30 s to save or rescue the layout, and then exits by that signal.

@@ -17,6 +17,8 @@ Pins aren't saved, so fill an outline before you leave. Esc and `q` ask before t
 
 **Placing pieces.** `r` and `R` turn the piece in hand, and `W A S D` slide it until it nestles against something. Any bit of it that breaks a rule is red, and a line below says why. Enter places it and hands you the next piece that the pair needs. `x` picks a piece up again, and `f` looks for room anywhere on the hide.
 
+**If saving fails,** because of the disk or because somebody else has changed the file, the screen says "Not saved" and why. The layout goes at once to rescued-N.json in the working folder, with the first free number, and so do later changes. The screen names that file, or says "Not rescued" if that failed too. Both saves go on being tried. Once the layout's own file can be saved again, the warning goes, and the rescued file is left as it is.
+
 ## The shoe
 A pair is a left and a right of each of these parts, in one EU size from 35 to 46. Each part also has a hidden edge, which may lie on any grade or on a scar, but not on a hole.
 

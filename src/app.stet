@@ -21,6 +21,9 @@ pub type Notice = done(Text) | warning(Text)
 // What the user has to confirm, since it would drop an outline's pins.
 pub type Question = drop_pins | quit
 
+// Why the last save failed, and which file has the layout instead, if any does.
+pub data Unsaved { reason: LogLine, rescued_as: Text? }
+
 pub type App {
   history: History,
   pub camera: Camera = Camera {},
@@ -28,8 +31,7 @@ pub type App {
   pub shows_help: Bool = false,
   pub notice: Notice? = none,
   pub readonly question: Question? = none,
-  // Why the last save failed, if it did.
-  pub save_problem: Text? = none,
+  pub unsaved: Unsaved? = none,
   pub readonly mode: Mode,
   pub readonly marker: Marker = Marker {},
   pub readonly cursor: Point,

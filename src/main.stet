@@ -7,13 +7,13 @@ import screen_io { ScreenIo }
 import tasks
 import terminal
 import extra/term_ui as ui
-import ./app { App }
+import ./app { App, Unsaved }
 import ./document
 import ./grid
 import ./hide { Hide }
 import ./layout { Layout }
 import ./sample
-import ./storage { Storage }
+import ./storage { Rescue, Storage }
 import ./tally { Tally }
 import ./view
 
@@ -50,10 +50,7 @@ const time_to_stop = 30s
 const save_interval = 1s
 
 type Failure { message: LogLine }
-type State { app: App, storage: Storage }
-
-// Why the last save failed, and which file has the layout instead, if any does.
-type Unsaved { reason: LogLine, rescued_as: Text? }
+type State { app: App, storage: Storage, rescue: Rescue = Rescue.new() }
 
 fn open(path: Path) -> (Storage, Layout?) {
   storage.open(path) catch e {
@@ -78,19 +75,11 @@ fn new_hide(options: Options) -> Hide {
   Hide.new(width * grid.cells_per_cm, height * grid.cells_per_cm)
 }
 
-// Work goes on after a failure, and the save is tried again.
-fn autosave(path: Path, edit state: State) {
-  if ui.every("save", save_interval) {
-    state.app.save_problem = none
-    state.storage.save(path, state.app.layout()) catch e { state.app.save_problem = "{e}" }
-  }
-}
-
-// Saves the layout in its file, or failing that under a new name.
-fn save_at_exit(path: Path, edit state: State) -> Unsaved? {
+// Saves the layout in its own file, or failing that in a rescued one.
+fn save(path: Path, edit state: State) -> Unsaved? {
   layout = state.app.layout()
   state.storage.save(path, layout) catch e {
-    rescued_as: Text? = storage.rescue(layout) catch _ { none }
+    rescued_as: Text? = state.rescue.save(layout) catch _ { none }
     return Unsaved { reason: "{e}", rescued_as }
   }
 
@@ -104,12 +93,12 @@ fn run_on_screen(path: Path, edit state: State) -> (ui.Ending, Unsaved?) {
     outcome = ui.run(edit state, options, (edit draft, edit provider) => {
       with ui.View = edit provider {
         view.show(edit draft.app)
-        autosave(path, edit draft)
+        if ui.every("save", save_interval) { draft.app.unsaved = save(path, edit draft) }
       }
     })
 
     // This comes before the screen is left, since after that a signal ends the program at once.
-    unsaved = tasks.uncanceled(forever, () => save_at_exit(path, edit state))
+    unsaved = tasks.uncanceled(forever, () => save(path, edit state))
     outcome
   }) catch e {
     fail Failure { message: "can't use the terminal: {e}" }

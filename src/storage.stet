@@ -3,6 +3,9 @@ import io
 import ./document
 import ./layout { Layout }
 
+// How long a save waits for another run that's saving the same file.
+const max_wait = 2s
+
 // What this run knows about its file.
 pub type Storage {
   saved: Frozen<Layout>? = none,
@@ -43,7 +46,7 @@ pub fn Storage.save(edit self, path: Path, layout: Layout) {
 
   contents = document.encode(layout).into_bytes()
   (@saved, @has_work) = (none, true)
-  io.update(path, wait: 2s, found => {
+  io.update(path, wait: max_wait, found => {
     if found is some(held) {
       if not @expected.any(ours => ours == held) { fail ChangedElsewhere {} }
       @expected = [held, contents]
@@ -57,14 +60,42 @@ pub fn Storage.save(edit self, path: Path, layout: Layout) {
   (@saved, @expected) = (Frozen.of(layout), [contents])
 }
 
-// Saves a layout under a new name in the working folder, and returns that name.
-pub fn rescue(layout: Layout) -> Text {
-  contents = document.encode(layout)
+// The file in the working folder that this run uses when the layout's own can't be saved.
+pub type Rescue { name: Text? = none, storage: Storage = Storage {} }
+
+pub fn Rescue.new() -> Rescue { Rescue {} }
+
+// Returns the file's name, which stays the same unless somebody else changes that file.
+pub fn Rescue.save(edit self, layout: Layout) -> Text {
+  name = @name else return @save_as_new(layout)
+  @storage.save("./{name}", layout) catch e {
+    match e {
+      // They may also have protected it, or put a link or a folder in its place.
+      ChangedElsewhere(_) | io.Error { reason: :denied | :is_folder | :not_file, .. } =>
+        return @save_as_new(layout)
+      io.Error(problem) => fail problem
+    }
+  }
+
+  name
+}
+
+fn Rescue.save_as_new(edit self, layout: Layout) -> Text {
+  contents = document.encode(layout).into_bytes()
+  storage = Storage { expected: [contents], has_work: true }
   var number = 0
   loop {
     number += 1
     name = "rescued-{number}.json"
-    io.save_new("./{name}", contents) catch io.Error { reason: :exists, .. } { continue }
+    io.save_new("./{name}", contents, wait: max_wait) catch e {
+      if e.reason is :exists { continue }
+
+      // It may still have made the file, and then the next try mustn't make another.
+      if storage.is_still_in("./{name}") { self = Rescue { name, storage } }
+      fail e
+    }
+
+    self = Rescue { name, storage: Storage { ..storage, saved: Frozen.of(layout) } }
     return name
   }
 }

@@ -102,6 +102,7 @@ test "no signal loses the work, whenever it comes as the program ends" (percent_
     app.signal(signal)
     expect app.wait_for_exit(60s) is not none
     expect parts_in(if is_file_taken { "rescued-1.json" } else { "hide.json" }) == ["left vamp"]
+    expect rescued_files().size == Int(is_file_taken)
   })
 }
 
@@ -456,6 +457,80 @@ test "neither a long path nor the help hides why the work isn't saved, or where 
       expect screen(app).contains(words)
     }
   })
+}
+
+test "a rescue leaves alone whatever else has its name, or takes it later" with scenarios {
+  (obstacle, comes_later) = (each("folder", "link", "broken link", "private"), each(false, true))
+  with_hide(() => {
+    hide_before = read_file("hide.json")
+    app = start_and_lose_folder()
+    if comes_later {
+      place(app, 1)
+      scenarios.remove_file("rescued-1.json")
+    }
+
+    match obstacle {
+      "folder" => write_file("rescued-1.json/notes.txt", "buy thread")
+      "link" => add_link("rescued-1.json", "hide.json")
+      "broken link" => add_link("rescued-1.json", "missing.json")
+      else => {
+        write_file("rescued-1.json", "taken")
+        set_mode("rescued-1.json", 0)
+      }
+    }
+
+    place(app, 1)
+    expect shows(app, "Kept in rescued-2.json")
+    expect parts_in("rescued-2.json").size == 2 + Int(comes_later)
+    expect read_file("hide.json") == hide_before and read_file("missing.json") is none
+  })
+}
+
+test "trainees who lose their folder at once each keep to a rescued file of their own"
+    with scenarios {
+  with_hide(() => {
+    apps = ["linh", "minh", "an"].map(
+      name => start_command("class/{name}.json --hide hide.json", has_terminal: true)
+    )
+
+    // Their layouts are all the same when they're first rescued.
+    expect apps.all(app => shows(app, "Kept in"))
+    for index, app in apps { app.type_text("{index + 4}\r") }
+    wait(1500ms)
+    screens = apps.map(app => screen(app))
+    power_loss()
+    expect rescued_files().size == 3
+    for index, part in ["left inner quarter", "left heel", "left tongue"] {
+      expect rescued_files()
+        .any((name, _) => screens[index].contains(name) and parts_in(name) == [part])
+    }
+  })
+}
+
+test "a signal in the middle of a rescue makes no second copy" with scenarios {
+  delay = 100ms * each(0..10)
+  with_hide(() => {
+    app = start_and_lose_folder()
+    set_disk_fault(:slow(200ms))
+    wait(300ms + delay)
+    app.signal(:hup)
+    expect app.wait_for_exit(10s) is not none and rescued_files().keys() == ["rescued-1.json"]
+    expect parts_in("rescued-1.json") == ["left vamp"]
+  })
+}
+
+test "a rescue that fails at any point is finished in the same file"
+    with Fs, Disk, FileInfo, FileControl = FakeDisk.new() {
+  run_as_written()  // It tries each of the disk's faults itself.
+  Fs.failing_changes = [each(0..20)]
+  var rescue = Rescue.new()
+  for width in 1..=2 {
+    _ = rescue.save(perfect_layout(width, 1)) catch _ { "" }
+  }
+
+  Fs.failing_changes = []
+  expect rescue.save(perfect_layout(3, 1)) == "rescued-1.json"
+  expect open("rescued-1.json").1 == perfect_layout(3, 1)
 }
 
 table Target | path: Str {

@@ -1,7 +1,8 @@
 // What the screen shows, and what each key does.
+import unicode
 import extra/term_ui as ui
 import extra/tui { Run, Style }
-import ./app { App, Mode, Question, Tool }
+import ./app { App, Mode, Question, Tool, Unsaved }
 import ./grid { Direction }
 import ./hide { Grade }
 import ./nesting
@@ -42,9 +43,11 @@ pub fn show(edit app: App) {
     })
   })
 
-  if app.save_problem is some(problem) { ui.label("Not saved: {problem}", style: bad) }
+  if app.unsaved is some(unsaved) { save_warning(unsaved) }
   status_line(app)
-  ui.label(hint(app.mode), style: muted)
+
+  // The help covers all but the last two rows, so the hint then makes way for the warning.
+  if not (app.shows_help and app.unsaved is not none) { ui.label(hint(app.mode), style: muted) }
   match app.mode {
     :marking => marking_keys(edit app)
     :cutting => cutting_keys(edit app)
@@ -147,6 +150,16 @@ fn under_cursor(app: App) -> Text {
   leather = app.layout().hide.at(app.cursor.x, app.cursor.y) else return "Here: no leather"
   stretch = if leather.stretch is some(axis) { "{axis}°" } else { "?" }
   "Here: {leather.grade().title}, stretch {stretch}"
+}
+
+// A reason that's too long loses its start, which is a path.
+fn save_warning(unsaved: Unsaved) {
+  start = "Not saved: "
+  end = if unsaved.rescued_as is some(name) { ". Kept in {name}" } else { ". Not rescued" }
+  ui.with_size(height: :fixed(1), (columns, _) => {
+    reason = unicode.truncate_start(unsaved.reason, columns - start.size - end.size)
+    ui.label("{start}{reason}{end}", style: bad)
+  })
 }
 
 fn prompt(question: Question, pin_count: Int) -> Text {

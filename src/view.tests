@@ -98,6 +98,10 @@ test "the view follows the cursor to the table's corners" {
 
 test "a screen of any size can be drawn" (columns: u8, rows: u8) {
   var user = User.new(perfect_layout(30, 30))
+  if each(false, true) {
+    user.app.unsaved = Unsaved { reason: "the disk is full", rescued_as: none }
+  }
+
   user.session.resize((columns, rows))
   _ = user.press("")
 }
