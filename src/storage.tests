@@ -192,6 +192,22 @@ test "work isn't lost if its file is deleted after the last change" with scenari
   })
 }
 
+test "a file that's moved away while the disk fails is still ours when it's put back"
+    with scenarios {
+  fault: scenarios.DiskFault = each(:full, :error)
+  with_hide(() => {
+    app = start()
+    rename("hide.json", "away.json")
+    set_disk_fault(fault)
+    place(app, 1)
+    wait(3s)
+    expect shows(app, "Not saved")
+    set_disk_fault(:ok)
+    rename("away.json", "hide.json")
+    expect finish(app, "q") == 0 and parts_in("hide.json") == ["left vamp"]
+  })
+}
+
 test "a file that can't be read isn't taken for a new one" with scenarios {
   with_hide(() => {
     write_file("hides/notes.txt", "buy thread")
