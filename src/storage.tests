@@ -332,7 +332,15 @@ test "a wrong command line changes no file" with scenarios {
   })
 }
 
-type Happening = we_change | we_undo | we_save | they_write | they_delete | disk_fills | disk_clears
+type Happening =
+  | we_change
+  | we_undo
+  | we_save
+  | they_write
+  | they_delete
+  | they_move
+  | disk_fills
+  | disk_clears
 
 test "whatever befalls the file, a save that succeeds leaves our work there, and none destroys theirs" (
   happenings: List<Happening>,
@@ -343,7 +351,7 @@ test "whatever befalls the file, a save that succeeds leaves our work there, and
   original = perfect_layout(1, 1)
   Fs.files["hide.json"] = document.encode(original).into_bytes()
   var storage = open("hide.json").0, width = 1, has_worked = false
-  var theirs: List<u8>? = none
+  var theirs: List<u8>? = none, moved: List<u8>? = none
   for happening in happenings.first_items(30) {
     match happening {
       :we_change => width += 1
@@ -356,6 +364,12 @@ test "whatever befalls the file, a save that succeeds leaves our work there, and
         _ = Fs.files.swap_remove("hide.json")
         theirs = none
       }
+      // They move our file away, or put it back if its name is still free.
+      :they_move => if theirs is none {
+        held = Fs.files.swap_remove("hide.json")
+        if held is none and moved is some(contents) { Fs.files["hide.json"] = contents }
+        moved = held
+      }
       :disk_fills => Fs.free_bytes = 0
       :disk_clears => Fs.free_bytes = 1_000_000
       :we_save => {
@@ -366,6 +380,7 @@ test "whatever befalls the file, a save that succeeds leaves our work there, and
 
         held = Fs.files.get("hide.json")
         if is_saved and has_worked { expect held == document.encode(layout).into_bytes() }
+        if is_saved and has_worked { moved = none }  // That copy is now out of date.
         if theirs is not none { expect held == theirs }
         if not has_worked or (theirs is none and Fs.free_bytes > 0) { expect is_saved }
       }
