@@ -51,7 +51,9 @@ pub fn Storage.save(edit self, path: Path, layout: Layout) {
       if not @expected.any(ours => ours == held) { fail ChangedElsewhere {} }
       @expected = [held, contents]
     } else {
-      @expected = [contents]
+      // A missing file may be put back, with either of the things that it could have held.
+      @expected.truncate(2)
+      @expected.push(contents)
     }
 
     contents
