@@ -3,6 +3,7 @@ import ./grid { Point }
 import ./helpers { left_piece, perfect_layout }
 import ./hide { Hide, Leather }
 import ./layout { Layout }
+import ./sample
 
 const shift_left = "\x1b[1;2D"
 const right = "\x1b[C"
@@ -275,4 +276,17 @@ test "the help lists each mode's keys, and takes every key while it's open" {
   help = user.press("q\t?")
   expect help.contains("pin a corner") and help.contains("Esc closes this.")
   expect not user.press("\x1b").contains("Esc closes this.")
+}
+
+const typing_warning = "Turn off Vietnamese typing (Telex or VNI) to use the keys."
+
+test "a Vietnamese letter gives a warning in either job, until the next key" {
+  var user = User.new(Layout.new(sample.calf_side()))
+  before = copy user.app
+  expect user.press("ư").contains(typing_warning)
+  expect user.app.layout() == before.layout() and user.app.in_hand() == before.in_hand()
+  expect not user.press(right).contains(typing_warning)
+
+  // This is what Telex sends for dd.
+  expect user.press("\t s d\x7fđ").contains(typing_warning) and user.app.marker.pins.size == 1
 }
