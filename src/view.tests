@@ -290,3 +290,18 @@ test "a Vietnamese letter gives a warning in either job, until the next key" {
   // This is what Telex sends for dd.
   expect user.press("\t s d\x7fđ").contains(typing_warning) and user.app.marker.pins.size == 1
 }
+
+test "any letter outside ASCII warns and does nothing else, whatever is showing" {
+  letter = each("đ", "Đ", "ă", "â", "Ơ", "ế", "ỹ", "ý", "ê\u{301}", "ß", "字")
+  for keys in ["", "\r", "\tb", "?", "\t?", "\t \x1b", "\t \tq"] {
+    for typed in ["{letter}", "\x1b[200~{letter}\x1b[201~"] {
+      var user = User.new(perfect_layout(60, 60))
+      _ = user.press(keys)
+      before = copy user.app
+      expect user.press(typed).contains(typing_warning) and not user.session.has_quit()
+      expect user.app.layout() == before.layout() and user.app.in_hand() == before.in_hand()
+      expect user.app.marker == before.marker and user.app.question is none
+      expect not user.press("€").contains(typing_warning)
+    }
+  }
+}
