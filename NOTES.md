@@ -5,7 +5,6 @@
 - **Is a scar a blemish that a hidden edge may take?** Here it is. Damage that no part may take is painted as a hole.
 - **What if a piece lies across two areas that stretch differently?** It has to be within its tolerance of both. Leather whose stretch isn't marked takes no piece.
 - **Should the screen be in Vietnamese?** It's in English, as SPEC.md is.
-- **Will a Vietnamese input method be on?** It has to be off. Telex rewrites `w`, `aa`, `dd`, `s`, `f`, `r` and `x`, which are all keys here, and the Backspace that it may send takes out a pin. The alternative is to use other keys.
 
 ## Rules that must always hold
 1. Pieces never overlap.
@@ -30,6 +29,7 @@
 - Saving waits for keys that were typed ahead. A search that finds no room can take over a second on the largest table, so holding `f` down there holds up the screen and the save.
 - The table is at most 5 m each way, and keeps the size that it was made with.
 - Undo goes back as far as when the file was opened.
+- Any letter outside ASCII, typed or pasted, gives the warning about Vietnamese typing until the next key. It also closes a question, as other keys do.
 - A terminal with fewer than 256 colors, or with NO_COLOR set, starts with letters in place of colors.
 - A file that's damaged, or whose pieces break a rule, isn't opened or changed. The options that start a new file refuse one that exists.
 - Once a run has changed the layout, it keeps checking that the file holds it, and writes the file again if it's deleted. A run that only looks never writes.

@@ -11,6 +11,8 @@ A full-screen terminal program for teaching leather cutting. A trainer traces a 
 
 It's laid out for 80 by 24 characters or more. Press `?` for all the keys, Tab to switch between the two jobs, `u` to undo and `q` to quit. The arrows move a little, `w a s d` move a lot, and `+` and `-` zoom. Changes are saved every second.
 
+**Vietnamese typing (Telex or VNI) must be off.** It rewrites the keys, and the Backspace that it sends may take out a pin. The screen warns you when a letter such as đ arrives.
+
 **Marking a hide.** Go around its edge, pin each corner with Space, and press Enter at the last. Then choose another tool with `2` to `8`, and outline each zone, scar or area of stretch in the same way. `b` paints with a brush instead, and `f` paints the whole hide, so `6` `f` is a quick start on the stretch.
 
 Pins aren't saved, so fill an outline before you leave. Esc and `q` ask before they drop any pins, and only `y` goes ahead. Ctrl-C and signals, as when the window is closed, end the program without asking.

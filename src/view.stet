@@ -26,6 +26,10 @@ const wanted = Style { color: :yellow, bold: true }
 pub fn show(edit app: App) {
   ui.intercept_keys(event => {
     app.notice = none
+    if has_letter_outside_ascii(event) {
+      app.notice = :warning("Turn off Vietnamese typing (Telex or VNI) to use the keys.")
+    }
+
     takes_as_answer(edit app, event)
   })
 
@@ -76,6 +80,19 @@ table keys_for(direction: Direction) -> (tui.Key, Char) {
 
 fn is_typed(letters: Str) -> Bool {
   letters.char_list().any(letter => ui.is_pressed(:char(letter)))
+}
+
+// An accent may come by itself, after its letter.
+fn is_letter_outside_ascii(typed: Char) -> Bool {
+  Int(typed) > 127 and (unicode.is_letter(typed) or unicode.category(typed) is :nonspacing_mark)
+}
+
+fn has_letter_outside_ascii(event: tui.Event) -> Bool {
+  match event {
+    :key(:char(typed), _) => is_letter_outside_ascii(typed)
+    :paste(text) => text.chars.any(is_letter_outside_ascii)
+    else => false
+  }
 }
 
 // A question takes every key but Ctrl-C.
