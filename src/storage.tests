@@ -253,6 +253,34 @@ test "a file that isn't a layout is left alone" with scenarios {
   })
 }
 
+test "a damaged file's message names the place and the problem" with scenarios {
+  with_hide(() => {
+    expect finish(start("linh.json --sample"), "f\rq") == 0
+    damaged =
+      (read_file("linh.json") else panic("it wasn't saved")).replace(`"size":40`, `"size":47`)
+    write_file("linh.json", damaged)
+    outcome = run_command("linh.json --report")
+    expect outcome.exit_code == 1 and read_file("linh.json") == damaged
+    expect outcome.stderr.ends_with("layout: \"tally.sizes[0].size\": must be 35 to 46\n")
+    expect not outcome.stderr.contains("\\")
+  })
+}
+
+test "a damaged file's control characters never reach the terminal" with scenarios {
+  spot = each(`yield`, `0.0%`, `zone`, `a"`, `90`)
+  controls = each("\x1b[2J\x07\r\u{9b}\u{202e}", `\u001b[2J\u0007\r\n\u009b\u202e`, "\x7f\u{9b}")
+  with_hide(() => {
+    damaged = document.encode(perfect_layout(1, 1)).replace(spot, "{controls}{spot}")
+    write_file("hide.json", damaged)
+    outcome = run_command("hide.json --report")
+
+    // The saved yield may be any text, though JSON allows no bare Esc in one.
+    expect outcome.exit_code == Int(spot != "0.0%" or controls.contains("\x1b"))
+    output = outcome.stdout + outcome.stderr
+    expect not output.trim_suffix("\n").chars.any(shown => shown.is_unsafe_to_print())
+  })
+}
+
 test "a trainee starts afresh on the trainer's hide" with scenarios {
   with_hide(() => {
     expect finish(start(), "\rq") == 0
