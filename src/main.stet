@@ -4,6 +4,7 @@
 import cli
 import io
 import screen_io { ScreenIo }
+import system
 import tasks
 import terminal
 import extra/term_ui as ui
@@ -56,7 +57,8 @@ fn open(path: Path) -> (Storage, Layout?) {
   storage.open(path) catch e {
     message: LogLine = match e {
       io.Error(problem) => "can't read {problem}"
-      document.Invalid(invalid) => "{path.display()} isn't a valid layout: {invalid.reason}"
+      document.Invalid(invalid) =>
+        "{path.display()} isn't a valid layout: {system.unquoted_line(invalid.reason)}"
     }
 
     fail Failure { message }
