@@ -58,13 +58,15 @@ The hide is a grid of 5 mm cells, and these hold cell by cell for every layout, 
 **Keeping the work**
 - The text that a layout is saved as has that yield in it, and reads back as exactly the same layout.
 - Undo and redo each move by one version, and lose none.
+- Whenever a save fails, a rescue of the same layout is tried.
+- Asking to cancel an outline or to quit keeps its pins, and so does answering no.
 
 ## Where the proofs stop
 These are only tested.
 - **Which cells a turned pattern's outline and face touch.** test/patterns.stet compares all 51,840 possible pieces with their true shapes. None misses a cell that it reaches into, or takes one that it stays clear of, to within 0.02 mm.
 - **Each part's own area,** and that *used* can't pass 100%.
 - **Which cells the trainer's outline or brush gives to the paint.**
-- **The keys and the screen:** which action a key calls, which paint a tool gives, what counts as one step for undo, that `u` and `U` take that step, and that the screen and the report show the proved numbers.
-- **Getting the text to and from the disk,** including power cuts, signals, links, a failing disk and two people on one file. The compiler checks that just one function can replace a file.
+- **The keys and the screen:** which action a key calls, that only `y` means yes, which paint a tool gives, what counts as one step for undo, that `u` and `U` take that step, and that the screen and the report show the proved numbers.
+- **Getting the text to and from the disk,** including power cuts, signals, links, a failing disk, two people on one file, and which file a rescue goes to. The compiler checks that just one function can replace a file.
 
 That a piece is at most 61 cells across, and covers its own middle, is checked at run time whenever one is made.

@@ -79,6 +79,18 @@ fn new_hide(options: Options) -> Hide {
 
 // Saves the layout in its own file, or failing that in a rescued one.
 fn save(path: Path, edit state: State) -> Unsaved? {
+  spec work = old state.app.layout()
+
+  // It never says that the work is somewhere unless saving it there has succeeded.
+  claim if result is none { Storage.save(path: path, layout: work) returned _ }
+  claim if result is some(unsaved) {
+    if unsaved.rescued_as is some(name) {
+      Rescue.save(layout: work) returned name
+    } else {
+      Rescue.save(layout: work) failed io.Error
+    }
+  }
+
   layout = state.app.layout()
   state.storage.save(path, layout) catch e {
     rescued_as: Text? = state.rescue.save(layout) catch _ { none }
