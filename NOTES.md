@@ -1,10 +1,7 @@
 # Notes
 
 ## Open questions
-- **Which shoe?** SPEC.md gives no patterns. One cap-toe derby is built in, in EU sizes 35 to 46. Its shapes, grades and stretch tolerances are guesses, which the factory should check. Three corners of a face lie up to 0.13 mm outside their outline, so about 1 piece in 20 takes a little more leather than its outline touches. Changing them in src/shoe.stet can make a saved layout break a rule, and then it won't open. The claims keep their own copy of the grades and tolerances in src/rules.stet, and test/patterns.stet has a fingerprint of the shapes, so a change has to be made there too.
-- **Is a scar a blemish that a hidden edge may take?** Here it is. Damage that no part may take is painted as a hole.
-- **What if a piece lies across two areas that stretch differently?** It has to be within its tolerance of both. Leather whose stretch isn't marked takes no piece.
-- **Should the screen be in Vietnamese?** It's in English, as SPEC.md is.
+None.
 
 ## Rules that must always hold
 1. Pieces never overlap.
@@ -18,6 +15,10 @@
 9. After each try at saving, the work is in its own file or in the one that the screen names, or the screen says "Not rescued".
 
 ## Other rules
+- A hidden edge may take a scar, and never a hole.
+- A piece must be within its tolerance of every area under it. Leather whose stretch isn't marked takes no piece.
+- The screen is in English.
+- The built-in derby stays as it is. That includes three corners of a face that lie up to 0.13 mm outside their outline, so that about 1 piece in 20 takes a little more leather than its outline touches.
 - A piece takes every cell that its outline touches, so neighbors may be a few millimeters apart. Its area in the yield is the pattern's own. Percentages are rounded down.
 - A hide's area includes its scars, but not its holes.
 - Angles are counterclockwise from level. An unturned piece points its toe to the right, and wants the stretch at 90°, across the foot. Turning it end for end makes no difference to that.
@@ -26,7 +27,7 @@
 - A piece that doesn't fit slides to the first place in that direction where it does.
 - If the next pair lacks several pieces, the one that's named is the first in README.md's table, left before right. It's for the size that's in hand.
 - `f` finds the leftmost place with the least turning, in steps of 5°, and turns counterclockwise if both ways are as good. It doesn't try to save good leather, which is the trainee's job.
-- Saving waits for keys that were typed ahead. A search that finds no room can take over a second on the largest table, so holding `f` down there holds up the screen and the save.
+- Saving may wait for keys that were typed ahead. A search that finds no room can take over a second on the largest table, so holding `f` down there holds up the screen and the save.
 - The table is at most 5 m each way, and keeps the size that it was made with.
 - Undo goes back as far as when the file was opened.
 - Any letter outside ASCII, typed or pasted, gives the warning about Vietnamese typing until the next key. It also closes a question, as other keys do.

@@ -35,6 +35,8 @@ A pair is a left and a right of each of these parts, in one EU size from 35 to 4
 
 *Yield* is the share of the hide that's in complete pairs. *Used* counts the spare pieces too.
 
+**Yields read low.** A piece takes every 5 mm cell that it touches, but only its pattern's area is counted. On the grid, a size 40 pair takes an eighth more leather than its patterns.
+
 ## What's proved
 The hide is a grid of 5 mm cells, and these hold cell by cell for every layout, even one that has been repainted, undone or read from an edited file. None of them says that the program can't crash.
 

@@ -16,6 +16,12 @@ test "a piece's cells hold its area, with only a narrow margin" (part: Part, tur
   expect part.area() <= covered <= part.area() * 13 / 10
 }
 
+test "a size 40 pair takes an eighth more leather than its patterns, as README.md says" {
+  parts = Kind.all.flat_map(kind => Foot.all.map(foot => Part { kind, foot, size: 40 }))
+  covered = parts.sum(part => Piece.new(part, 0, 50, 50).cells().size * 25)
+  expect covered * 100 / parts.sum(part => part.area()) == 112
+}
+
 test "the corners are where trigonometry puts them" (part: Part, turn: Turn) {
   piece = Piece.new(part, turn, 50, 50)
   pattern = part.kind.pattern()
