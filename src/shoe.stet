@@ -1,4 +1,8 @@
 // The shoe that's being cut: a cap-toe derby, with six parts for each foot.
+//
+// Changing it can make a saved layout break a rule, and then that won't open. The claims keep their
+// own copy of the grades and tolerances in src/rules.stet, and test/patterns.stet has a fingerprint
+// of the shapes.
 import ./grid { Point }
 import ./hide { Grade }
 
