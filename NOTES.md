@@ -1,31 +1,40 @@
 # Notes
 
 ## Open questions
-None.
+- Does the limit of 400 mm cover a face's corners too? For now it's only for the part's outline, so a face may use its 1 mm beyond that.
+- May a shoe file have fields of its own, such as a comment? For now it's refused, so that a misplaced `grade` can't go unnoticed, and a printed shoe loses nothing.
 
 ## Rules that must always hold
+These hold for every shoe, with the grades, tolerances and numbers per foot that its file gives.
+
 1. Pieces never overlap.
 2. Every part of a piece lies on leather of its required grade or better, even after the hide is repainted.
 3. A piece turned beyond its stretch tolerance is refused.
 4. A piece that breaks none of those rules is never refused.
-5. A pair counts only when all its left and right pieces exist in one size.
+5. A pair counts only when it has `per_foot` lefts and as many rights of every part, in one size.
 6. The piece that's said to hold back another pair really is missing from that pair.
-7. A saved layout opens as it was left, with its true yield. Neither saving nor rescuing ever destroys somebody else's work.
+7. A saved layout opens as it was left, with its shoe, its pieces and its true yield, whatever becomes of the shoe file. Neither saving nor rescuing ever destroys somebody else's work.
 8. Esc and `q` never drop a pin without a `y`.
 9. After each try at saving, the work is in its own file or in the one that the screen names, or the screen says "Not rescued".
+10. A printed shoe reads back as the same shoe.
 
 ## Other rules
 - A hidden edge may take a scar, and never a hole.
 - A piece must be within its tolerance of every area under it. Leather whose stretch isn't marked takes no piece.
 - The screen is in English.
+- A letter is the same whether its accents are written with it or after it, both for a name's length and for telling two parts' names apart. Capitals differ from small letters. A name is kept as it was written.
+- A face's 1 mm is measured in the size that the shoe is drawn in.
+- A bad shoe file's message gives one problem. It counts parts, faces and corners from 0, as in `parts[1].outline[0]`.
+- The side panel widens for a shoe with long names, and its list of parts scrolls to the one in hand if they don't all fit.
+- `h` works only while placing pieces. Sliding isn't moving, so it shows the piece, as does a key that has no job.
 - The built-in derby stays as it is. That includes three corners of a face that lie up to 0.13 mm outside their outline, so that about 1 piece in 20 takes a little more leather than its outline touches.
 - A piece takes every cell that its outline touches, so neighbors may be a few millimeters apart. Its area in the yield is the pattern's own. Percentages are rounded down.
 - A hide's area includes its scars, but not its holes.
-- Angles are counterclockwise from level. An unturned piece points its toe to the right, and wants the stretch at 90°, across the foot. Turning it end for end makes no difference to that.
+- Angles are counterclockwise from level. An unturned piece of the derby points its toe to the right, and wants the stretch at 90°, across the foot. Turning a piece end for end makes no difference to its stretch.
 - An outline fills all that it goes around, even twice. Going around a part of it again the other way leaves that part out.
 - Newly traced leather is grade C. Painting a zone doesn't erase a scar.
 - A piece that doesn't fit slides to the first place in that direction where it does.
-- If the next pair lacks several pieces, the one that's named is the first in README.md's table, left before right. It's for the size that's in hand.
+- If the next pair lacks several pieces, the one that's named is the first in the shoe's order, left before right. It's for the size that's in hand. The screen's "+ 2 more" counts pieces, and not parts.
 - `f` finds the leftmost place with the least turning, in steps of 5°, and turns counterclockwise if both ways are as good. It doesn't try to save good leather, which is the trainee's job.
 - Saving may wait for keys that were typed ahead. A search that finds no room can take over a second on the largest table, so holding `f` down there holds up the screen and the save.
 - The table is at most 5 m each way, and keeps the size that it was made with.
