@@ -1,6 +1,7 @@
 import ./grid { Point }
 import ./helpers { left_piece, perfect_layout }
 import ./hide { Paint }
+import ./sample
 
 fn two_tongues() -> Text {
   var layout = perfect_layout(60, 16)
@@ -66,6 +67,50 @@ test "a file from the first version still means the same" {
   expect [0, 1, 2].map(x => hide.at(x, 0)) == [none, scarred, scarred]
   expect [0, 1, 2].map(x => hide.at(x, 1)) == [Leather { zone: :c, stretch: none }, none, none]
   expect encode(decode(contents)) == contents + "\n"
+}
+
+// Where the first version's `f` put a pair on the practice hide, left before right.
+const first_pair = [
+  ("vamp", 22, 28, 49, 25),
+  ("toe_cap", 40, 60, 56, 61),
+  ("outer_quarter", 47, 88, 80, 26),
+  ("inner_quarter", 80, 76, 81, 97),
+  ("heel", 79, 56, 85, 116),
+  ("tongue", 16, 55, 18, 70),
+]
+
+// That layout, as the first version saved it.
+fn first_version_pair() -> Text {
+  var parts = List<Text>(), pieces = List<Text>()
+  for (kind, left_x, left_y, right_x, right_y) in first_pair {
+    for (foot, x, y) in [("left", left_x, left_y), ("right", right_x, right_y)] {
+      part = json.object().put("kind", kind).put("foot", foot).put("size", 40).finish()
+      parts.push(part)
+      pieces.push("\{\"part\":{part},\"turn\":0,\"x\":{x},\"y\":{y}}")
+    }
+  }
+
+  bare = json.parse(encode(Layout.new(sample.calf_side())))
+  rows = bare.at("rows").json()
+  [
+    `{"yield":"24.7%","tally":{"pairs":1,"hide_mm2":559625,"pieces_mm2":138466,"pairs_mm2":138466,`,
+    `"sizes":[{"size":40,"pairs":1,"next_pair_needs":[PARTS]}]},`,
+    `"pieces":[PIECES],"width":208,"rows":ROWS}`,
+  ].join("")
+    .replace("PARTS", parts.join(","))
+    .replace("PIECES", pieces.join(","))
+    .replace("ROWS", rows)
+}
+
+test "a pair that the first version saved opens with the same pieces and numbers" {
+  layout = decode(first_version_pair())
+  expect Tally.new(layout).report().starts_with("1 pair from 55.9 dm²: yield 24.7%, used 24.7%\n")
+  for index, (kind, left_x, left_y, right_x, right_y) in first_pair {
+    (left, right, name) =
+      (layout.pieces[2 * index], layout.pieces[2 * index + 1], kind.replace("_", " "))
+    expect (left.part.title(), left.x, left.y) == ("left {name}", left_x, left_y)
+    expect (right.part.title(), right.x, right.y) == ("right {name}", right_x, right_y)
+  }
 }
 
 test "a table with no rows, or too many, is refused" {
