@@ -1,0 +1,103 @@
+// What a shoe file holds, and what can be wrong with one.
+import json { Json }
+import unicode
+import ./hide { Grade }
+import ./outline { Outline, max_overhang_mm, max_radius_mm }
+
+// EU sizes, which are proportional to length.
+pub type ShoeSize = Int where 16 <= it <= 50
+
+// A Vietnamese letter counts once, even if its accents are written after it.
+fn is_name(text: Str) -> Bool {
+  1 <= unicode.nfc(text).char_count() <= 20 and text.chars.all(unicode.is_printable)
+}
+
+pub type Name = Text where is_name(it), "must be 1 to 20 printable characters"
+pub type PerFoot = Int where 1 <= it <= 4
+pub type Stretch = Int where 0 <= it <= 179
+pub type Tolerance = Int where 0 <= it <= 90
+
+pub table FaceGrade | need: Grade {
+  a                 | :a
+  b                 | :b
+  c                 | :c
+}
+
+pub FaceGrade is Json { casing = :upper }
+
+// An area that shows on the finished shoe.
+pub data Face { grade: FaceGrade, outline: Outline }
+
+pub type Faces = List<Face> where it.size <= 4, "must have 0 to 4 faces"
+
+// One part, as its left piece. Whatever isn't in a face is a hidden edge, which goes under the sole
+// or under another part.
+pub data Pattern {
+  name: Name,
+  per_foot: PerFoot,
+  stretch: Stretch,
+  // How many degrees it may be turned from the leather's stretch.
+  tolerance: Tolerance,
+  outline: Outline,
+  faces: Faces,
+}
+
+pub type Patterns = List<Pattern> where 1 <= it.size <= 16, "must have 1 to 16 parts"
+
+// `size` is the one that the patterns are drawn in.
+pub data Design {
+  name: Name,
+  size: ShoeSize,
+  smallest: ShoeSize,
+  largest: ShoeSize,
+  parts: Patterns,
+} where smallest <= size <= largest, "`size` must be from `smallest` to `largest`"
+
+pub Design is Json
+
+// The first thing that's wrong, of those that the types can't rule out. It begins with its place in
+// the file, as the JSON reader's messages do.
+pub fn Design.problem(self) -> Text? {
+  for index, pattern in @parts {
+    place = "parts[{index}]"
+    name = unicode.nfc(pattern.name)
+    if @parts[..index].find_where(other => unicode.nfc(other.name) == name) is some(earlier) {
+      return "\"{place}.name\": parts[{earlier}] is named {pattern.name} too"
+    }
+
+    if @outline_problem(pattern.outline, "{place}.outline") is some(problem) { return problem }
+    for number, face in pattern.faces {
+      if face_problem(face.outline, pattern.outline, "{place}.faces[{number}].outline")
+          is some(problem) {
+        return problem
+      }
+    }
+  }
+
+  none
+}
+
+fn Design.outline_problem(self, corners: Outline, place: Str) -> Text? {
+  if crossing_problem(corners, place) is some(problem) { return problem }
+  if not outline.is_strictly_inside(corners, (0, 0)) {
+    return "\"{place}\": must have [0,0] strictly inside"
+  }
+
+  too_far = try corners.find_where(corner => {
+    outline.squared_distance(corner, (0, 0)) * @largest.pow(2) > (max_radius_mm * @size).pow(2)
+  })
+
+  "\"{place}[{too_far}]\": is over {max_radius_mm} mm from [0,0] in size {@largest}"
+}
+
+fn face_problem(face: Outline, part: Outline, place: Str) -> Text? {
+  if crossing_problem(face, place) is some(problem) { return problem }
+
+  outside = try face.find_where(corner => outline.overhangs(part, corner))
+  "\"{place}[{outside}]\": is over {max_overhang_mm} mm outside its part"
+}
+
+fn crossing_problem(corners: Outline, place: Str) -> Text? {
+  (first, second) = try outline.meeting_sides(corners)
+  "\"{place}\": crosses or touches itself, on the sides from corners {first} and {second}"
+}
