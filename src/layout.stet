@@ -1,7 +1,7 @@
 // A hide and the pieces that are placed on it. No other module can add a piece or change the hide.
 import ./grid { Span }
 import ./hide { Axis, Grade, Hide, Leather, Paint }
-import ./piece { Piece, reach }
+import ./piece { Piece }
 import ./rules
 import ./shoe { Part }
 
@@ -61,6 +61,7 @@ pub fn cell_refusal(cell: Leather?, need: Grade, piece: Piece) -> Refusal? {
 fn leather_refusal(hide: Hide, piece: Piece) -> Refusal? {
   claim (result is none) == rules.suits(hide, piece)
 
+  reach = piece.reach()
   for y in piece.y - reach..piece.y + reach + 1 {
     for x in piece.x - reach..piece.x + reach + 1 {
       need = piece.need_at(x, y) else continue
@@ -74,8 +75,11 @@ fn leather_refusal(hide: Hide, piece: Piece) -> Refusal? {
 fn overlap(a: Piece, b: Piece) -> Bool {
   claim result == not rules.are_apart(a, b)
 
-  any y in max(a.y, b.y) - reach..min(a.y, b.y) + reach + 1 {
-    any x in max(a.x, b.x) - reach..min(a.x, b.x) + reach + 1 { a.covers(x, y) and b.covers(x, y) }
+  (a_reach, b_reach) = (a.reach(), b.reach())
+  any y in max(a.y - a_reach, b.y - b_reach)..min(a.y + a_reach, b.y + b_reach) + 1 {
+    any x in max(a.x - a_reach, b.x - b_reach)..min(a.x + a_reach, b.x + b_reach) + 1 {
+      a.covers(x, y) and b.covers(x, y)
+    }
   }
 }
 

@@ -2,7 +2,7 @@
 import ./grid { Direction, Point, Span }
 import ./hide { Hide }
 import ./layout { Layout, cell_refusal }
-import ./piece { Piece, reach }
+import ./piece { Piece }
 import ./rules
 import ./shoe { Part }
 

@@ -4,7 +4,7 @@ import ./camera { Camera }
 import ./grid { Point, Span }
 import ./hide { Axis, Grade, Hide }
 import ./layout { Layout, cell_refusal }
-import ./piece { Piece, reach }
+import ./piece { Piece }
 
 // Where two inks fall on one pixel or letter, the later one here shows. So a small scar or hole
 // stays visible when the view is zoomed out.
@@ -123,6 +123,7 @@ fn Picture.add_placed(edit self, piece: Piece) {
     :right => (Ink.right_piece, Ink.right_rim)
   }
 
+  reach = piece.reach()
   first = @camera.pixel_of(Point { x: piece.x - reach, y: piece.y - reach })
   last = @camera.pixel_of(Point { x: piece.x + reach, y: piece.y + reach })
   for y in max(first.y, 0)..=min(last.y, @height - 1) {

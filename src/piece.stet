@@ -1,4 +1,5 @@
 // A part of a shoe that's turned and set somewhere on the table, and the cells that it covers.
+import ./footprint { Footprint, Layer, Reach }
 import ./grid { Point, Span }
 import ./hide { Grade }
 import ./shoe { Part }
@@ -39,57 +40,11 @@ fn outline_of(part: Part, turn: Turn) -> List<Span> {
 
 fn face_of(part: Part, turn: Turn) -> List<Span> { spans_of(part.kind.pattern().face, part, turn) }
 
-// No part reaches further than this many cells from its middle.
-pub const reach = 30
-const side = 2 * reach + 1
-
-// What a square of needs has at this offset from its middle.
-spec fn need_in(needs: [Grade?], x: Int, y: Int) -> Grade? {
-  if x.abs() > reach or y.abs() > reach or needs.size != side * side { return none }
-  needs[(y + reach) * side + x + reach]
-}
-
-// The grade that's needed in each cell of a square around the part's middle, row by row.
-fn needs_of(part: Part, turn: Turn) -> List<Grade?> {
-  claim every y: Int {
-    every x: Int {
-      need_in(result, x, y)
-        == if grid.includes(face_of(part, turn), x, y) {
-          some(part.kind.grade)
-        } else if grid.includes(outline_of(part, turn), x, y) {
-          some(Grade.scarred)
-        } else {
-          none
-        }
-    }
-  }
-
-  var needs: List<Grade?> = List.filled(side * side, none)
-  mark(edit needs, outline_of(part, turn), :scarred)
-  mark(edit needs, face_of(part, turn), part.kind.grade)
-  needs
-}
-
-spec fn is_marked(needs: [Grade?], before: [Grade?], spans: [Span], grade: Grade) -> Bool {
-  every y: Int {
-    every x: Int {
-      need_in(needs, x, y)
-        == if grid.includes(spans, x, y) { some(grade) } else { need_in(before, x, y) }
-    }
-  }
-}
-
-fn mark(edit needs: List<Grade?>, spans: [Span], grade: Grade) {
-  proved require needs.size == side * side
-
-  claim is_marked(needs, old needs, spans, grade)
-
-  for done, span in spans {
-    invariant is_marked(needs, old needs, spans[..done], grade)
-
-    if span.first < -reach or span.last > reach { panic("a pattern is larger than `reach`") }
-    for x in span.first..=span.last { needs[(span.y + reach) * side + x + reach] = grade }
-  }
+fn footprint_of(part: Part, turn: Turn) -> Footprint {
+  Footprint.new([
+    Layer { grade: :scarred, spans: outline_of(part, turn) },
+    Layer { grade: part.kind.grade, spans: face_of(part, turn) },
+  ])
 }
 
 // A piece covers its own middle, so that the cursor can reach any place where it fits.
@@ -98,15 +53,15 @@ pub type Piece {
   pub readonly turn: Turn,
   pub readonly x: Position,
   pub readonly y: Position,
-  needs: Frozen<List<Grade?>>,
-} where needs.value.size == side * side and needs.value[reach * side + reach] is not none
+  footprint: Footprint,
+} where footprint.need_at(0, 0) is not none
   // The cells that the rules look at are always those of this part, at this turn.
-  claim @needs.value == needs_of(@part, @turn)
+  claim @footprint == footprint_of(@part, @turn)
 
 pub fn Piece.new(part: Part, turn: Turn, x: Position, y: Position) -> Piece {
   claim result.part == part and result.turn == turn and result.x == x and result.y == y
 
-  Piece { part, turn, x, y, needs: Frozen.of(needs_of(part, turn)) }
+  Piece { part, turn, x, y, footprint: footprint_of(part, turn) }
 }
 
 pub fn Piece.moved_to(self, x: Position, y: Position) -> Piece {
@@ -115,10 +70,14 @@ pub fn Piece.moved_to(self, x: Position, y: Position) -> Piece {
   Piece { ..self, x, y }
 }
 
+// It covers nothing that's more than this many columns or rows from its middle.
+pub fn Piece.reach(self) -> Reach { @footprint.reach }
+
 // The grade that the piece needs in this cell of the table, or none if it doesn't touch the cell.
 pub fn Piece.need_at(self, x: Int, y: Int) -> Grade? {
+  reach = @reach()
   if not (@x - reach <= x <= @x + reach and @y - reach <= y <= @y + reach) { return none }
-  @needs.value[(y - @y + reach) * side + (x - @x + reach)]
+  @footprint.need_at(x - @x, y - @y)
 }
 
 pub fn Piece.covers(self, x: Int, y: Int) -> Bool { @need_at(x, y) is not none }
@@ -146,6 +105,7 @@ pub fn Piece.cells(self) -> List<(Point, Grade)> {
     every x: Int { @is_listed_in(result, x, y) }
   }
 
+  reach = @reach()
   var cells = List<(Point, Grade)>()
   for y in @y - reach..=@y + reach {
     for x in @x - reach..=@x + reach {

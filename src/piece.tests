@@ -1,8 +1,11 @@
 import ./shoe { Foot, Kind }
 
-test "the largest size of every part is within reach, however it's turned" {
+test "the largest size of every part is within 30 cells of its middle, however it's turned" {
   part = Part { kind: each(Kind.all), foot: each(Foot.all), size: shoe.largest_size }
-  for turn in 0..360 { expect Piece.new(part, turn, 0, 0).covers(0, 0) }
+  for turn in 0..360 {
+    piece = Piece.new(part, turn, 0, 0)
+    expect piece.covers(0, 0) and piece.reach() <= 30
+  }
 }
 
 test "a piece has a face of its grade and a hidden edge that takes scars" (part: Part, turn: Turn) {

@@ -106,8 +106,8 @@ spec fn suits_at(hide: Hide, piece: Piece, x: Int, y: Int) -> Bool {
 // Looking at the template's cells, shifted to a place, is as good as moving it there.
 proof fn cells_decide(hide: Hide, template: Piece, x: Int, y: Int) {
   require template.x == 0 and template.y == 0 and hide.is_on_table(x, y)
-  claim suits_at(hide, template, x, y) == every dy in -reach..=reach {
-    every dx in -reach..=reach {
+  claim suits_at(hide, template, x, y) == every dy in -template.reach()..=template.reach() {
+    every dx in -template.reach()..=template.reach() {
       if template.need_at(dx, dy) is some(need) {
         cell_refusal(hide.at(x + dx, y + dy), need, template) is none
       }

@@ -3,10 +3,13 @@
 //
 // The true shape is worked out in floats, a cell at a time, and shares nothing with src/grid.stet.
 import /src/grid { Point }
-import /src/piece { Piece, Turn, reach }
+import /src/piece { Piece, Turn }
 import /src/shoe { Foot, Kind, Part }
 
 const cell_mm = 5.0
+
+// No part of the derby reaches further than this many cells from its middle.
+const reach = 30
 
 // The program rounds its sines to four places, which can move a corner by about half of this.
 const slack_mm = 0.02
