@@ -35,8 +35,8 @@ fn typed_turn() -> Int? {
 fn cutting_panel(app: App) {
   (part, pieces) = (app.part, app.layout().pieces)
   ui.label("{part.title()}, size {part.size}", style: heading)
-  ui.label("Its face needs {part.kind.grade.title}")
-  ui.label("Its stretch is {app.in_hand().stretch()}° ± {part.kind.tolerance}°")
+  ui.label(grades_needed(part.pattern()))
+  ui.label("Its stretch is {app.in_hand().stretch()}° ± {part.pattern().tolerance}°")
   ui.label("")
 
   missing = tally.missing(pieces, part.size)
@@ -51,13 +51,27 @@ fn cutting_panel(app: App) {
   if not by_size.is_empty() { ui.text("\nPairs by size: {by_size.join(" ")}") }
 }
 
+fn grades_needed(pattern: Pattern) -> Text {
+  grades = FaceGrade.all.filter(grade => pattern.faces.any(face => face.grade == grade))
+  letters = grades.map(grade => grade.name.upper_ascii()).join(", ")
+  match pattern.faces.size {
+    0 => "It's all hidden edge"
+    1 => "Its face needs grade {letters}"
+    else => "Its faces need grade {letters}"
+  }
+}
+
 // How many of each part are placed. A mark shows those that the next pair lacks.
 fn parts_table(app: App, missing: [Part]) {
   ui.label("Size {app.part.size}          left  right", style: heading)
   for index, kind in Kind.all {
     ui.row(() => {
       chosen = Style { reverse: kind == app.part.kind }
-      ui.label("{index + 1} {kind.title}", style: chosen, width: :fixed(15))
+      ui.label(
+        "{index + 1} {Part { ..app.part, kind }.pattern().name}",
+        style: chosen,
+        width: :fixed(15),
+      )
       for foot in Foot.all {
         part = Part { kind, foot, size: app.part.size }
         (mark, style) = if missing.has(part) { ("!", wanted) } else { (" ", Style {}) }

@@ -2,6 +2,7 @@
 import ./footprint { Footprint, Layer, Reach }
 import ./grid { Point, Span }
 import ./hide { Grade }
+import ./outline { Outline }
 import ./shoe { Part }
 
 // Degrees counterclockwise.
@@ -20,11 +21,11 @@ const sines: List<Int> = List.filled_by(360, degrees => {
 const units_per_cell = grid.cell_mm * shoe.pattern_size * sine_scale
 
 // The cells that one of a pattern's polygons touches, with its middle at the middle of cell (0, 0).
-fn spans_of(corners: [Point], part: Part, turn: Turn) -> List<Span> {
+fn spans_of(corners: Outline, part: Part, turn: Turn) -> List<Span> {
   (sine, cosine) = (sines[turn], sines[(turn + 90) % 360])
   turned = corners.map(corner => {
-    x = corner.x * part.size
-    y = (if part.foot is :left { corner.y } else { -corner.y }) * part.size
+    x = corner.0 * part.size
+    y = (if part.foot is :left { corner.1 } else { -corner.1 }) * part.size
     Point {
       x: x * cosine + y * sine + units_per_cell / 2,
       y: y * cosine - x * sine + units_per_cell / 2,
@@ -34,17 +35,16 @@ fn spans_of(corners: [Point], part: Part, turn: Turn) -> List<Span> {
   grid.polygon(turned, units_per_cell)
 }
 
-fn outline_of(part: Part, turn: Turn) -> List<Span> {
-  spans_of(part.kind.pattern().outline, part, turn)
-}
-
-fn face_of(part: Part, turn: Turn) -> List<Span> { spans_of(part.kind.pattern().face, part, turn) }
-
 fn footprint_of(part: Part, turn: Turn) -> Footprint {
-  Footprint.new([
-    Layer { grade: :scarred, spans: outline_of(part, turn) },
-    Layer { grade: part.kind.grade, spans: face_of(part, turn) },
-  ])
+  pattern = part.pattern()
+  var layers: List<Layer> = [
+    Layer { grade: :scarred, spans: spans_of(pattern.outline, part, turn) },
+  ]
+  for face in pattern.faces {
+    layers.push(Layer { grade: face.grade.need, spans: spans_of(face.outline, part, turn) })
+  }
+
+  Footprint.new(layers)
 }
 
 // A piece covers its own middle, so that the cursor can reach any place where it fits.
@@ -82,16 +82,16 @@ pub fn Piece.need_at(self, x: Int, y: Int) -> Grade? {
 
 pub fn Piece.covers(self, x: Int, y: Int) -> Bool { @need_at(x, y) is not none }
 
-pub spec fn Piece.has_outline_on(self, x: Int, y: Int) -> Bool {
-  grid.includes(outline_of(@part, @turn), x - @x, y - @y)
-}
-
-pub spec fn Piece.has_face_on(self, x: Int, y: Int) -> Bool {
-  grid.includes(face_of(@part, @turn), x - @x, y - @y)
+// Whether one of its pattern's polygons touches this cell of the table.
+pub spec fn Piece.lays(self, corners: Outline, x: Int, y: Int) -> Bool {
+  grid.includes(spans_of(corners, @part, @turn), x - @x, y - @y)
 }
 
 // The slope along which the piece wants the leather to stretch.
-pub fn Piece.stretch(self) -> hide.Axis { u8((shoe.pattern_stretch + @turn) % 180) }
+pub fn Piece.stretch(self) -> hide.Axis {
+  drawn = @part.pattern().stretch
+  u8(((if @part.foot is :left { drawn } else { 180 - drawn }) + @turn) % 180)
+}
 
 spec fn Piece.is_listed_in(self, cells: [(Point, Grade)], x: Int, y: Int) -> Bool {
   need = @need_at(x, y) else return true

@@ -10,8 +10,8 @@ test "the largest size of every part is within 30 cells of its middle, however i
 
 test "a piece has a face of its grade and a hidden edge that takes scars" (part: Part, turn: Turn) {
   needs = Piece.new(part, turn, 50, 50).cells().map(((_, need)) => need)
-  expect Set.of(needs) == Set.of([part.kind.grade, :scarred])
-  expect needs.count(need => need == part.kind.grade) * 2 > needs.size
+  expect Set.of(needs) == Set.of([part.pattern().faces[0].grade.need, :scarred])
+  expect needs.count(need => need == part.pattern().faces[0].grade.need) * 2 > needs.size
 }
 
 test "a piece's cells hold its area, with only a narrow margin" (part: Part, turn: Turn) {
@@ -27,17 +27,19 @@ test "a size 40 pair takes an eighth more leather than its patterns, as README.m
 
 test "the corners are where trigonometry puts them" (part: Part, turn: Turn) {
   piece = Piece.new(part, turn, 50, 50)
-  pattern = part.kind.pattern()
-  for index, corner in pattern.face + pattern.outline {
-    upward = F64(if part.foot is :left { -corner.y } else { corner.y })
-    angle = upward.atan2(F64(corner.x)) + F64(turn).to_radians()
+  pattern = part.pattern()
+  for index, corner in pattern.faces[0].outline + pattern.outline {
+    upward = F64(if part.foot is :left { -corner.1 } else { corner.1 })
+    angle = upward.atan2(F64(corner.0)) + F64(turn).to_radians()
 
     // This stops just short of the corner, so that rounding can't carry it over a cell's border.
-    cells = F64(corner.x).hypot(upward) * F64(part.size) / 40.0 / 5.0 - 0.02
+    cells = F64(corner.0).hypot(upward) * F64(part.size) / 40.0 / 5.0 - 0.02
     x = (50.5 + cells * angle.cos()).floor().to_int_clamped(0, 100)
     y = (50.5 - cells * angle.sin()).floor().to_int_clamped(0, 100)
     expect piece.covers(x, y)
-    if index < pattern.face.size { expect piece.need_at(x, y) == part.kind.grade }
+    if index < pattern.faces[0].outline.size {
+      expect piece.need_at(x, y) == part.pattern().faces[0].grade.need
+    }
   }
 }
 

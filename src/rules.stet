@@ -1,36 +1,24 @@
 // The rules for placing a piece, in the words of SPEC.md. Only claims use these. They're written
 // apart from the checks in layout.stet, so that one slip can't change both.
+import ./design { FaceGrade }
 import ./hide { Grade, Hide, Leather }
 import ./piece { Piece }
-import ./shoe { Kind }
 
-// This and `tolerance_of` are README.md's table. The code has its own in shoe.stet.
-spec fn face_grade(kind: Kind) -> Grade {
-  match kind {
-    :vamp | :toe_cap => :a
-    :outer_quarter | :inner_quarter => :b
-    :heel | :tongue => :c
-  }
+spec fn has_face_on(piece: Piece, grade: FaceGrade, x: Int, y: Int) -> Bool {
+  any face in piece.part.pattern().faces { face.grade == grade and piece.lays(face.outline, x, y) }
 }
 
-spec fn tolerance_of(kind: Kind) -> Int {
-  match kind {
-    :vamp => 15
-    :toe_cap => 10
-    :outer_quarter => 20
-    :inner_quarter => 25
-    :heel => 30
-    :tongue => 45
-  }
-}
-
-// A piece needs its part's grade wherever its face lies, any leather under the rest of its outline,
-// and nothing elsewhere.
+// A piece needs the best grade of the faces that lie on a cell, any leather under the rest of its
+// outline, and nothing elsewhere.
 pub proof fn needs_follow_the_pattern(piece: Piece, x: Int, y: Int) {
   claim piece.need_at(x, y)
-    == if piece.has_face_on(x, y) {
-      some(face_grade(piece.part.kind))
-    } else if piece.has_outline_on(x, y) {
+    == if has_face_on(piece, :a, x, y) {
+      some(Grade.a)
+    } else if has_face_on(piece, :b, x, y) {
+      some(Grade.b)
+    } else if has_face_on(piece, :c, x, y) {
+      some(Grade.c)
+    } else if piece.lays(piece.part.pattern().outline, x, y) {
       some(Grade.scarred)
     } else {
       none
@@ -46,12 +34,15 @@ pub spec fn is_good_enough(leather: Leather, need: Grade) -> Bool {
   }
 }
 
-// An unturned piece stretches upright, and half a turn makes no difference.
+// A right piece's stretch is the left's mirrored, and half a turn makes no difference.
 pub spec fn is_within_tolerance(piece: Piece, leather: Leather) -> Bool {
   axis = leather.stretch else return false
-  apart = 90 + piece.turn - Int(axis)
-  tolerance = tolerance_of(piece.part.kind)
-  apart.abs() <= tolerance or (apart - 180).abs() <= tolerance or (apart - 360).abs() <= tolerance
+  pattern = piece.part.pattern()
+  unturned = if piece.part.foot is :right { -pattern.stretch } else { pattern.stretch }
+  apart = unturned + piece.turn - Int(axis)
+  any half_turns in [-360, -180, 0, 180, 360, 540] {
+    (apart - half_turns).abs() <= pattern.tolerance
+  }
 }
 
 pub spec fn suits_cell(hide: Hide, piece: Piece, x: Int, y: Int) -> Bool {

@@ -3,6 +3,7 @@ import unicode
 import extra/term_ui as ui
 import extra/tui { Run, Style }
 import ./app { App, Mode, Question, Tool, Unsaved }
+import ./design { FaceGrade, Pattern }
 import ./grid { Direction }
 import ./hide { Grade }
 import ./nesting

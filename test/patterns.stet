@@ -3,6 +3,7 @@
 //
 // The true shape is worked out in floats, a cell at a time, and shares nothing with src/grid.stet.
 import /src/grid { Point }
+import /src/outline { Outline }
 import /src/piece { Piece, Turn }
 import /src/shoe { Foot, Kind, Part }
 
@@ -21,11 +22,11 @@ const drawing_mm = 0.5
 // In millimeters from the piece's middle. y grows downward.
 data Spot { x: F64, y: F64 }
 
-fn true_shape(corners: [Point], part: Part, turn: Turn) -> List<Spot> {
+fn true_shape(corners: Outline, part: Part, turn: Turn) -> List<Spot> {
   corners.map(corner => {
-    upward = F64(if part.foot is :left { -corner.y } else { corner.y })
-    angle = upward.atan2(F64(corner.x)) + F64(turn).to_radians()
-    radius = F64(corner.x).hypot(upward) * F64(part.size) / 40.0
+    upward = F64(if part.foot is :left { -corner.1 } else { corner.1 })
+    angle = upward.atan2(F64(corner.0)) + F64(turn).to_radians()
+    radius = F64(corner.0).hypot(upward) * F64(part.size) / 40.0
     Spot { x: radius * angle.cos(), y: -radius * angle.sin() }
   })
 }
@@ -63,9 +64,9 @@ fn cells_spanned(coordinates: [F64]) -> (Int, Int) {
 
 // The piece is at (0, 0).
 fn fault_in(piece: Piece) -> Text? {
-  pattern = piece.part.kind.pattern()
+  pattern = piece.part.pattern()
   outline = true_shape(pattern.outline, piece.part, piece.turn)
-  face = true_shape(pattern.face, piece.part, piece.turn)
+  face = true_shape(pattern.faces[0].outline, piece.part, piece.turn)
   (left, right) = cells_spanned((outline + face).map(corner => corner.x))
   (top, bottom) = cells_spanned((outline + face).map(corner => corner.y))
   if [left, right, top, bottom].any(end => end.abs() > reach) { return "it's larger than `reach`" }
@@ -76,7 +77,7 @@ fn fault_in(piece: Piece) -> Text? {
       (cell, need) = (Point { x, y }, piece.need_at(x, y))
       if need is none and not (left <= x <= right and top <= y <= bottom) { continue }
 
-      is_face = need == piece.part.kind.grade
+      is_face = need == piece.part.pattern().faces[0].grade.need
       if not agrees(face, cell, is_face) { return "its face is wrong at {x}, {y}" }
       if not is_face and not agrees(outline, cell, need is not none) {
         return "its hidden edge is wrong at {x}, {y}"
