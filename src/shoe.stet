@@ -1,7 +1,42 @@
 // The shoe that's being cut, and its parts.
+import json
 import ./derby
-import ./design { Pattern }
+import ./design { Design, Pattern }
 import ./grid { Point }
+
+// A design that has nothing wrong with it. Its copies share their patterns.
+pub type Shoe { pub readonly design: Frozen<Design> }
+  claim @design.value.problem() == none
+
+pub data BadShoe { reason: Text }
+
+pub fn Shoe.new(take design: Design) -> Shoe {
+  claim if succeeds { result.design.value == design }
+  claim every shoe: Shoe {
+    if shoe.design.value == design { succeeds and result == shoe }
+  }
+
+  if design.problem() is some(reason) { fail BadShoe { reason } }
+  Shoe { design: Frozen.of(design) }
+}
+
+// Reads a shoe file.
+pub fn decode(contents: [u8]) -> Shoe {
+  claim if succeeds {
+    json.means_strictly(json.unmarked(contents), result.design.value)
+  }
+
+  Shoe.new(json.decode_strict<Design>(contents) catch e { fail BadShoe { reason: "{e}" } })
+}
+
+pub fn encode(shoe: Shoe) -> Text { json.pretty(json.encode(shoe.design.value)) }
+
+// Every printed shoe reads back as the same shoe. This is only here for its claim.
+pub fn reads_back(shoe: Shoe) -> Bool {
+  claim succeeds and result
+
+  decode(encode(shoe) + "\n") == shoe
+}
 
 // In the order of the derby's parts.
 pub type Kind = vamp | toe_cap | outer_quarter | inner_quarter | heel | tongue

@@ -1,3 +1,21 @@
+import ./helpers { sandal_json }
+
+test "a printed shoe has the values that its file had" {
+  sandal = decode(sandal_json)
+  expect json.normalize(encode(sandal)) == json.normalize(sandal_json) and reads_back(sandal)
+}
+
+test "a shoe with a bad field or a bad shape is refused" {
+  expect decode(sandal_json.replace("200", each("2.5", "364"))) fails BadShoe { .. }
+}
+
+test "a damaged shoe file is read or refused, and never panics" (position: u16, byte: u8?) {
+  var contents = copy sandal_json.bytes
+  index = position % contents.size
+  if byte is some(other) { contents[index] = other } else { contents.truncate(index) }
+  _ = decode(contents) catch BadShoe(_) { return }
+}
+
 // These were worked out separately, by adding up the trapezoids under each outline.
 test "a part's area is its outline's, and grows with the square of its size" {
   (kind, areas): (Kind, [Int; 3]) = each(
