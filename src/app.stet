@@ -8,7 +8,7 @@ import ./nesting
 import ./picture { Look }
 import ./piece { Piece, Turn }
 import ./rules
-import ./shoe { Kind, Part, ShoeSize }
+import ./shoe { Part }
 import ./tally { Tally }
 
 part cutting, marking
@@ -40,14 +40,15 @@ pub type App {
   pub readonly turn: Turn = 0,
 }
   claim @history.layout().hide.is_on_table(@cursor.x, @cursor.y)
+  claim @part.shoe == @history.layout().shoe
 
 // Work carries on in the size that was placed last.
 pub fn App.new(take layout: Layout, look: Look) -> App {
-  size = layout.pieces.last().map(piece => piece.part.size) else shoe.pattern_size
+  size = layout.pieces.last().map(piece => piece.part.size) else layout.shoe.design.size
   App {
     mode: if layout.hide.area() == 0 { :marking } else { :cutting },
     cursor: Point { x: layout.hide.width / 2, y: layout.hide.height / 2 },
-    part: tally.holding_back(layout.pieces, size),
+    part: tally.holding_back(layout.shoe, layout.pieces, size),
     history: History.new(layout),
     look,
   }

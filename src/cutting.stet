@@ -8,23 +8,29 @@ spec fn App.is_holding(self, piece: Piece) -> Bool {
 }
 
 fn App.hold(edit self, piece: Piece) {
-  proved require @layout().hide.is_on_table(piece.x, piece.y)
+  proved require @layout().hide.is_on_table(piece.x, piece.y) and piece.part.shoe == @layout().shoe
 
   (@part, @turn, @cursor) = (piece.part, piece.turn, Point { x: piece.x, y: piece.y })
 }
 
-pub fn App.choose_kind(edit self, kind: Kind) { @part.kind = kind }
+// Nothing changes if the shoe has no such part.
+pub fn App.choose_kind(edit self, kind: Int) {
+  @part = @part.shoe.part(kind, @part.foot, @part.size) else return
+}
 
 pub fn App.switch_foot(edit self) {
   @part.foot = if @part.foot is :left { :right } else { :left }
 }
 
 pub fn App.change_size(edit self, change: Int) {
-  @part.size = ShoeSize.of(@part.size + change)
-    else return @warn("Sizes run from {shoe.smallest_size} to {shoe.largest_size}.")
+  design = @part.shoe.design
+  @part = @part.shoe.part(@part.kind, @part.foot, @part.size + change)
+    else return @warn("Sizes run from {design.smallest} to {design.largest}.")
 }
 
-pub fn App.choose_needed(edit self) { @part = tally.holding_back(@layout().pieces, @part.size) }
+pub fn App.choose_needed(edit self) {
+  @part = tally.holding_back(@layout().shoe, @layout().pieces, @part.size)
+}
 
 pub fn App.turn_piece(edit self, degrees: Int) { @turn = (@turn + degrees).floor_mod(360) }
 

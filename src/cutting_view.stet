@@ -9,8 +9,8 @@ fn cutting_keys(edit app: App) {
     }
   }
 
-  for index, kind in Kind.all {
-    if is_typed("{index + 1}") { app.choose_kind(kind) }
+  for kind in 0..9 {
+    if is_typed("{kind + 1}") { app.choose_kind(kind) }
   }
 
   if is_typed("m") { app.switch_foot() }
@@ -39,13 +39,13 @@ fn cutting_panel(app: App) {
   ui.label("Its stretch is {app.in_hand().stretch()}° ± {part.pattern().tolerance}°")
   ui.label("")
 
-  missing = tally.missing(pieces, part.size)
+  missing = tally.missing(part.shoe, pieces, part.size)
   parts_table(app, missing)
   ui.label("")
 
-  ui.label("Pair {tally.pairs_of(pieces, part.size) + 1} is held back by the")
+  ui.label("Pair {tally.pairs_of(part.shoe, pieces, part.size) + 1} is held back by the")
   others = if missing.size > 1 { " + {missing.size - 1} more" } else { "" }
-  ui.label("{tally.holding_back(pieces, part.size).title()}{others}", style: wanted)
+  ui.label("{tally.holding_back(part.shoe, pieces, part.size).title()}{others}", style: wanted)
 
   by_size = app.tally().sizes.map(row => "{row.size}×{row.pairs}")
   if not by_size.is_empty() { ui.text("\nPairs by size: {by_size.join(" ")}") }
@@ -62,19 +62,20 @@ fn grades_needed(pattern: Pattern) -> Text {
 }
 
 // How many of each part are placed. A mark shows those that the next pair lacks.
-fn parts_table(app: App, missing: [Part]) {
+fn parts_table(app: App, missing: [Need]) {
   ui.label("Size {app.part.size}          left  right", style: heading)
-  for index, kind in Kind.all {
+  for kind, pattern in app.part.shoe.design.parts {
     ui.row(() => {
       chosen = Style { reverse: kind == app.part.kind }
-      ui.label(
-        "{index + 1} {Part { ..app.part, kind }.pattern().name}",
-        style: chosen,
-        width: :fixed(15),
-      )
+      ui.label("{kind + 1} {pattern.name}", style: chosen, width: :fixed(15))
       for foot in Foot.all {
-        part = Part { kind, foot, size: app.part.size }
-        (mark, style) = if missing.has(part) { ("!", wanted) } else { (" ", Style {}) }
+        part = Part { ..app.part, kind, foot }
+        (mark, style) = if missing.any(need => need.kind == kind and need.foot == foot) {
+          ("!", wanted)
+        } else {
+          (" ", Style {})
+        }
+
         ui.label("{tally.count_of(app.layout().pieces, part)}{mark} ".pad_start(7), style: style)
       }
     })

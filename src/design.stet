@@ -7,12 +7,6 @@ import ./outline { Outline, max_overhang_mm, max_radius_mm }
 // EU sizes, which are proportional to length.
 pub type ShoeSize = Int where 16 <= it <= 50
 
-// A Vietnamese letter counts once, even if its accents are written after it.
-fn is_name(text: Str) -> Bool {
-  1 <= unicode.nfc(text).char_count() <= 20 and text.chars.all(unicode.is_printable)
-}
-
-pub type Name = Text where is_name(it), "must be 1 to 20 printable characters"
 pub type PerFoot = Int where 1 <= it <= 4
 pub type Stretch = Int where 0 <= it <= 179
 pub type Tolerance = Int where 0 <= it <= 90
@@ -33,7 +27,7 @@ pub type Faces = List<Face> where it.size <= 4, "must have 0 to 4 faces"
 // One part, as its left piece. Whatever isn't in a face is a hidden edge, which goes under the sole
 // or under another part.
 pub data Pattern {
-  name: Name,
+  name: Text,
   per_foot: PerFoot,
   stretch: Stretch,
   // How many degrees it may be turned from the leather's stretch.
@@ -46,20 +40,26 @@ pub type Patterns = List<Pattern> where 1 <= it.size <= 16, "must have 1 to 16 p
 
 // `size` is the one that the patterns are drawn in.
 pub data Design {
-  name: Name,
+  name: Text,
   size: ShoeSize,
   smallest: ShoeSize,
   largest: ShoeSize,
   parts: Patterns,
-} where smallest <= size <= largest, "`size` must be from `smallest` to `largest`"
+}
 
 pub Design is Json
 
 // The first thing that's wrong, of those that the types can't rule out. It begins with its place in
 // the file, as the JSON reader's messages do.
 pub fn Design.problem(self) -> Text? {
+  if name_problem(@name, "name") is some(problem) { return problem }
+  if @smallest > @largest { return `"smallest": can't be more than "largest"` }
+  if not (@smallest <= @size <= @largest) { return "\"size\": must be {@smallest} to {@largest}" }
+
   for index, pattern in @parts {
     place = "parts[{index}]"
+    if name_problem(pattern.name, "{place}.name") is some(problem) { return problem }
+
     name = unicode.nfc(pattern.name)
     if @parts[..index].find_where(other => unicode.nfc(other.name) == name) is some(earlier) {
       return "\"{place}.name\": parts[{earlier}] is named {pattern.name} too"
@@ -75,6 +75,15 @@ pub fn Design.problem(self) -> Text? {
   }
 
   none
+}
+
+// A Vietnamese letter counts once, even if its accents are written after it.
+fn name_problem(name: Str, place: Str) -> Text? {
+  if 1 <= unicode.nfc(name).char_count() <= 20 and name.chars.all(unicode.is_printable) {
+    return none
+  }
+
+  "\"{place}\": must be 1 to 20 printable characters"
 }
 
 fn Design.outline_problem(self, corners: Outline, place: Str) -> Text? {

@@ -68,8 +68,9 @@ test "each field is needed, and has to be whole and in its range" {
     (`"B"`, `"b"`, `"parts[0].faces[1].grade": must be A, B or C`),
     (`"smallest": 30`, `"smallest": 15`, `"smallest": must be 16 to 50`),
     (`"largest": 44`, `"largest": 51`, `"largest": must be 16 to 50`),
-    (`"smallest": 30`, `"smallest": 41`, "`size` must be from `smallest` to `largest`"),
-    (`"largest": 44`, `"largest": 39`, "`size` must be from `smallest` to `largest`"),
+    (`"smallest": 30`, `"smallest": 41`, `"size": must be 41 to 44`),
+    (`"smallest": 30`, `"smallest": 45`, `"smallest": can't be more than "largest"`),
+    (`"largest": 44`, `"largest": 39`, `"size": must be 30 to 39`),
   ] {
     expect problem_after(from, to) == problem
   }

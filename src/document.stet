@@ -1,27 +1,37 @@
-// A layout as JSON, with its yield.
+// A layout as JSON, with its shoe and its yield.
 import json { Json }
+import ./derby { DerbyKind }
+import ./design { Design, ShoeSize }
 import ./grid { Span }
 import ./hide { Extent, Hide, Leather, max_extent }
 import ./layout { Layout, Refusal }
 import ./piece { Piece, Position, Turn }
-import ./shoe { Part }
-import ./tally { Tally }
+import ./shoe { Foot, Kind, Shoe }
+import ./tally { Need, SizeTally, Tally }
+
+part document_v1
 
 // The yield is there for other readers. This program works it out again from the pieces.
 data Document {
   yield: Text,
   tally: Tally,
+  shoe: Design,
   pieces: List<Placement>,
   width: Extent,
   rows: List<List<Run>>,
 }
 
-data Placement { part: Part, turn: Turn, x: Position, y: Position }
+data PartName { kind: Kind, foot: Foot, size: ShoeSize }
+data Placement { part: PartName, turn: Turn, x: Position, y: Position }
 
 // Cells that are side by side, and alike.
 data Run { cells: Extent, leather: Leather? = none }
 
-Document is Json { is_saved = true }
+Document is Json {
+  is_saved = true
+  version = 2
+  fn upgrade(take old: DocumentV1) -> Document { upgraded(old) }
+}
 
 pub data Invalid { reason: Text }
 
@@ -57,14 +67,15 @@ spec fn Document.describes_hide(self, hide: Hide) -> Bool {
 }
 
 spec fn describes_pieces(placements: [Placement], pieces: [Piece]) -> Bool {
-  placements.size == pieces.size and every index, piece in pieces {
-    placements[index] == Placement { part: piece.part, turn: piece.turn, x: piece.x, y: piece.y }
-  }
+  placements.size == pieces.size
+    and every index, piece in pieces { placements[index] == placement_of(piece) }
 }
 
 spec fn Document.describes(self, layout: Layout) -> Bool {
   opaque
-  @describes_hide(layout.hide) and describes_pieces(@pieces, layout.pieces)
+  @describes_hide(layout.hide)
+    and @shoe == layout.shoe.design.value
+    and describes_pieces(@pieces, layout.pieces)
 }
 
 // Whether a file with these contents has this layout in it.
@@ -93,6 +104,11 @@ fn runs_in_row(hide: Hide, y: Int) -> List<Run> {
   runs
 }
 
+fn placement_of(piece: Piece) -> Placement {
+  part = PartName { kind: piece.part.kind, foot: piece.part.foot, size: piece.part.size }
+  Placement { part, turn: piece.turn, x: piece.x, y: piece.y }
+}
+
 fn document_of(layout: Layout) -> Document {
   claim result.describes(layout)
   claim result.tally == Tally.new(layout) and result.yield == Tally.new(layout).yield_percent()
@@ -101,12 +117,8 @@ fn document_of(layout: Layout) -> Document {
   Document {
     yield: tally.yield_percent(),
     tally,
-    pieces: layout.pieces.map(piece => Placement {
-      part: piece.part,
-      turn: piece.turn,
-      x: piece.x,
-      y: piece.y,
-    }),
+    shoe: layout.shoe.design.value,
+    pieces: layout.pieces.map(placement_of),
     width: layout.hide.width,
     rows: List.filled_by(layout.hide.height, y => runs_in_row(layout.hide, y)),
   }
@@ -183,6 +195,14 @@ fn hide_in(document: Document) -> Hide {
   hide
 }
 
+fn unknown_part(design: Design, index: Int, part: PartName) -> Text {
+  if part.kind >= design.parts.size {
+    "\"pieces[{index}].part.kind\": must be 0 to {design.parts.size - 1}"
+  } else {
+    "\"pieces[{index}].part.size\": must be {design.smallest} to {design.largest}"
+  }
+}
+
 // A file may have been edited, so each piece is placed again, under the same rules as on the
 // screen.
 fn layout_in(document: Document) -> Layout {
@@ -191,15 +211,20 @@ fn layout_in(document: Document) -> Layout {
     if document.describes(original) { succeeds and result == original }
   }
 
-  var layout = Layout.new(hide_in(document))
+  shoe = Shoe.new(document.shoe) catch e { fail Invalid { reason: "in its shoe, {e.reason}" } }
+  var layout = Layout.new(hide_in(document), shoe)
   for index, saved in document.pieces {
+    invariant layout.shoe == shoe
     invariant every original: Layout {
       if document.describes(original) {
         layout.hide == original.hide and layout.pieces == original.pieces[..index]
       }
     }
 
-    layout.place(Piece.new(saved.part, saved.turn, saved.x, saved.y)) catch refusal {
+    part = shoe.part(saved.part.kind, saved.part.foot, saved.part.size)
+      else fail Invalid { reason: unknown_part(document.shoe, index, saved.part) }
+
+    layout.place(Piece.new(part, saved.turn, saved.x, saved.y)) catch refusal {
       fail Invalid { reason: "piece {index + 1} is refused, because {refusal.message()}" }
     }
   }

@@ -1,5 +1,5 @@
 import ./grid { Point }
-import ./helpers { left_piece, perfect_layout }
+import ./helpers { DerbyPart, left_piece, perfect_layout }
 import ./hide { Paint }
 import ./sample
 
@@ -10,9 +10,9 @@ fn two_tongues() -> Text {
   encode(layout)
 }
 
-test "a layout reads back as it was" (strokes: List<(u8, u8, Paint)>, part: Part) {
+test "a layout reads back as it was" (strokes: List<(u8, u8, Paint)>, drawn: DerbyPart) {
   var layout = perfect_layout(120, 60)
-  layout.place(Piece.new(part, 185, 90, 30))
+  layout.place(Piece.new(drawn.part(), 185, 90, 30))
   for (x, y, paint) in strokes {
     layout.paint(grid.disc(Point { x: x % 50, y: y % 60 }, 9), paint)
   }
@@ -20,9 +20,10 @@ test "a layout reads back as it was" (strokes: List<(u8, u8, Paint)>, part: Part
   expect layout.pieces.size == 1 and decode(encode(layout)) == layout
 }
 
-test "the file begins with the yield" {
-  expect two_tongues()
-    .starts_with(`{"yield":"0.0%","tally":{"pairs":0,"hide_mm2":24000,"pieces_mm2":11302,`)
+test "the file begins with its version and the yield" {
+  expect two_tongues().starts_with(
+    `{"stet_version":2,"yield":"0.0%","tally":{"pairs":0,"hide_mm2":24000,"pieces_mm2":11302,`
+  )
 }
 
 test "an edited yield isn't believed" {
@@ -44,9 +45,17 @@ test "an edited file can't break a rule" {
       "piece 1 is refused, because it needs grade C but lies on a scar",
     ),
     (
-      `"stretch":90`,
-      `"stretch":0`,
+      `"stretch":90}`,
+      `"stretch":0}`,
       "piece 1 is refused, because it's 90° off the stretch, and may be 45°",
+    ),
+    (`"kind":5`, `"kind":6`, `"pieces[0].part.kind": must be 0 to 5`),
+    (`"size":40}`, `"size":47}`, `"pieces[0].part.size": must be 35 to 46`),
+    (`"grade":"C"`, `"grade":"D"`, `"shoe.parts[4].faces[0].grade": must be A, B or C`),
+    (
+      `[65,0]`,
+      `[365,0]`,
+      `in its shoe, "parts[0].outline[0]": is over 400 mm from [0,0] in size 46`,
     ),
     (`"width":60`, `"width":61`, "row 1 isn't as wide as the table"),
   )
@@ -66,7 +75,8 @@ test "a file from the first version still means the same" {
   expect (hide.width, hide.height) == (3, 2)
   expect [0, 1, 2].map(x => hide.at(x, 0)) == [none, scarred, scarred]
   expect [0, 1, 2].map(x => hide.at(x, 1)) == [Leather { zone: :c, stretch: none }, none, none]
-  expect encode(decode(contents)) == contents + "\n"
+  with_shoe = contents.replace(`"pieces":`, `"shoe":` + json.encode(derby.drawing) + `,"pieces":`)
+  expect encode(decode(contents)) == with_shoe.replace(`"yield"`, `"stet_version":2,"yield"`) + "\n"
 }
 
 // Where the first version's `f` put a pair on the practice hide, left before right.
@@ -90,7 +100,7 @@ fn first_version_pair() -> Text {
     }
   }
 
-  bare = json.parse(encode(Layout.new(sample.calf_side())))
+  bare = json.parse(encode(Layout.new(sample.calf_side(), derby.built_in())))
   rows = bare.at("rows").json()
   [
     `{"yield":"24.7%","tally":{"pairs":1,"hide_mm2":559625,"pieces_mm2":138466,"pairs_mm2":138466,`,
@@ -104,13 +114,19 @@ fn first_version_pair() -> Text {
 
 test "a pair that the first version saved opens with the same pieces and numbers" {
   layout = decode(first_version_pair())
-  expect Tally.new(layout).report().starts_with("1 pair from 55.9 dm²: yield 24.7%, used 24.7%\n")
+  expect layout.shoe == derby.built_in()
+  expect tally.report(layout).starts_with("1 pair from 55.9 dm²: yield 24.7%, used 24.7%\n")
   for index, (kind, left_x, left_y, right_x, right_y) in first_pair {
     (left, right, name) =
       (layout.pieces[2 * index], layout.pieces[2 * index + 1], kind.replace("_", " "))
     expect (left.part.title(), left.x, left.y) == ("left {name}", left_x, left_y)
     expect (right.part.title(), right.x, right.y) == ("right {name}", right_x, right_y)
   }
+}
+
+test "a file from the first version still can't have a size that the derby lacks" {
+  expect objection_to(first_version_pair().replace(`"size":40`, `"size":47`))
+    == `"tally.sizes[0].size": must be 35 to 46, so it can't be upgraded from its old version`
 }
 
 test "a table with no rows, or too many, is refused" {

@@ -1,20 +1,34 @@
+import ./derby { DerbyKind }
 import ./grid { Span }
 import ./hide { Extent, Hide }
 import ./layout { Layout }
 import ./piece { Piece, Position, Turn }
-import ./shoe { Kind, Part }
+import ./shoe { Foot, Part, Shoe }
+
+pub fn bare_layout(width: Extent, height: Extent) -> Layout {
+  Layout.new(Hide.new(width, height), derby.built_in())
+}
 
 // A table that's covered by grade A leather, which suits any unturned piece.
 pub fn perfect_layout(width: Extent, height: Extent) -> Layout {
-  var layout = Layout.new(Hide.new(width, height))
+  var layout = bare_layout(width, height)
   layout.paint(layout.hide.whole_table(), :leather)
   layout.paint(layout.hide.whole_table(), :zone(:a))
   layout.paint(layout.hide.whole_table(), :stretch(90))
   layout
 }
 
-pub fn left_piece(kind: Kind, x: Position, y: Position, turn: Turn = 0) -> Piece {
-  Piece.new(Part { kind, foot: :left, size: 40 }, turn, x, y)
+pub type DerbySize = Int where 35 <= it <= 46
+pub data DerbyPart { kind: DerbyKind, foot: Foot, size: DerbySize }
+
+pub fn DerbyPart.part(self) -> Part { derby_part(@kind, @foot, @size) }
+
+pub fn derby_part(kind: DerbyKind, foot: Foot, size: DerbySize = 40) -> Part {
+  Part { shoe: derby.built_in(), kind: Int(kind), foot, size }
+}
+
+pub fn left_piece(kind: DerbyKind, x: Position, y: Position, turn: Turn = 0) -> Piece {
+  Piece.new(derby_part(kind, :left), turn, x, y)
 }
 
 pub fn one_cell(x: Int, y: Int) -> List<Span> { [Span { y, first: x, last: x }] }

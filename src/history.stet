@@ -7,12 +7,12 @@ pub type History {
   future: List<Frozen<Layout>> = [],
   has_step_changed: Bool = false,
 }
-  // The table keeps the size that it was made with.
-  claim every version in @past { is_same_table(version.value, @current.value) }
-  claim every version in @future { is_same_table(version.value, @current.value) }
+  // The table keeps the size that it was made with, and the shoe stays the same.
+  claim every version in @past { is_same_job(version.value, @current.value) }
+  claim every version in @future { is_same_job(version.value, @current.value) }
 
-pub spec fn is_same_table(a: Layout, b: Layout) -> Bool {
-  a.hide.width == b.hide.width and a.hide.height == b.hide.height
+pub spec fn is_same_job(a: Layout, b: Layout) -> Bool {
+  a.hide.width == b.hide.width and a.hide.height == b.hide.height and a.shoe == b.shoe
 }
 
 // From the first to the last, including those that have been undone.
@@ -26,7 +26,7 @@ pub fn History.layout(self) -> read Layout { @current.value }
 pub fn History.begin_step(edit self) { @has_step_changed = false }
 
 pub fn History.change(edit self, take layout: Layout) {
-  proved require is_same_table(layout, @layout())
+  proved require is_same_job(layout, @layout())
 
   claim @layout() == layout
 

@@ -1,11 +1,18 @@
-// A hide and the pieces that are placed on it. No other module can add a piece or change the hide.
+// A hide, a shoe and the pieces of it that are placed. No other module can add a piece or change
+// the hide.
 import ./grid { Span }
 import ./hide { Axis, Grade, Hide, Leather, Paint }
 import ./piece { Piece }
 import ./rules
-import ./shoe { Part }
+import ./shoe { Part, Shoe }
 
-pub type Layout { pub readonly hide: Hide, pub readonly pieces: List<Piece> }
+pub type Layout {
+  pub readonly hide: Hide,
+  pub readonly shoe: Shoe,
+  pub readonly pieces: List<Piece>,
+}
+  claim every piece in @pieces { piece.part.shoe == @shoe }
+
   // Pieces never overlap.
   claim every j in 0..@pieces.size {
     every i in 0..j { rules.are_apart(@pieces[i], @pieces[j]) }
@@ -14,10 +21,10 @@ pub type Layout { pub readonly hide: Hide, pub readonly pieces: List<Piece> }
   // All of each piece is on leather that's good enough, and that stretches the right way.
   claim every piece in @pieces { rules.suits(@hide, piece) }
 
-pub fn Layout.new(take hide: Hide) -> Layout {
-  claim result.hide == hide and result.pieces.is_empty()
+pub fn Layout.new(take hide: Hide, shoe: Shoe) -> Layout {
+  claim result.hide == hide and result.shoe == shoe and result.pieces.is_empty()
 
-  Layout { hide, pieces: [] }
+  Layout { hide, shoe, pieces: [] }
 }
 
 pub type Refusal =
@@ -95,9 +102,11 @@ pub fn Layout.refusal(self, piece: Piece) -> Refusal? {
 }
 
 pub fn Layout.place(edit self, piece: Piece) {
+  proved require piece.part.shoe == @shoe
+
   claim succeeds == rules.fits(old @hide, old @pieces, piece)
   claim @pieces == if succeeds { old @pieces + [piece] } else { old @pieces }
-  claim @hide == old @hide
+  claim @hide == old @hide and @shoe == old @shoe
 
   if @refusal(piece) is some(refusal) { fail refusal }
   @pieces.push(piece)
@@ -111,14 +120,14 @@ pub fn Layout.lift(edit self, x: Int, y: Int) -> Piece? {
 
   // No piece is added or repeated, and the rest stay in order.
   claim @pieces == (old @pieces).filter(piece => not piece.covers(x, y))
-  claim @hide == old @hide
+  claim @hide == old @hide and @shoe == old @shoe
 
   @pieces.remove(try @pieces.find_where(piece => piece.covers(x, y)))
 }
 
 // Changes the hide, and lifts the pieces that it no longer suits.
 pub fn Layout.paint(edit self, spans: [Span], paint: Paint) {
-  claim @hide.is_painted_from(old @hide, spans, paint)
+  claim @hide.is_painted_from(old @hide, spans, paint) and @shoe == old @shoe
   claim every piece in old @pieces { @pieces.has(piece) == rules.suits(@hide, piece) }
   claim every piece in @pieces { (old @pieces).has(piece) }
 

@@ -1,16 +1,17 @@
+import ./derby { DerbyKind }
 import ./grid { Point }
-import ./helpers { left_piece, one_cell, perfect_layout }
-import ./shoe { Kind }
+import ./helpers { DerbyPart, bare_layout, derby_part, left_piece, one_cell, perfect_layout }
 
 // Why a piece at (30, 30) is refused, once the cell at (x, 30) has been painted.
-fn refusal_over(kind: Kind, x: Int, paint: Paint) -> Refusal? {
+fn refusal_over(kind: DerbyKind, x: Int, paint: Paint) -> Refusal? {
   var layout = perfect_layout(60, 60)
   layout.paint(one_cell(x, 30), paint)
   layout.refusal(left_piece(kind, 30, 30))
 }
 
 test "toe pieces need the best leather, and the others less" {
-  expect refusal_over(each(Kind.toe_cap, Kind.vamp), 30, :zone(:b)) == :poor_leather(:a, :b)
+  expect refusal_over(each(DerbyKind.toe_cap, DerbyKind.vamp), 30, :zone(:b))
+    == :poor_leather(:a, :b)
   expect refusal_over(:outer_quarter, 30, :zone(:b)) is none
   expect refusal_over(:outer_quarter, 30, :zone(:c)) == :poor_leather(:b, :c)
   expect refusal_over(:tongue, 30, :zone(:c)) is none
@@ -18,7 +19,7 @@ test "toe pieces need the best leather, and the others less" {
 }
 
 test "each part's face takes its own grade, and not the next one down" {
-  (kind, enough, too_poor, refusal): (Kind, Paint, Paint, Refusal) = each(
+  (kind, enough, too_poor, refusal): (DerbyKind, Paint, Paint, Refusal) = each(
     (:vamp, :zone(:a), :zone(:b), :poor_leather(:a, :b)),
     (:toe_cap, :zone(:a), :zone(:b), :poor_leather(:a, :b)),
     (:outer_quarter, :zone(:b), :zone(:c), :poor_leather(:b, :c)),
@@ -54,7 +55,7 @@ test "a piece may be turned as far as its tolerance, either way up" {
 }
 
 test "each part is refused one degree past its tolerance, whichever way the leather stretches" {
-  (kind, tolerance): (Kind, Int) = each(
+  (kind, tolerance): (DerbyKind, Int) = each(
     (:vamp, 15),
     (:toe_cap, 10),
     (:outer_quarter, 20),
@@ -80,7 +81,7 @@ test "one cell that stretches another way is enough to refuse a piece" {
 }
 
 test "leather with no stretch marked takes no piece" {
-  var layout = Layout.new(Hide.new(60, 60))
+  var layout = bare_layout(60, 60)
   layout.paint(layout.hide.whole_table(), :leather)
   expect layout.place(left_piece(:tongue, 30, 30)) fails :stretch_unmarked
 }
@@ -88,7 +89,7 @@ test "leather with no stretch marked takes no piece" {
 test "pieces may touch but not overlap, and lifting one frees its place" {
   var layout = perfect_layout(90, 60)
   layout.place(left_piece(:tongue, 30, 30))
-  expect layout.place(left_piece(:tongue, 51, 30)) fails :overlaps(Part { kind: :tongue, .. })
+  expect layout.place(left_piece(:tongue, 51, 30)) fails :overlaps(Part { kind: 5, .. })
   layout.place(left_piece(:tongue, 52, 30))
   expect layout.lift(0, 0) is none
   expect layout.lift(35, 31) == left_piece(:tongue, 30, 30)
@@ -115,10 +116,10 @@ test "a new scar lifts just the piece whose face is on it" {
   expect layout.pieces == [left_piece(:tongue, 60, 30)]
 }
 
-test "no leather is ever cut twice" (tries: [(Part, u8, u8); 12]) {
+test "no leather is ever cut twice" (tries: [(DerbyPart, u8, u8); 12]) {
   var layout = perfect_layout(120, 120), cut = Set<Point>()
-  for (part, x, y) in tries {
-    piece = Piece.new(part, 0, 30 + x % 60, 30 + y % 60)
+  for (drawn, x, y) in tries {
+    piece = Piece.new(drawn.part(), 0, 30 + x % 60, 30 + y % 60)
     cells = piece.cells().map(((cell, _)) => cell)
     if cells.any(cell => cut.has(cell)) {
       expect layout.place(piece) fails :overlaps(_)

@@ -9,13 +9,14 @@ import tasks
 import terminal
 import extra/term_ui as ui
 import ./app { App, Unsaved }
+import ./derby
 import ./document
 import ./grid
 import ./hide { Hide }
 import ./layout { Layout }
 import ./sample
 import ./storage { Rescue, Storage }
-import ./tally { Tally }
+import ./tally
 import ./view
 
 // A file is only ever replaced by `Storage.save`, which first looks at what it holds.
@@ -136,7 +137,7 @@ fn explain(unsaved: Unsaved, layout: Layout) -> LogLine {
 fn run(options: Options) -> ui.Ending {
   path = options.file.path()
   if options.report {
-    Console.print(Tally.new(existing_layout(path)).report())
+    Console.print(tally.report(existing_layout(path)))
     return :quit
   }
 
@@ -147,7 +148,7 @@ fn run(options: Options) -> ui.Ending {
     }
   }
 
-  layout = saved else Layout.new(new_hide(options))
+  layout = saved else Layout.new(new_hide(options), derby.built_in())
   has_colors = terminal.palette(:output) is :ansi256 | :true_color
   var state = State { app: App.new(layout, if has_colors { :colors } else { :letters }), storage }
   (ending, unsaved) = run_on_screen(path, edit state)
@@ -155,7 +156,7 @@ fn run(options: Options) -> ui.Ending {
     fail Failure { message: explain(problem, state.app.layout()) }
   }
 
-  Console.print(state.app.tally().report())
+  Console.print(tally.report(state.app.layout()))
   ending
 }
 

@@ -1,6 +1,6 @@
-import ./helpers { left_piece, one_cell, perfect_layout }
+import ./derby { DerbyKind }
+import ./helpers { bare_layout, derby_part, left_piece, one_cell, perfect_layout }
 import ./hide { Paint }
-import ./shoe { Kind }
 
 // An unturned left tongue of size 40 covers 11 cells to the left of its middle, 10 to the right, 6
 // above and 7 below.
@@ -76,9 +76,9 @@ test "there's no room for a toe cap without grade A" {
 }
 
 test "a scrap that's exactly a piece's shape has room for it, until it loses one cell" {
-  part = Part { kind: each(Kind.all), foot: :right, size: 37 }
+  part = derby_part(each(DerbyKind.all), :right, 37)
   target = Piece.new(part, each(5, 180, 250), 26, 26)
-  var scrap = Layout.new(Hide.new(53, 53))
+  var scrap = bare_layout(53, 53)
   shape = target.cells().flat_map(((cell, _)) => one_cell(cell.x, cell.y))
   for paint in [Paint.leather, :zone(:a), :stretch(target.stretch())] { scrap.paint(shape, paint) }
 

@@ -18,10 +18,9 @@ const sines: List<Int> = List.filled_by(360, degrees => {
   (F64(degrees).to_radians().sin() * F64(sine_scale)).round().to_int() else panic("it's finite")
 })
 
-const units_per_cell = grid.cell_mm * shoe.pattern_size * sine_scale
-
 // The cells that one of a pattern's polygons touches, with its middle at the middle of cell (0, 0).
 fn spans_of(corners: Outline, part: Part, turn: Turn) -> List<Span> {
+  units_per_cell = grid.cell_mm * part.shoe.design.size * sine_scale
   (sine, cosine) = (sines[turn], sines[(turn + 90) % 360])
   turned = corners.map(corner => {
     x = corner.0 * part.size

@@ -1,31 +1,39 @@
-import ./shoe { Foot, Kind }
+import ./derby { DerbyKind }
+import ./helpers { DerbyPart, derby_part }
+import ./shoe { Foot }
 
 test "the largest size of every part is within 30 cells of its middle, however it's turned" {
-  part = Part { kind: each(Kind.all), foot: each(Foot.all), size: shoe.largest_size }
+  part = derby_part(each(DerbyKind.all), each(Foot.all), 46)
   for turn in 0..360 {
     piece = Piece.new(part, turn, 0, 0)
     expect piece.covers(0, 0) and piece.reach() <= 30
   }
 }
 
-test "a piece has a face of its grade and a hidden edge that takes scars" (part: Part, turn: Turn) {
+test "a piece has a face of its grade and a hidden edge that takes scars" (
+  drawn: DerbyPart,
+  turn: Turn,
+) {
+  part = drawn.part()
   needs = Piece.new(part, turn, 50, 50).cells().map(((_, need)) => need)
   expect Set.of(needs) == Set.of([part.pattern().faces[0].grade.need, :scarred])
   expect needs.count(need => need == part.pattern().faces[0].grade.need) * 2 > needs.size
 }
 
-test "a piece's cells hold its area, with only a narrow margin" (part: Part, turn: Turn) {
+test "a piece's cells hold its area, with only a narrow margin" (drawn: DerbyPart, turn: Turn) {
+  part = drawn.part()
   covered = Piece.new(part, turn, 50, 50).cells().size * 25
   expect part.area() <= covered <= part.area() * 13 / 10
 }
 
 test "a size 40 pair takes an eighth more leather than its patterns, as README.md says" {
-  parts = Kind.all.flat_map(kind => Foot.all.map(foot => Part { kind, foot, size: 40 }))
+  parts = DerbyKind.all.flat_map(kind => Foot.all.map(foot => derby_part(kind, foot, 40)))
   covered = parts.sum(part => Piece.new(part, 0, 50, 50).cells().size * 25)
   expect covered * 100 / parts.sum(part => part.area()) == 112
 }
 
-test "the corners are where trigonometry puts them" (part: Part, turn: Turn) {
+test "the corners are where trigonometry puts them" (drawn: DerbyPart, turn: Turn) {
+  part = drawn.part()
   piece = Piece.new(part, turn, 50, 50)
   pattern = part.pattern()
   for index, corner in pattern.faces[0].outline + pattern.outline {
@@ -44,18 +52,19 @@ test "the corners are where trigonometry puts them" (part: Part, turn: Turn) {
 }
 
 test "left and right differ, and so do the sizes" {
-  left = Part { kind: each(Kind.all), foot: :left, size: 40 }
+  left = derby_part(each(DerbyKind.all), :left, 40)
   cells = Piece.new(left, 0, 50, 50).cells()
   expect cells != Piece.new(Part { ..left, foot: :right }, 0, 50, 50).cells()
   expect cells.size < Piece.new(Part { ..left, size: 43 }, 0, 50, 50).cells().size
 }
 
 test "the stretch turns with the piece" {
-  part = Part { kind: :vamp, foot: each(Foot.all), size: 40 }
+  part = derby_part(:vamp, each(Foot.all), 40)
   expect [0, 30, 90, 180, 345].map(turn => Int(Piece.new(part, turn, 0, 0).stretch()))
     == [90, 120, 0, 90, 75]
 }
 
-test "moving a piece is the same as making it there" (part: Part, turn: Turn, x: Position) {
+test "moving a piece is the same as making it there" (drawn: DerbyPart, turn: Turn, x: Position) {
+  part = drawn.part()
   expect Piece.new(part, turn, 3, 4).moved_to(x, 7) == Piece.new(part, turn, x, 7)
 }

@@ -1,12 +1,17 @@
 // The shoe that's being cut, and its parts.
 import json
-import ./derby
-import ./design { Design, Pattern }
+import ./design { Design, Pattern, ShoeSize }
 import ./grid { Point }
 
 // A design that has nothing wrong with it. Its copies share their patterns.
-pub type Shoe { pub readonly design: Frozen<Design> }
+pub type Shoe { pub readonly design: Frozen<Design>, areas: Frozen<List<u32>> }
+  where areas.size == design.parts.size
   claim @design.value.problem() == none
+  claim @areas.value == drawn_areas(@design.value)
+
+fn drawn_areas(design: Design) -> List<u32> {
+  design.parts.map(pattern => u32(grid.area(pattern.outline.map(((x, y)) => Point { x, y }))))
+}
 
 pub data BadShoe { reason: Text }
 
@@ -17,7 +22,7 @@ pub fn Shoe.new(take design: Design) -> Shoe {
   }
 
   if design.problem() is some(reason) { fail BadShoe { reason } }
-  Shoe { design: Frozen.of(design) }
+  Shoe { areas: Frozen.of(drawn_areas(design)), design: Frozen.of(design) }
 }
 
 // Reads a shoe file.
@@ -38,35 +43,35 @@ pub fn reads_back(shoe: Shoe) -> Bool {
   decode(encode(shoe) + "\n") == shoe
 }
 
-// In the order of the derby's parts.
-pub type Kind = vamp | toe_cap | outer_quarter | inner_quarter | heel | tongue
+// A part's place in its shoe's list.
+pub type Kind = Int where 0 <= it < 16
 
 pub type Foot = left | right
 
-// EU sizes.
-pub const smallest_size = 35
-pub const largest_size = 46
-pub type ShoeSize = Int where smallest_size <= it <= largest_size
-pub const all_sizes: List<ShoeSize> = [35, 36, 37, 38, 39, 40, 41, 42, 43, 44, 45, 46]
+pub fn Shoe.has_size(self, size: Int) -> Bool { @design.smallest <= size <= @design.largest }
 
-claim every size: ShoeSize { all_sizes.count(other => other == size) == 1 }
+pub data Part { shoe: Shoe, kind: Kind, foot: Foot, size: ShoeSize }
+  where kind < shoe.design.parts.size and shoe.has_size(size)
 
-// The size at which the patterns are drawn. EU sizes are proportional to length.
-pub const pattern_size = 40
+// It's none if the shoe has no such part, or doesn't come in that size.
+pub fn Shoe.part(self, kind: Int, foot: Foot, size: Int) -> Part? {
+  if not (0 <= kind < @design.parts.size and @has_size(size)) { return none }
+  Part { shoe: self, kind, foot, size }
+}
 
-pub data Part { kind: Kind, foot: Foot, size: ShoeSize }
-
-pub fn Part.title(self) -> Text { "{@foot.name} {@pattern().name}" }
-
-pub fn Part.pattern(self) -> read Pattern { derby.drawing.parts[Int(@kind)] }
-
-const pattern_areas: List<u32> = Kind.all.map(
-  kind => u32(grid.area(derby.drawing.parts[Int(kind)].outline.map(((x, y)) => Point { x, y })))
-)
+pub fn Shoe.title_of(self, kind: Kind, foot: Foot) -> Text {
+  "{foot.name} {@design.parts[kind].name}"
+}
 
 // In square millimeters, however the part is turned.
-pub fn Part.area(self) -> Int {
-  claim result > 0
+pub fn Shoe.area_of(self, kind: Kind, size: ShoeSize) -> Int {
+  require kind < @design.parts.size
 
-  Int(pattern_areas[Int(@kind)]) * @size * @size / (pattern_size * pattern_size)
+  claim result >= 0
+
+  Int(@areas[kind]) * size * size / (@design.size * @design.size)
 }
+
+pub fn Part.pattern(self) -> read Pattern { @shoe.design.parts[@kind] }
+pub fn Part.title(self) -> Text { @shoe.title_of(@kind, @foot) }
+pub fn Part.area(self) -> Int { @shoe.area_of(@kind, @size) }

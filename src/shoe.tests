@@ -1,4 +1,5 @@
-import ./helpers { sandal_json }
+import ./derby { DerbyKind }
+import ./helpers { derby_part, sandal_json }
 
 test "a printed shoe has the values that its file had" {
   sandal = decode(sandal_json)
@@ -18,7 +19,7 @@ test "a damaged shoe file is read or refused, and never panics" (position: u16, 
 
 // These were worked out separately, by adding up the trapezoids under each outline.
 test "a part's area is its outline's, and grows with the square of its size" {
-  (kind, areas): (Kind, [Int; 3]) = each(
+  (kind, areas): (DerbyKind, [Int; 3]) = each(
     (:vamp, [16245, 21218, 28060]),
     (:toe_cap, [7107, 9283, 12276]),
     (:outer_quarter, [9834, 12845, 16987]),
@@ -29,5 +30,5 @@ test "a part's area is its outline's, and grows with the square of its size" {
 
   foot = each(Foot.all)
   sizes: [ShoeSize; 3] = [35, 40, 46]
-  expect sizes.map(size => Part { kind, foot, size }.area()) == areas
+  expect sizes.map(size => derby_part(kind, foot, size).area()) == areas
 }

@@ -261,7 +261,7 @@ test "a damaged file's message names the place and the problem" with scenarios {
     write_file("linh.json", damaged)
     outcome = run_command("linh.json --report")
     expect outcome.exit_code == 1 and read_file("linh.json") == damaged
-    expect outcome.stderr.ends_with("layout: \"tally.sizes[0].size\": must be 35 to 46\n")
+    expect outcome.stderr.ends_with("layout: in its shoe, \"size\": must be 35 to 46\n")
     expect not outcome.stderr.contains("\\")
   })
 }

@@ -1,84 +1,112 @@
 // What a layout yields: its complete pairs, what the next pair lacks, and the leather that's used.
+import ./design { ShoeSize }
 import ./layout { Layout }
 import ./piece { Piece }
-import ./shoe { Foot, Kind, Part, ShoeSize, all_sizes }
+import ./shoe { Foot, Kind, Part, Shoe }
 
 part proofs/tally
 
 pub fn count_of(pieces: [Piece], part: Part) -> Size {
   claim result == placed(pieces, part.kind, part.foot, part.size)
 
-  pieces.count(piece => piece.part == part)
+  pieces.count(
+    piece => (piece.part.kind, piece.part.foot, piece.part.size)
+      == (part.kind, part.foot, part.size)
+  )
 }
 
-spec fn placed(pieces: [Piece], kind: Kind, foot: Foot, size: Int) -> Int {
+spec fn placed(pieces: [Piece], kind: Int, foot: Foot, size: Int) -> Int {
   pieces.count(
     piece => piece.part.kind == kind and piece.part.foot == foot and piece.part.size == size
   )
 }
 
 // Whether there are enough pieces of this size to make so many pairs.
-spec fn can_make(pieces: [Piece], size: Int, pairs: Int) -> Bool {
-  every kind: Kind {
+spec fn can_make(shoe: Shoe, pieces: [Piece], size: Int, pairs: Int) -> Bool {
+  every kind, _ in shoe.design.parts {
     placed(pieces, kind, :left, size) >= pairs and placed(pieces, kind, :right, size) >= pairs
   }
 }
 
 // The most pairs that the pieces of this size can make.
-spec fn most_pairs(pieces: [Piece], size: Int) -> Int {
+spec fn most_pairs(shoe: Shoe, pieces: [Piece], size: Int) -> Int {
   opaque
 
   claim result >= 0
-  claim can_make(pieces, size, result) and not can_make(pieces, size, result + 1)
+  claim can_make(shoe, pieces, size, result) and not can_make(shoe, pieces, size, result + 1)
 
-  var fewest: Int = pieces.size
-  for kind in Kind.all {
-    fewest = min(fewest, min(placed(pieces, kind, :left, size), placed(pieces, kind, :right, size)))
+  most_pairs_up_to(shoe, pieces, size, pieces.size)
+}
+
+spec fn most_pairs_up_to(shoe: Shoe, pieces: [Piece], size: Int, limit: Int) -> Int {
+  claim result >= 0 and can_make(shoe, pieces, size, result)
+  claim result >= limit or not can_make(shoe, pieces, size, result + 1)
+
+  if limit <= 0 { return 0 }
+  if can_make(shoe, pieces, size, limit) {
+    limit
+  } else {
+    most_pairs_up_to(shoe, pieces, size, limit - 1)
+  }
+}
+
+// In the shoe's order, left before right.
+pub fn parts_of_pair(shoe: Shoe, size: ShoeSize) -> List<Part> {
+  require shoe.has_size(size)
+
+  claim every part in result { part.shoe == shoe and part.size == size }
+  claim every kind, _ in shoe.design.parts {
+    result.has(Part { shoe, kind, foot: :left, size })
+      and result.has(Part { shoe, kind, foot: :right, size })
   }
 
-  fewest
+  List.filled_by(2 * shoe.design.parts.size, index => Part {
+    shoe,
+    kind: index / 2,
+    foot: Foot.all[index % 2],
+    size,
+  })
 }
 
-// Those that are hardest to place come first.
-pub fn parts_of_pair(size: ShoeSize) -> List<Part> {
-  claim every part in result { part.size == size }
-  claim every kind: Kind {
-    result.has(Part { kind, foot: :left, size }) and result.has(Part { kind, foot: :right, size })
-  }
+// The part that's holding back another pair of this size. If several are, it's the first.
+pub fn holding_back(shoe: Shoe, pieces: [Piece], size: ShoeSize) -> Part {
+  claim result.shoe == shoe and result.size == size
+  claim can_make(shoe, pieces, size, placed(pieces, result.kind, result.foot, size))
 
-  Kind.all.flat_map(kind => [Part { kind, foot: :left, size }, Part { kind, foot: :right, size }])
+  parts_of_pair(shoe, size).min_by(part => count_of(pieces, part)) else panic("a pair has parts")
 }
 
-// The part that's holding back another pair of this size. If several are, it's the hardest to
-// place.
-pub fn holding_back(pieces: [Piece], size: ShoeSize) -> Part {
-  claim result.size == size
-  claim can_make(pieces, size, placed(pieces, result.kind, result.foot, size))
+pub fn pairs_of(shoe: Shoe, pieces: [Piece], size: ShoeSize) -> Size {
+  claim can_make(shoe, pieces, size, result) and not can_make(shoe, pieces, size, result + 1)
+  claim result == most_pairs(shoe, pieces, size)
 
-  parts_of_pair(size).min_by(part => count_of(pieces, part)) else panic("a pair has parts")
+  count_of(pieces, holding_back(shoe, pieces, size))
 }
 
-pub fn pairs_of(pieces: [Piece], size: ShoeSize) -> Size {
-  claim can_make(pieces, size, result) and not can_make(pieces, size, result + 1)
-  claim result == most_pairs(pieces, size)
-
-  count_of(pieces, holding_back(pieces, size))
-}
+pub data Need { kind: Kind, foot: Foot, count: Int }
 
 // Every part that the next pair of this size lacks.
-pub fn missing(pieces: [Piece], size: ShoeSize) -> List<Part> {
-  claim every part: Part {
-    result.has(part) == (part.size == size and count_of(pieces, part) <= pairs_of(pieces, size))
+pub fn missing(shoe: Shoe, pieces: [Piece], size: ShoeSize) -> List<Need> {
+  claim every need: Need {
+    result.has(need)
+      == (need.count == 1
+        and need.kind < shoe.design.parts.size
+        and placed(pieces, need.kind, need.foot, size) <= most_pairs(shoe, pieces, size))
   }
 
-  pairs = pairs_of(pieces, size)
-  parts_of_pair(size).filter(part => count_of(pieces, part) == pairs)
+  pairs = pairs_of(shoe, pieces, size)
+  lacking = parts_of_pair(shoe, size).filter(part => count_of(pieces, part) == pairs)
+  lacking.map(part => Need { kind: part.kind, foot: part.foot, count: 1 })
 }
 
-pub data SizeTally { size: ShoeSize, pairs: Size, next_pair_needs: List<Part> }
+pub data SizeTally { size: ShoeSize, pairs: Size, next_pair_needs: List<Need> }
 
-fn tally_of_size(pieces: [Piece], size: ShoeSize) -> SizeTally {
-  SizeTally { size, pairs: pairs_of(pieces, size), next_pair_needs: missing(pieces, size) }
+fn tally_of_size(shoe: Shoe, pieces: [Piece], size: ShoeSize) -> SizeTally {
+  SizeTally {
+    size,
+    pairs: pairs_of(shoe, pieces, size),
+    next_pair_needs: missing(shoe, pieces, size),
+  }
 }
 
 pub data Tally {
@@ -92,70 +120,79 @@ pub data Tally {
 }
 
 // The area of a left and a right of every part.
-spec fn pair_mm2(size: ShoeSize) -> Int {
+spec fn pair_mm2(shoe: Shoe, size: ShoeSize) -> Int {
   opaque
-  Kind.all.sum(
-    kind => Part { kind, foot: :left, size }.area() + Part { kind, foot: :right, size }.area()
-  )
+  range_list(0, shoe.design.parts.size).sum(kind => 2 * shoe.area_of(kind, size))
 }
 
-fn area_of_pair(size: ShoeSize) -> Int {
-  claim result == pair_mm2(size)
+fn area_of_pair(shoe: Shoe, size: ShoeSize) -> Int {
+  claim result == pair_mm2(shoe, size)
 
-  Kind.all.sum(kind => Foot.all.sum(foot => Part { kind, foot, size }.area()))
+  var area = 0
+  for kind, _ in shoe.design.parts { area += 2 * shoe.area_of(kind, size) }
+  area
 }
 
-pub spec fn total_pairs(pieces: [Piece], sizes: [ShoeSize]) -> Int {
-  sizes.sum(size => most_pairs(pieces, size))
+// Those that any shoe may have.
+const all_sizes: List<ShoeSize> = List.filled_by(35, index => ShoeSize(16 + index))
+
+claim every size: ShoeSize { all_sizes.count(other => other == size) == 1 }
+
+pub spec fn total_pairs(shoe: Shoe, pieces: [Piece], sizes: [ShoeSize]) -> Int {
+  sizes.sum(size => most_pairs(shoe, pieces, size))
 }
 
-pub spec fn mm2_in_pairs(pieces: [Piece], sizes: [ShoeSize]) -> Int {
-  sizes.sum(size => most_pairs(pieces, size) * pair_mm2(size))
+pub spec fn mm2_in_pairs(shoe: Shoe, pieces: [Piece], sizes: [ShoeSize]) -> Int {
+  sizes.sum(size => most_pairs(shoe, pieces, size) * pair_mm2(shoe, size))
 }
 
 fn is_begun(pieces: [Piece], size: ShoeSize) -> Bool {
   pieces.any(piece => piece.part.size == size)
 }
 
-fn tallies_by_size(pieces: [Piece]) -> List<SizeTally> {
-  claim result.sum(row => row.pairs) == total_pairs(pieces, all_sizes)
-  claim result.sum(row => row.pairs * pair_mm2(row.size)) == mm2_in_pairs(pieces, all_sizes)
+fn tallies_by_size(shoe: Shoe, pieces: [Piece]) -> List<SizeTally> {
+  claim result.sum(row => row.pairs) == total_pairs(shoe, pieces, all_sizes)
+  claim result.sum(row => row.pairs * pair_mm2(shoe, row.size))
+    == mm2_in_pairs(shoe, pieces, all_sizes)
   claim result.map(row => row.size)
     == all_sizes.filter(size => pieces.any(piece => piece.part.size == size))
   claim every row in result {
-    row.pairs == most_pairs(pieces, row.size) and row.next_pair_needs == missing(pieces, row.size)
+    row.pairs == most_pairs(shoe, pieces, row.size)
+      and row.next_pair_needs == missing(shoe, pieces, row.size)
   }
 
   var rows = List<SizeTally>()
   for done, size in all_sizes {
-    invariant rows.sum(row => row.pairs) == total_pairs(pieces, all_sizes[..done])
-    invariant rows.sum(row => row.pairs * pair_mm2(row.size))
-      == mm2_in_pairs(pieces, all_sizes[..done])
+    invariant rows.sum(row => row.pairs) == total_pairs(shoe, pieces, all_sizes[..done])
+    invariant rows.sum(row => row.pairs * pair_mm2(shoe, row.size))
+      == mm2_in_pairs(shoe, pieces, all_sizes[..done])
 
-    prove is_begun(pieces, size) or placed(pieces, :vamp, :left, size) == 0
-    prove is_begun(pieces, size) or most_pairs(pieces, size) == 0
-    if is_begun(pieces, size) { rows.push(tally_of_size(pieces, size)) }
+    prove is_begun(pieces, size) or placed(pieces, 0, :left, size) == 0
+    prove is_begun(pieces, size) or most_pairs(shoe, pieces, size) == 0
+    if is_begun(pieces, size) { rows.push(tally_of_size(shoe, pieces, size)) }
   }
 
   rows
 }
 
 pub fn Tally.new(layout: Layout) -> Tally {
-  claim result.pairs == total_pairs(layout.pieces, all_sizes)
-  claim result.pairs_mm2 == mm2_in_pairs(layout.pieces, all_sizes)
+  claim result.pairs == total_pairs(layout.shoe, layout.pieces, all_sizes)
+  claim result.pairs_mm2 == mm2_in_pairs(layout.shoe, layout.pieces, all_sizes)
   claim result.pieces_mm2 == layout.pieces.sum(piece => piece.part.area())
   claim result.hide_mm2 == layout.hide.area()
-  claim result.sizes == tallies_by_size(layout.pieces)
+  claim result.sizes == tallies_by_size(layout.shoe, layout.pieces)
 
   // A trainee is never credited with more leather than their pieces have.
-  claim 0 <= result.pairs_mm2 <= result.pieces_mm2 by { pairs_are_made_of_pieces(layout.pieces) }
+  claim 0 <= result.pairs_mm2 <= result.pieces_mm2 by {
+    pairs_are_made_of_pieces(layout.shoe, layout.pieces)
+  }
 
-  sizes = tallies_by_size(layout.pieces)
+  sizes = tallies_by_size(layout.shoe, layout.pieces)
   Tally {
     pairs: sizes.sum(row => row.pairs),
     hide_mm2: layout.hide.area(),
     pieces_mm2: layout.pieces.sum(piece => piece.part.area()),
-    pairs_mm2: sizes.sum(row => row.pairs * area_of_pair(row.size)),
+    pairs_mm2: sizes.sum(row => row.pairs * area_of_pair(layout.shoe, row.size)),
     sizes,
   }
 }
@@ -186,7 +223,7 @@ pub fn Tally.used_percent(self) -> Text { percent(@pieces_mm2, @hide_mm2) }
 pub proof fn percentages_are_true(layout: Layout) {
   claim shows_share(
     Tally.new(layout).yield_percent(),
-    mm2_in_pairs(layout.pieces, all_sizes),
+    mm2_in_pairs(layout.shoe, layout.pieces, all_sizes),
     layout.hide.area(),
   )
   claim shows_share(
@@ -198,13 +235,14 @@ pub proof fn percentages_are_true(layout: Layout) {
 
 pub fn square_decimeters(mm2: Int) -> Text { "{mm2 / 10_000}.{mm2 / 1000 % 10} dm²" }
 
-pub fn Tally.report(self) -> Text {
-  var report = "{@pairs.with_noun("pair", "pairs")} from {square_decimeters(@hide_mm2)}"
-  report.add(": yield {@yield_percent()}, used {@used_percent()}")
-  for row in @sizes {
-    needs = row.next_pair_needs.map(part => part.title()).join(", ")
-    report.add("\nSize {row.size}: {row.pairs.with_noun("pair", "pairs")}. The next needs: {needs}")
+pub fn report(layout: Layout) -> Text {
+  tally = Tally.new(layout)
+  var text = "{tally.pairs.with_noun("pair", "pairs")} from {square_decimeters(tally.hide_mm2)}"
+  text.add(": yield {tally.yield_percent()}, used {tally.used_percent()}")
+  for row in tally.sizes {
+    needs = row.next_pair_needs.map(need => layout.shoe.title_of(need.kind, need.foot)).join(", ")
+    text.add("\nSize {row.size}: {row.pairs.with_noun("pair", "pairs")}. The next needs: {needs}")
   }
 
-  report
+  text
 }

@@ -8,8 +8,8 @@ import ./grid { Direction }
 import ./hide { Grade }
 import ./nesting
 import ./picture { Picture }
-import ./shoe { Foot, Kind, Part }
-import ./tally
+import ./shoe { Foot, Part }
+import ./tally { Need }
 
 part cutting_view, help_view, marking_view
 

@@ -1,7 +1,8 @@
 // A Session runs the view with no terminal.
+import ./derby
 import ./grid { Point }
-import ./helpers { left_piece, perfect_layout }
-import ./hide { Hide, Leather }
+import ./helpers { bare_layout, left_piece, perfect_layout }
+import ./hide { Leather }
 import ./layout { Layout }
 import ./sample
 
@@ -110,7 +111,7 @@ test "a screen of any size can be drawn" (columns: u8, rows: u8) {
 fn User.leather_at(self, x: Int, y: Int) -> Leather? { @app.layout().hide.at(x, y) }
 
 test "a trainer traces and marks a hide, and a trainee cuts from it" {
-  var user = User.new(Layout.new(Hide.new(80, 80)))
+  var user = User.new(bare_layout(80, 80))
   expect user.press("").contains("Marking the hide")
 
   // A square from cell 8 to cell 72. The cursor is its last corner.
@@ -138,7 +139,7 @@ test "an outline that goes on past its start still fills all that it went around
 }
 
 test "pins can be taken out, and an outline canceled" {
-  var user = User.new(Layout.new(Hide.new(80, 80)))
+  var user = User.new(bare_layout(80, 80))
   expect user.press("  d s \x7f").contains("2 pins.")
   expect user.press("\x1by").contains("Go around an area")
   expect user.press("f").contains("Outline that") and user.app.layout().hide.area() == 0
@@ -147,7 +148,7 @@ test "pins can be taken out, and an outline canceled" {
 const square = " dddd ssss aaaa "
 
 test "Esc and q ask before they drop an outline, which can then still be filled" {
-  var user = User.new(Layout.new(Hide.new(480, 280)))
+  var user = User.new(bare_layout(480, 280))
   expect user.press("{square}\x1b").contains("Drop 4 pins? y drops, any other key keeps.")
   expect user.press("\x1b").contains("4 pins. Enter fills")
   expect user.press("q").contains("Quit and drop 4 pins? y quits, any other key stays.")
@@ -155,11 +156,11 @@ test "Esc and q ask before they drop an outline, which can then still be filled"
   expect not user.session.has_quit() and user.app.layout().hide.area() == 0
   _ = user.press("\rq")
   expect user.session.has_quit()
-  expect user.app.tally().report() == "0 pairs from 10.5 dm²: yield 0.0%, used 0.0%"
+  expect tally.report(user.app.layout()) == "0 pairs from 10.5 dm²: yield 0.0%, used 0.0%"
 }
 
 test "y drops the pins, or quits from either job" {
-  var user = User.new(Layout.new(Hide.new(480, 280)))
+  var user = User.new(bare_layout(480, 280))
   _ = user.press("{square}\x1by")
   expect user.app.marker.pins.is_empty()
   expect user.press(" \tq").contains("Quit and drop 1 pin? y quits, any other key stays.")
@@ -171,7 +172,7 @@ test "y drops the pins, or quits from either job" {
 const outline_keys = "\x1b\x1b\x1bqqqyy  \t\t?\r\x7fYdsbfxuU5"
 
 test "whatever is typed, pins are dropped only by a y that answers a question" (choices: [u8; 30]) {
-  var user = User.new(Layout.new(Hide.new(40, 40))), question: Char? = none
+  var user = User.new(bare_layout(40, 40)), question: Char? = none
   _ = user.press(" d ")
   for choice in choices {
     key = Char(outline_keys[choice % outline_keys.size])
@@ -281,7 +282,7 @@ test "the help lists each mode's keys, and takes every key while it's open" {
 const typing_warning = "Turn off Vietnamese typing (Telex or VNI) to use the keys."
 
 test "a Vietnamese letter gives a warning in either job, until the next key" {
-  var user = User.new(Layout.new(sample.calf_side()))
+  var user = User.new(Layout.new(sample.calf_side(), derby.built_in()))
   before = copy user.app
   expect user.press("ư").contains(typing_warning)
   expect user.app.layout() == before.layout() and user.app.in_hand() == before.in_hand()

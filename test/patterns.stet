@@ -2,10 +2,11 @@
 // in each size, at each turn. Every rule about placing rests on those cells.
 //
 // The true shape is worked out in floats, a cell at a time, and shares nothing with src/grid.stet.
+import /src/derby
 import /src/grid { Point }
 import /src/outline { Outline }
 import /src/piece { Piece, Turn }
-import /src/shoe { Foot, Kind, Part }
+import /src/shoe { Foot, Part }
 
 const cell_mm = 5.0
 
@@ -112,11 +113,12 @@ fn add_to_fingerprint(edit fingerprint: u64, piece: Piece) {
 
 fn main() {
   var fingerprint: u64 = 0
-  for kind in Kind.all {
+  shoe = derby.built_in()
+  for kind in 0..6 {
     for foot in Foot.all {
-      for size in shoe.smallest_size..=shoe.largest_size {
+      for size in 35..=46 {
         for turn in 0..360 {
-          piece = Piece.new(Part { kind, foot, size }, turn, 0, 0)
+          piece = Piece.new(Part { shoe, kind, foot, size }, turn, 0, 0)
           if fault_in(piece) is some(fault) {
             panic("{piece.part.title()} in size {size} at {turn}°: {fault}")
           }

@@ -6,6 +6,7 @@ import net
 import settings
 import tasks
 import extra/tui
+import /src/derby
 import /src/hide { Hide, max_extent }
 import /src/layout { Layout }
 import /src/storage
@@ -29,7 +30,7 @@ fn main() {
   }
 
   var file = storage.open("hide.json").0
-  file.save("hide.json", Layout.new(Hide.new(max_extent, max_extent)))
+  file.save("hide.json", Layout.new(Hide.new(max_extent, max_extent), derby.built_in()))
   :started(child) = exec.start("{program} hide.json", options) else panic("it didn't start")
   terminal = Exec.stream(child, :input) else panic("it has no terminal")
   var screen = tui.Pane.new(80, 24, 0)

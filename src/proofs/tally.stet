@@ -5,16 +5,22 @@ spec fn mm2_in_size(pieces: [Piece], size: ShoeSize) -> Int {
   pieces.sum(piece => if piece.part.size == size { piece.part.area() } else { 0 })
 }
 
-spec fn mm2_of_part(pieces: [Piece], kind: Kind, foot: Foot, size: ShoeSize) -> Int {
-  placed(pieces, kind, foot, size) * Part { kind, foot, size }.area()
+spec fn are_from(shoe: Shoe, pieces: [Piece]) -> Bool {
+  every piece in pieces { piece.part.shoe == shoe }
 }
 
-proof fn area_adds_up_by_part(pieces: [Piece], size: ShoeSize) {
-  claim mm2_in_size(pieces, size) == Kind.all.sum(
-    kind => mm2_of_part(pieces, kind, :left, size) + mm2_of_part(pieces, kind, :right, size)
-  )
+spec fn mm2_of_kind(shoe: Shoe, pieces: [Piece], kind: Int, size: ShoeSize) -> Int {
+  if not (0 <= kind < shoe.design.parts.size) { return 0 }
+  (placed(pieces, kind, :left, size) + placed(pieces, kind, :right, size))
+    * shoe.area_of(kind, size)
+}
 
-  if pieces.size > 0 { area_adds_up_by_part(pieces[..pieces.size - 1], size) }
+proof fn area_adds_up_by_part(shoe: Shoe, pieces: [Piece], size: ShoeSize) {
+  require are_from(shoe, pieces)
+  claim mm2_in_size(pieces, size)
+    == range_list(0, shoe.design.parts.size).sum(kind => mm2_of_kind(shoe, pieces, kind, size))
+
+  if pieces.size > 0 { area_adds_up_by_part(shoe, pieces[..pieces.size - 1], size) }
 }
 
 proof fn area_adds_up_by_size(pieces: [Piece]) {
@@ -29,19 +35,21 @@ proof fn area_adds_up_by_size(pieces: [Piece]) {
   )
 }
 
-proof fn pairs_in_size_are_made_of_pieces(pieces: [Piece], size: ShoeSize) {
-  claim 0 <= most_pairs(pieces, size) * pair_mm2(size) <= mm2_in_size(pieces, size)
+proof fn pairs_in_size_are_made_of_pieces(shoe: Shoe, pieces: [Piece], size: ShoeSize) {
+  require are_from(shoe, pieces)
+  claim 0 <= most_pairs(shoe, pieces, size) * pair_mm2(shoe, size) <= mm2_in_size(pieces, size)
 
-  area_adds_up_by_part(pieces, size)
+  area_adds_up_by_part(shoe, pieces, size)
 }
 
-proof fn pairs_are_made_of_pieces(pieces: [Piece]) {
-  claim 0 <= mm2_in_pairs(pieces, all_sizes) <= pieces.sum(piece => piece.part.area())
+proof fn pairs_are_made_of_pieces(shoe: Shoe, pieces: [Piece]) {
+  require are_from(shoe, pieces)
+  claim 0 <= mm2_in_pairs(shoe, pieces, all_sizes) <= pieces.sum(piece => piece.part.area())
 
   prove every size in all_sizes {
-    0 <= most_pairs(pieces, size) * pair_mm2(size) <= mm2_in_size(pieces, size)
+    0 <= most_pairs(shoe, pieces, size) * pair_mm2(shoe, size) <= mm2_in_size(pieces, size)
   } by {
-    pairs_in_size_are_made_of_pieces(pieces, size)
+    pairs_in_size_are_made_of_pieces(shoe, pieces, size)
   }
 
   area_adds_up_by_size(pieces)
