@@ -44,7 +44,8 @@ fn cutting_panel(app: App) {
   ui.label("")
 
   ui.label("Pair {tally.pairs_of(part.shoe, pieces, part.size) + 1} is held back by the")
-  others = if missing.size > 1 { " + {missing.size - 1} more" } else { "" }
+  more = missing.sum(need => need.count) - 1
+  others = if more > 0 { " + {more} more" } else { "" }
   ui.label("{tally.holding_back(part.shoe, pieces, part.size).title()}{others}", style: wanted)
 
   by_size = app.tally().sizes.map(row => "{row.size}×{row.pairs}")

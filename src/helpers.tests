@@ -42,3 +42,8 @@ pub const sandal_json: Text = [
   `  {"name": "strap", "per_foot": 2, "stretch": 30, "tolerance": 5,`,
   `   "outline": [[-200,-10],[200,-10],[200,10],[-200,10]], "faces": []}]}`,
 ].join("\n")
+
+// 100 by 60 cm of the best leather, with the shoe that this file describes.
+pub fn plain_layout(shoe_file: Str = sandal_json) -> Layout {
+  Layout.new(perfect_layout(200, 120).hide, shoe.decode(shoe_file))
+}

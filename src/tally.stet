@@ -23,8 +23,9 @@ spec fn placed(pieces: [Piece], kind: Int, foot: Foot, size: Int) -> Int {
 
 // Whether there are enough pieces of this size to make so many pairs.
 spec fn can_make(shoe: Shoe, pieces: [Piece], size: Int, pairs: Int) -> Bool {
-  every kind, _ in shoe.design.parts {
-    placed(pieces, kind, :left, size) >= pairs and placed(pieces, kind, :right, size) >= pairs
+  every kind, pattern in shoe.design.parts {
+    placed(pieces, kind, :left, size) >= pairs * pattern.per_foot
+      and placed(pieces, kind, :right, size) >= pairs * pattern.per_foot
   }
 }
 
@@ -68,35 +69,60 @@ pub fn parts_of_pair(shoe: Shoe, size: ShoeSize) -> List<Part> {
   })
 }
 
+// How many more of one piece the next pair of this size needs. It's 0 or less if it needs none.
+spec fn shortfall(shoe: Shoe, pieces: [Piece], kind: Int, foot: Foot, size: Int) -> Int {
+  pattern = shoe.design.parts.get(kind) else return 0
+  (most_pairs(shoe, pieces, size) + 1) * pattern.per_foot - placed(pieces, kind, foot, size)
+}
+
+// How many pairs there's enough of this part for.
+fn pairs_supplied(pieces: [Piece], part: Part) -> Size {
+  count_of(pieces, part) / part.pattern().per_foot
+}
+
 // The part that's holding back another pair of this size. If several are, it's the first.
 pub fn holding_back(shoe: Shoe, pieces: [Piece], size: ShoeSize) -> Part {
   claim result.shoe == shoe and result.size == size
-  claim can_make(shoe, pieces, size, placed(pieces, result.kind, result.foot, size))
+  claim shortfall(shoe, pieces, result.kind, result.foot, size) > 0
+  claim result.foot is :left or shortfall(shoe, pieces, result.kind, :left, size) <= 0
+  claim every kind in 0..result.kind {
+    every foot: Foot { shortfall(shoe, pieces, kind, foot, size) <= 0 }
+  }
 
-  parts_of_pair(shoe, size).min_by(part => count_of(pieces, part)) else panic("a pair has parts")
+  pairs = pairs_of(shoe, pieces, size)
+  parts_of_pair(shoe, size).first_where(part => still_needed(pieces, part, pairs + 1) > 0)
+    else panic("the next pair lacks something")
 }
 
 pub fn pairs_of(shoe: Shoe, pieces: [Piece], size: ShoeSize) -> Size {
   claim can_make(shoe, pieces, size, result) and not can_make(shoe, pieces, size, result + 1)
   claim result == most_pairs(shoe, pieces, size)
 
-  count_of(pieces, holding_back(shoe, pieces, size))
+  parts_of_pair(shoe, size).map(part => pairs_supplied(pieces, part)).min()
+    else panic("a pair has parts")
+}
+
+fn still_needed(pieces: [Piece], part: Part, pairs: Int) -> Int {
+  pairs * part.pattern().per_foot - count_of(pieces, part)
 }
 
 pub data Need { kind: Kind, foot: Foot, count: Int }
 
-// Every part that the next pair of this size lacks.
+// Every part that the next pair of this size lacks, and how many of it.
 pub fn missing(shoe: Shoe, pieces: [Piece], size: ShoeSize) -> List<Need> {
   claim every need: Need {
     result.has(need)
-      == (need.count == 1
-        and need.kind < shoe.design.parts.size
-        and placed(pieces, need.kind, need.foot, size) <= most_pairs(shoe, pieces, size))
+      == (need.count > 0 and need.count == shortfall(shoe, pieces, need.kind, need.foot, size))
   }
 
   pairs = pairs_of(shoe, pieces, size)
-  lacking = parts_of_pair(shoe, size).filter(part => count_of(pieces, part) == pairs)
-  lacking.map(part => Need { kind: part.kind, foot: part.foot, count: 1 })
+  var needs = List<Need>()
+  for part in parts_of_pair(shoe, size) {
+    count = still_needed(pieces, part, pairs + 1)
+    if count > 0 { needs.push(Need { kind: part.kind, foot: part.foot, count }) }
+  }
+
+  needs
 }
 
 pub data SizeTally { size: ShoeSize, pairs: Size, next_pair_needs: List<Need> }
@@ -119,17 +145,18 @@ pub data Tally {
   sizes: List<SizeTally>,
 }
 
-// The area of a left and a right of every part.
+// The area of all the pieces of a pair.
 spec fn pair_mm2(shoe: Shoe, size: ShoeSize) -> Int {
   opaque
-  range_list(0, shoe.design.parts.size).sum(kind => 2 * shoe.area_of(kind, size))
+  range_list(0, shoe.design.parts.size)
+    .sum(kind => 2 * shoe.design.parts[kind].per_foot * shoe.area_of(kind, size))
 }
 
 fn area_of_pair(shoe: Shoe, size: ShoeSize) -> Int {
   claim result == pair_mm2(shoe, size)
 
   var area = 0
-  for kind, _ in shoe.design.parts { area += 2 * shoe.area_of(kind, size) }
+  for kind, pattern in shoe.design.parts { area += 2 * pattern.per_foot * shoe.area_of(kind, size) }
   area
 }
 
@@ -235,14 +262,18 @@ pub proof fn percentages_are_true(layout: Layout) {
 
 pub fn square_decimeters(mm2: Int) -> Text { "{mm2 / 10_000}.{mm2 / 1000 % 10} dm²" }
 
+fn Need.title(self, shoe: Shoe) -> Text {
+  shoe.title_of(@kind, @foot) + if @count > 1 { " ×{@count}" } else { "" }
+}
+
 pub fn report(layout: Layout) -> Text {
   tally = Tally.new(layout)
   var text = "{tally.pairs.with_noun("pair", "pairs")} from {square_decimeters(tally.hide_mm2)}"
   text.add(": yield {tally.yield_percent()}, used {tally.used_percent()}")
   for row in tally.sizes {
-    needs = row.next_pair_needs.map(need => layout.shoe.title_of(need.kind, need.foot)).join(", ")
+    needs = row.next_pair_needs.map(need => need.title(layout.shoe)).join(", ")
     text.add("\nSize {row.size}: {row.pairs.with_noun("pair", "pairs")}. The next needs: {needs}")
   }
 
-  text
+  text + "\nShoe: {layout.shoe.design.name}"
 }

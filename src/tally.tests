@@ -1,4 +1,5 @@
 import ./derby { DerbyKind }
+import ./design { Design, Pattern, PerFoot }
 import ./helpers { DerbyPart, bare_layout, derby_part, perfect_layout }
 
 fn pieces_of(parts: [Part]) -> List<Piece> { parts.map(part => Piece.new(part, 0, 0, 0)) }
@@ -91,5 +92,37 @@ test "the smallest and largest sizes add up, and a lone left shoe adds nothing" 
 }
 
 test "an empty table yields nothing" {
-  expect report(bare_layout(9, 9)) == "0 pairs from 0.0 dm²: yield 0.0%, used 0.0%"
+  expect report(bare_layout(9, 9)) == "0 pairs from 0.0 dm²: yield 0.0%, used 0.0%\nShoe: derby"
+}
+
+test "with any numbers per foot, a stitcher runs out where the count says" (
+  per_foot: [PerFoot; 3],
+  cut: [u8; 6],
+) {
+  sandal = helpers.plain_layout().shoe.design.value
+  patterns = List.filled_by(3, kind => Pattern {
+    ..sandal.parts[1],
+    name: "strap {kind}",
+    per_foot: per_foot[kind],
+  })
+
+  shoe = Shoe.new(Design { ..sandal, parts: patterns })
+  parts = parts_of_pair(shoe, 40)
+  var heap = parts_of_pair(shoe, 41)
+  for index, part in parts { heap.grow_by((Int(cut[index]) + 5) % 13, part) }
+  pieces = pieces_of(heap)
+
+  var stitched = 0, lacking = List<Part>()
+  loop {
+    for part in parts.flat_map(part => List.filled(per_foot[part.kind], part)) {
+      if heap.find(part) is some(index) { heap.remove(index) } else { lacking.push(part) }
+    }
+
+    if not lacking.is_empty() { break }
+    stitched += 1
+  }
+
+  expect pairs_of(shoe, pieces, 40) == stitched and holding_back(shoe, pieces, 40) == lacking[0]
+  expect missing(shoe, pieces, 40).flat_map(need => List.filled(need.count, (need.kind, need.foot)))
+    == lacking.map(part => (part.kind, part.foot))
 }

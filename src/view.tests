@@ -1,7 +1,7 @@
 // A Session runs the view with no terminal.
 import ./derby
 import ./grid { Point }
-import ./helpers { bare_layout, left_piece, perfect_layout }
+import ./helpers { bare_layout, left_piece, perfect_layout, plain_layout, sandal_json }
 import ./hide { Leather }
 import ./layout { Layout }
 import ./sample
@@ -156,7 +156,8 @@ test "Esc and q ask before they drop an outline, which can then still be filled"
   expect not user.session.has_quit() and user.app.layout().hide.area() == 0
   _ = user.press("\rq")
   expect user.session.has_quit()
-  expect tally.report(user.app.layout()) == "0 pairs from 10.5 dm²: yield 0.0%, used 0.0%"
+  expect tally.report(user.app.layout())
+    == "0 pairs from 10.5 dm²: yield 0.0%, used 0.0%\nShoe: derby"
 }
 
 test "y drops the pins, or quits from either job" {
@@ -305,4 +306,72 @@ test "any letter outside ASCII warns and does nothing else, whatever is showing"
       expect not user.press("€").contains(typing_warning)
     }
   }
+}
+
+fn User.report_after(edit self, pieces: Size) -> List<Text> {
+  _ = @press("f\r".repeat(pieces))
+  report = tally.report(@app.layout())
+  report.lines().map(line => "{line}")
+}
+
+test "a pair of sandals takes two straps for each foot" {
+  var user = User.new(plain_layout())
+  expect user.report_after(3) == [
+    "0 pairs from 60.0 dm²: yield 0.0%, used 4.5%",
+    "Size 40: 0 pairs. The next needs: left strap, right strap ×2",
+    "Shoe: Dép quai",
+  ]
+  expect user.press("").contains("left strap + 2 more") and user.app.part.title() == "left strap"
+  expect user.report_after(2)[..2] == [
+    "0 pairs from 60.0 dm²: yield 0.0%, used 7.2%",
+    "Size 40: 0 pairs. The next needs: right strap",
+  ]
+  expect user.report_after(1) == [
+    "1 pair from 60.0 dm²: yield 8.5%, used 8.5%",
+    "Size 40: 1 pair. The next needs: left mũi, right mũi, left strap ×2, right strap ×2",
+    "Shoe: Dép quai",
+  ]
+}
+
+test "a right piece's stretch is the left's mirrored" {
+  (keys, fitting, found) =
+    each(("2", [55, 60, 65, 235, 240, 245], 55), ("2m", [115, 120, 125, 295, 300, 305], 305))
+
+  var user = User.new(plain_layout())
+  _ = user.press(keys)
+  for turn in 5..=360 by 5 {
+    expect user.press(",").contains("It fits here.") == fitting.has(turn)
+  }
+
+  _ = user.press("f3")
+  expect user.app.turn == found and user.app.part.pattern().name == "strap"
+}
+
+test "each face needs its own grade, and the best where they meet, in either order" {
+  var design = copy plain_layout().shoe.design.value
+  if each(false, true) { design.parts[0].faces.reverse() }
+  var layout = Layout.new(plain_layout().hide, shoe.Shoe.new(design))
+  layout.paint(grid.within(grid.points([(0, 0), (99, 0), (99, 119), (0, 119)])), :zone(:b))
+
+  var user = User.new(layout)
+  expect user.press("").contains("It fits here.")
+  expect user.press("t\r").contains("Refused: it needs grade A but lies on grade B.")
+  _ = user.press("tA")
+  expect user.app.cursor == Point { x: 98, y: 60 }
+  for (x, status) in [(111, "It fits here."), (110, "it needs grade A but lies on a scar.")] {
+    layout.paint(helpers.one_cell(x, 60), :scar)
+    user = User.new(layout)
+    expect user.press("").contains(status)
+  }
+}
+
+test "a shoe has its own sizes, and work starts in the one that it's drawn in" {
+  var user = User.new(plain_layout())
+  expect not user.press("[".repeat(10)).contains("Sizes run")
+  expect user.press("[").contains("Sizes run from 30 to 44.")
+  expect user.report_after(6)[0] == "1 pair from 60.0 dm²: yield 4.8%, used 4.8%"
+
+  user = User.new(plain_layout(sandal_json.replace(`"size": 40`, `"size": 30`)))
+  expect user.press("").contains("left mũi, size 30")
+  expect user.report_after(6)[0] == "1 pair from 60.0 dm²: yield 8.5%, used 8.5%"
 }
