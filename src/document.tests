@@ -1,7 +1,6 @@
 import ./grid { Point }
-import ./helpers { DerbyPart, left_piece, perfect_layout }
+import ./helpers { DerbyPart, first_pair, first_version_pair, left_piece, perfect_layout }
 import ./hide { Paint }
-import ./sample
 
 fn two_tongues() -> Text {
   var layout = perfect_layout(60, 16)
@@ -77,39 +76,6 @@ test "a file from the first version still means the same" {
   expect [0, 1, 2].map(x => hide.at(x, 1)) == [Leather { zone: :c, stretch: none }, none, none]
   with_shoe = contents.replace(`"pieces":`, `"shoe":` + json.encode(derby.drawing) + `,"pieces":`)
   expect encode(decode(contents)) == with_shoe.replace(`"yield"`, `"stet_version":2,"yield"`) + "\n"
-}
-
-// Where the first version's `f` put a pair on the practice hide, left before right.
-const first_pair = [
-  ("vamp", 22, 28, 49, 25),
-  ("toe_cap", 40, 60, 56, 61),
-  ("outer_quarter", 47, 88, 80, 26),
-  ("inner_quarter", 80, 76, 81, 97),
-  ("heel", 79, 56, 85, 116),
-  ("tongue", 16, 55, 18, 70),
-]
-
-// That layout, as the first version saved it.
-fn first_version_pair() -> Text {
-  var parts = List<Text>(), pieces = List<Text>()
-  for (kind, left_x, left_y, right_x, right_y) in first_pair {
-    for (foot, x, y) in [("left", left_x, left_y), ("right", right_x, right_y)] {
-      part = json.object().put("kind", kind).put("foot", foot).put("size", 40).finish()
-      parts.push(part)
-      pieces.push("\{\"part\":{part},\"turn\":0,\"x\":{x},\"y\":{y}}")
-    }
-  }
-
-  bare = json.parse(encode(Layout.new(sample.calf_side(), derby.built_in())))
-  rows = bare.at("rows").json()
-  [
-    `{"yield":"24.7%","tally":{"pairs":1,"hide_mm2":559625,"pieces_mm2":138466,"pairs_mm2":138466,`,
-    `"sizes":[{"size":40,"pairs":1,"next_pair_needs":[PARTS]}]},`,
-    `"pieces":[PIECES],"width":208,"rows":ROWS}`,
-  ].join("")
-    .replace("PARTS", parts.join(","))
-    .replace("PIECES", pieces.join(","))
-    .replace("ROWS", rows)
 }
 
 test "a pair that the first version saved opens with the same pieces and numbers" {

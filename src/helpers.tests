@@ -1,8 +1,11 @@
+import json
 import ./derby { DerbyKind }
+import ./document
 import ./grid { Span }
 import ./hide { Extent, Hide }
 import ./layout { Layout }
 import ./piece { Piece, Position, Turn }
+import ./sample
 import ./shoe { Foot, Part, Shoe }
 
 pub fn bare_layout(width: Extent, height: Extent) -> Layout {
@@ -46,4 +49,37 @@ pub const sandal_json: Text = [
 // 100 by 60 cm of the best leather, with the shoe that this file describes.
 pub fn plain_layout(shoe_file: Str = sandal_json) -> Layout {
   Layout.new(perfect_layout(200, 120).hide, shoe.decode(shoe_file))
+}
+
+// Where the first version's `f` put a pair on the practice hide, left before right.
+pub const first_pair = [
+  ("vamp", 22, 28, 49, 25),
+  ("toe_cap", 40, 60, 56, 61),
+  ("outer_quarter", 47, 88, 80, 26),
+  ("inner_quarter", 80, 76, 81, 97),
+  ("heel", 79, 56, 85, 116),
+  ("tongue", 16, 55, 18, 70),
+]
+
+// That layout, as the first version saved it.
+pub fn first_version_pair() -> Text {
+  var parts = List<Text>(), pieces = List<Text>()
+  for (kind, left_x, left_y, right_x, right_y) in first_pair {
+    for (foot, x, y) in [("left", left_x, left_y), ("right", right_x, right_y)] {
+      part = json.object().put("kind", kind).put("foot", foot).put("size", 40).finish()
+      parts.push(part)
+      pieces.push("\{\"part\":{part},\"turn\":0,\"x\":{x},\"y\":{y}}")
+    }
+  }
+
+  bare = json.parse(document.encode(Layout.new(sample.calf_side(), derby.built_in())))
+  rows = bare.at("rows").json()
+  [
+    `{"yield":"24.7%","tally":{"pairs":1,"hide_mm2":559625,"pieces_mm2":138466,"pairs_mm2":138466,`,
+    `"sizes":[{"size":40,"pairs":1,"next_pair_needs":[PARTS]}]},`,
+    `"pieces":[PIECES],"width":208,"rows":ROWS}`,
+  ].join("")
+    .replace("PARTS", parts.join(","))
+    .replace("PIECES", pieces.join(","))
+    .replace("ROWS", rows)
 }

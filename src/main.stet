@@ -15,6 +15,7 @@ import ./grid
 import ./hide { Hide }
 import ./layout { Layout }
 import ./sample
+import ./shoe { Shoe }
 import ./storage { Rescue, Storage }
 import ./tally
 import ./view
@@ -32,20 +33,28 @@ const usual_height_cm = 140
 data Options {
   file: cli.File,
   sample: Bool,          // start a new FILE with a hide to practice on
-  hide: cli.File?,       // start a new FILE with the hide from OTHER, without its pieces
+  hide: cli.File?,       // start a new FILE with the hide and shoe from OTHER, without its pieces
   width: Centimeters?,   // start a new FILE with an empty table this wide, instead of 240
   height: Centimeters?,  // and this high, instead of 140
+  shoe: cli.File?,       // start a new FILE with the shoe that the file SHOE describes
   report: Bool,          // print FILE's pairs and yield, and exit
+  print_shoe: Bool,      // print FILE's shoe as a shoe file, and exit
 }
 
 Options is cli.Cli {
-  file as "FILE", hide as "--hide OTHER", width as "--width CM", height as "--height CM"
+  file as "FILE",
+  hide as "--hide OTHER",
+  width as "--width CM",
+  height as "--height CM",
+  shoe as "--shoe SHOE"
 }
 
-// How many ways of starting a new file were asked for.
-fn Options.starts(self) -> Int {
+// How many ways of getting a new hide were asked for.
+fn Options.hides(self) -> Int {
   Int(@sample) + Int(@hide is not none) + Int(@width is not none or @height is not none)
 }
+
+fn Options.starts_file(self) -> Bool { @hides() > 0 or @shoe is not none }
 
 // How long the program has to finish after a signal such as SIGTERM, which includes its last save.
 const time_to_stop = 30s
@@ -70,12 +79,32 @@ fn existing_layout(path: Path) -> Layout {
   open(path).1 else fail Failure { message: "{path.display()} doesn't exist" }
 }
 
-fn new_hide(options: Options) -> Hide {
-  if options.sample { return sample.calf_side() }
-  if options.hide is some(other) { return existing_layout(other.path()).hide }
+fn read_shoe(path: Path) -> Shoe {
+  storage.read_shoe(path) catch e {
+    message: LogLine = match e {
+      io.Error(problem) => "can't read {problem}"
+      shoe.BadShoe(bad) => "{path.display()} isn't a valid shoe: {system.unquoted_line(bad.reason)}"
+    }
+
+    fail Failure { message }
+  }
+}
+
+fn new_layout(options: Options) -> Layout {
+  chosen: Shoe? = if options.shoe is some(file) { read_shoe(file.path()) } else { none }
+  if options.hide is some(file) {
+    other = existing_layout(file.path())
+    return Layout.new(other.hide, chosen else other.shoe)
+  }
 
   (width, height) = (options.width else usual_width_cm, options.height else usual_height_cm)
-  Hide.new(width * grid.cells_per_cm, height * grid.cells_per_cm)
+  hide = if options.sample {
+    sample.calf_side()
+  } else {
+    Hide.new(width * grid.cells_per_cm, height * grid.cells_per_cm)
+  }
+
+  Layout.new(hide, chosen else derby.built_in())
 }
 
 // Saves the layout in its own file, or failing that in a rescued one.
@@ -141,14 +170,19 @@ fn run(options: Options) -> ui.Ending {
     return :quit
   }
 
+  if options.print_shoe {
+    Console.print(shoe.encode(existing_layout(path).shoe))
+    return :quit
+  }
+
   (storage, saved) = open(path)
-  if saved is not none and options.starts() > 0 {
+  if saved is not none and options.starts_file() {
     fail Failure {
       message: "{path.display()} already exists. Open it with no options, or name a new file",
     }
   }
 
-  layout = saved else Layout.new(new_hide(options), derby.built_in())
+  layout = saved else new_layout(options)
   has_colors = terminal.palette(:output) is :ansi256 | :true_color
   var state = State { app: App.new(layout, if has_colors { :colors } else { :letters }), storage }
   (ending, unsaved) = run_on_screen(path, edit state)
@@ -162,10 +196,14 @@ fn run(options: Options) -> ui.Ending {
 
 pub fn main() -> u8 {
   options = cli.read<Options>("hidecut") catch e { return cli.report(e) }
-  if options.starts() + Int(options.report) > 1 {
+  if options.hides() + Int(options.report) > 1 {
     return cli.report(
       cli.invalid("hidecut", "choose one of --sample, --hide, --report and a table size")
     )
+  }
+
+  if Int(options.starts_file()) + Int(options.report) + Int(options.print_shoe) > 1 {
+    return cli.report(cli.invalid("hidecut", "--report and --print-shoe take no other option"))
   }
 
   ending = run(options) catch failure { return io.report(1, "hidecut: {failure.message}") }

@@ -1,7 +1,8 @@
-// Keeps a layout in its file.
+// Keeps a layout in its file, and reads shoe files.
 import io
 import ./document
 import ./layout { Layout }
+import ./shoe { Shoe }
 
 // How long a save waits for another run that's saving the same file.
 const max_wait = 2s
@@ -28,6 +29,8 @@ pub fn open(path: Path) -> (Storage, Layout?) {
   layout = document.decode(contents)
   (Storage { saved: Frozen.of(layout), expected: [contents] }, layout)
 }
+
+pub fn read_shoe(path: Path) -> Shoe { shoe.decode(io.read(path)) }
 
 // If the file can't be read, saving it again will say why.
 fn Storage.is_still_in(self, path: Path) -> Bool {

@@ -1,5 +1,6 @@
 // These tests use a simulated machine, and most of them run the real program on it.
 import file_details
+import json
 import system { FakeDisk }
 import unix
 import extra/tui
@@ -7,13 +8,14 @@ import server/scenarios {
   HostProcess, becomes_true, power_loss, read_file, run_command, set_disk_fault, start_command,
   wait, write_file,
 }
-import ./helpers { perfect_layout }
+import ./helpers { perfect_layout, plain_layout, sandal_json }
 import ./hide { Hide }
 import ./main as program
 
 fn with_hide(scene: fn()) {
   scenarios.run(program.main, autostart: false, () => {
     write_file("hide.json", document.encode(perfect_layout(60, 60)))
+    write_file("sandal.json", sandal_json)
     scene()
   })
 }
@@ -345,6 +347,84 @@ test "a new file starts with the practice hide, or with an empty table" with sce
   })
 }
 
+test "a layout keeps its shoe once the shoe file is gone, and passes it on" with scenarios {
+  with_hide(() => {
+    write_file("plain.json", document.encode(perfect_layout(200, 120)))
+    expect finish(start("linh.json --hide plain.json --shoe sandal.json"), "f\r".repeat(6) + "q")
+      == 0
+    scenarios.remove_file("sandal.json")
+    expect run_command("linh.json --report").stdout.lines() == [
+      "1 pair from 60.0 dm²: yield 8.5%, used 8.5%",
+      "Size 40: 1 pair. The next needs: left mũi, right mũi, left strap ×2, right strap ×2",
+      "Shoe: Dép quai",
+    ]
+    expect json.normalize(run_command("linh.json --print-shoe").stdout)
+      == json.normalize(sandal_json)
+
+    app = start("an.json --hide linh.json")
+    expect shows(app, "left mũi, size 40") and finish(app, "q") == 0
+    expect layout_in("an.json") == plain_layout()
+  })
+}
+
+test "a new file gets the shoe that's asked for on any hide, and otherwise the derby"
+    with scenarios {
+  hide = each("", "--sample", "--hide hide.json", "--width 10")
+  with_hide(() => {
+    for (name, option, shoe) in [
+      ("linh.json", "--shoe sandal.json", "Dép quai"),
+      ("an.json", "", "derby"),
+    ] {
+      expect finish(start("{name} {hide} {option}"), "q") == 0
+      expect run_command("{name} --report").stdout.ends_with("\nShoe: {shoe}\n")
+    }
+
+    expect layout_in("linh.json").hide == layout_in("an.json").hide
+  })
+}
+
+test "a rescued layout has its shoe" with scenarios {
+  with_hide(() => {
+    app = start("nowhere/linh.json --hide hide.json --shoe sandal.json")
+    scenarios.remove_file("sandal.json")
+    expect finish(app, "\rq") == 1 and parts_in("rescued-1.json") == ["left mũi"]
+    expect layout_in("rescued-1.json").shoe == plain_layout().shoe
+  })
+}
+
+test "an older layout is left as it is, and its printed shoe cuts the same pair" with scenarios {
+  with_hide(() => {
+    write_file("old.json", helpers.first_version_pair())
+    report = run_command("old.json --report").stdout
+    expect report.starts_with("1 pair from 55.9 dm²: yield 24.7%, used 24.7%\n")
+      and report.ends_with("\nShoe: derby\n")
+    expect finish(start("old.json"), "q") == 0
+      and read_file("old.json") == helpers.first_version_pair()
+
+    write_file("derby.json", run_command("old.json --print-shoe").stdout)
+    expect finish(start("new.json --sample --shoe derby.json"), "f\r".repeat(12) + "q") == 0
+    expect layout_in("new.json") == layout_in("old.json")
+    expect run_command("new.json --report").stdout == report
+  })
+}
+
+test "a bad shoe file makes no file, and its message names the place and the problem"
+    with scenarios {
+  (from, to, reason) = each(
+    (`"per_foot": 2`, `"per_foot": 0`, `"parts[1].per_foot": must be 1 to 4`),
+    ("strap", "mũi", `"parts[1].name": parts[0] is named mũi too`),
+    ("strap", `\u001b[2J`, `"parts[1].name": must be 1 to 20 printable characters`),
+    ("200", "364", `"parts[1].outline[0]": is over 400 mm from [0,0] in size 44`),
+  )
+
+  with_hide(() => {
+    write_file("bad.json", sandal_json.replace(from, to))
+    outcome = run_command("new.json --sample --shoe bad.json")
+    expect outcome.exit_code == 1 and read_file("new.json") is none
+    expect outcome.stderr.ends_with("isn't a valid shoe: {reason}\n")
+  })
+}
+
 test "a wrong command line changes no file" with scenarios {
   (arguments, exit_code, message) = each(
     ("hide.json --sample", 1, "already exists"),
@@ -352,6 +432,14 @@ test "a wrong command line changes no file" with scenarios {
     ("new.json --hide other.json", 1, "doesn't exist"),
     ("new.json --report", 1, "doesn't exist"),
     ("new.json --sample --width 90", 2, "choose one"),
+    ("hide.json --shoe sandal.json", 1, "already exists"),
+    ("new.json --shoe boot.json", 1, "can't read"),
+    ("new.json --shoe hide.json", 1, "isn't a valid shoe"),
+    ("new.json --print-shoe", 1, "doesn't exist"),
+    ("hide.json --shoe sandal.json --report", 2, "no other option"),
+    ("hide.json --shoe sandal.json --print-shoe", 2, "no other option"),
+    ("hide.json --report --print-shoe", 2, "no other option"),
+    ("new.json --sample --print-shoe", 2, "no other option"),
     ("new.json --width 501", 2, "--width"),
   )
 
