@@ -18,6 +18,10 @@ pub fn App.choose_kind(edit self, kind: Int) {
   @part = @part.shoe.part(kind, @part.foot, @part.size) else return
 }
 
+pub fn App.step_kind(edit self, step: Int) {
+  @choose_kind((@part.kind + step).floor_mod(@part.shoe.design.parts.size))
+}
+
 pub fn App.switch_foot(edit self) {
   @part.foot = if @part.foot is :left { :right } else { :left }
 }

@@ -13,6 +13,8 @@ fn cutting_keys(edit app: App) {
     if is_typed("{kind + 1}") { app.choose_kind(kind) }
   }
 
+  if is_typed("p") { app.step_kind(1) }
+  if is_typed("P") { app.step_kind(-1) }
   if is_typed("m") { app.switch_foot() }
   if is_typed("[") { app.change_size(-1) }
   if is_typed("]") { app.change_size(1) }
@@ -33,23 +35,36 @@ fn typed_turn() -> Int? {
 }
 
 fn cutting_panel(app: App) {
-  (part, pieces) = (app.part, app.layout().pieces)
+  (part, pattern) = (app.part, app.part.pattern())
   ui.label("{part.title()}, size {part.size}", style: heading)
-  ui.label(grades_needed(part.pattern()))
-  ui.label("Its stretch is {app.in_hand().stretch()}° ± {part.pattern().tolerance}°")
-  ui.label("")
+  ui.label("{pattern.per_foot} per foot")
+  ui.label(grades_needed(pattern))
+  ui.label("Its stretch is {app.in_hand().stretch()}° ± {pattern.tolerance}°")
+  ui.with_size((columns, rows) => progress(app, columns, rows))
+}
 
-  missing = tally.missing(part.shoe, pieces, part.size)
-  parts_table(app, missing)
-  ui.label("")
+fn progress(app: App, columns: Size, rows: Size) {
+  (layout, size) = (app.layout(), app.part.size)
+  missing = tally.missing(layout.shoe, layout.pieces, size)
+  by_size = pairs_by_size(app, columns)
 
-  ui.label("Pair {tally.pairs_of(part.shoe, pieces, part.size) + 1} is held back by the")
+  // The table gets the rows that are left, so that it can't push the lines below off the screen.
+  parts_table(app, missing, rows - 2 - by_size.size)
+  ui.label("Pair {tally.pairs_of(layout.shoe, layout.pieces, size) + 1} is held back by the")
   more = missing.sum(need => need.count) - 1
   others = if more > 0 { " + {more} more" } else { "" }
-  ui.label("{tally.holding_back(part.shoe, pieces, part.size).title()}{others}", style: wanted)
+  ui.label("{tally.holding_back(layout.shoe, layout.pieces, size).title()}{others}", style: wanted)
+  for line in by_size { ui.label(line) }
+}
 
-  by_size = app.tally().sizes.map(row => "{row.size}×{row.pairs}")
-  if not by_size.is_empty() { ui.text("\nPairs by size: {by_size.join(" ")}") }
+fn pairs_by_size(app: App, columns: Size) -> List<Text> {
+  counts = app.tally().sizes.map(row => "{row.size}×{row.pairs}")
+  if counts.is_empty() { return [] }
+  wrapping.at_spaces(
+    "Pairs by size: {counts.join(" ")}",
+    F64(columns),
+    word => F64(word.char_count()),
+  )
 }
 
 fn grades_needed(pattern: Pattern) -> Text {
@@ -62,25 +77,43 @@ fn grades_needed(pattern: Pattern) -> Text {
   }
 }
 
-// How many of each part are placed. A mark shows those that the next pair lacks.
-fn parts_table(app: App, missing: [Need]) {
-  ui.label("Size {app.part.size}          left  right", style: heading)
-  for kind, pattern in app.part.shoe.design.parts {
+const count_columns = 7
+
+// The room for a part's number and name. With the counts, it's enough for every line with a name.
+fn name_columns(design: Design) -> Size {
+  widest = design.parts.map(pattern => unicode.display_width(pattern.name)).max()
+    else panic("a shoe has parts")
+  max(15, "{design.parts.size} ".size + widest)
+}
+
+// How many of each part are placed. A mark shows those that the next pair lacks. If the parts don't
+// all fit between the heading and the last row, it shows those around the one in hand.
+fn parts_table(app: App, missing: [Need], rows: Int) {
+  design = app.part.shoe.design.value
+  shown = (rows - 2).clamp(1, design.parts.size)
+  first = (app.part.kind - shown / 2).clamp(0, design.parts.size - shown)
+  ui.label("Size {app.part.size}".pad_end(name_columns(design)) + "  left  right", style: heading)
+  for kind in first..first + shown {
     ui.row(() => {
       chosen = Style { reverse: kind == app.part.kind }
-      ui.label("{kind + 1} {pattern.name}", style: chosen, width: :fixed(15))
+      ui.label(
+        "{kind + 1} {design.parts[kind].name}",
+        style: chosen,
+        width: :fixed(name_columns(design)),
+      )
       for foot in Foot.all {
-        part = Part { ..app.part, kind, foot }
-        (mark, style) = if missing.any(need => need.kind == kind and need.foot == foot) {
-          ("!", wanted)
-        } else {
-          (" ", Style {})
-        }
-
-        ui.label("{tally.count_of(app.layout().pieces, part)}{mark} ".pad_start(7), style: style)
+        is_lacking = missing.any(need => need.kind == kind and need.foot == foot)
+        (mark, style) = if is_lacking { ("!", wanted) } else { (" ", Style {}) }
+        count = tally.count_of(app.layout().pieces, Part { ..app.part, kind, foot })
+        ui.label("{count}{mark} ".pad_start(count_columns), style: style)
       }
     })
   }
+
+  ui.label(
+    if shown < design.parts.size { "p P step through {design.parts.size} parts" } else { "" },
+    style: muted,
+  )
 }
 
 fn cutting_status(app: App) {

@@ -21,7 +21,7 @@ const marking_help = [
 ]
 
 const cutting_help = [
-  ("1 to 6, m, [ ]", "choose a part, its foot and its size"),
+  ("1-9 p P, m, [ ]", "choose a part, its foot and its size"),
   ("n", "take the piece that's holding back the next pair"),
   ("r R  , .  t", "turn it by 15°, by 5°, or end for end"),
   ("W A S D", "slide it until it nestles (Shift-arrows do too)"),

@@ -35,6 +35,7 @@ fn marking_panel(app: App) {
   ui.label("")
   ui.label("Brush {centimeters(2 * marker.radius + 1)} cm  ([ ] resize)")
   ui.label("At {centimeters(app.cursor.x)}, {centimeters(app.cursor.y)} cm")
+  ui.spacer()
 }
 
 fn marking_status(app: App) {

@@ -2,8 +2,9 @@
 import unicode
 import extra/term_ui as ui
 import extra/tui { Run, Style }
+import unicode/wrapping
 import ./app { App, Mode, Question, Tool, Unsaved }
-import ./design { FaceGrade, Pattern }
+import ./design { Design, FaceGrade, Pattern }
 import ./grid { Direction }
 import ./hide { Grade }
 import ./nesting
@@ -13,7 +14,6 @@ import ./tally { Need }
 
 part cutting_view, help_view, marking_view
 
-const side_columns = 29
 const stride_pixels = 8
 const coarse_turn = 3 * nesting.turn_step
 
@@ -34,16 +34,19 @@ pub fn show(edit app: App) {
     takes_as_answer(edit app, event)
   })
 
+  design = app.part.shoe.design.value
+  shoe_line = "Shoe: {design.name}"
+  side_columns = max(name_columns(design) + 2 * count_columns, unicode.display_width(shoe_line))
   title_bar(app)
   ui.row(height: :fill, gap: 1, () => {
     cutting_table(edit app)
     ui.column(width: :fixed(side_columns), () => {
+      ui.label(shoe_line)
       match app.mode {
         :marking => marking_panel(app)
         :cutting => cutting_panel(app)
       }
 
-      ui.spacer()
       legend(app)
     })
   })

@@ -248,7 +248,7 @@ test "a stroke that begins by changing nothing is still a step of its own" {
   expect user.app.layout() == before
 }
 
-const some_keys = "\r\r\r\t wasdWASD12345678m[]nrR,.tfxbuU+-v\x7f"
+const some_keys = "\r\r\r\t wasdWASD123456789pPm[]nrR,.tfxbuU+-v\x7f"
 
 test "whatever is typed, only good leather is cut, and it can all be undone" (choices: [u8; 30]) {
   start = perfect_layout(70, 60)
@@ -374,4 +374,56 @@ test "a shoe has its own sizes, and work starts in the one that it's drawn in" {
   user = User.new(plain_layout(sandal_json.replace(`"size": 40`, `"size": 30`)))
   expect user.press("").contains("left mũi, size 30")
   expect user.report_after(6)[0] == "1 pair from 60.0 dm²: yield 8.5%, used 8.5%"
+}
+
+test "the screen names the shoe, and says what the part in hand needs" {
+  var user = User.new(plain_layout())
+  for (keys, lines) in [
+    ("", ["left mũi, size 40", "1 per foot", "Its faces need grade A, B"]),
+    ("p", ["left strap, size 40", "2 per foot", "It's all hidden edge"]),
+    ("m3", ["right strap, size 40", "2 per foot", "Its stretch is 150° ± 5°"]),
+    ("p", ["right mũi, size 40", "1 per foot", "Shoe: Dép quai"]),
+    ("\t", ["Marking the hide", "xx scar", "Shoe: Dép quai"]),
+  ] {
+    screen = user.press(keys)
+    for line in lines { expect screen.contains(line) }
+  }
+}
+
+test "with the most parts and the longest names, what a trainee needs shows whole" {
+  letter = each("ế", "e\u{302}\u{301}", "靴")
+  names = "ăâđêôơưàảãáạằẳẵắ".char_list().map(last => "{letter.repeat(19)}{last}")
+  patterns = names.map(name => Pattern {
+    name,
+    per_foot: 4,
+    stretch: 90,
+    tolerance: 0,
+    outline: [(-2, -2), (2, -2), (0, 2)],
+    faces: [],
+  })
+
+  design = Design { name: letter.repeat(20), size: 16, smallest: 16, largest: 50, parts: patterns }
+  var user = User.new(Layout.new(perfect_layout(60, 60).hide, shoe.Shoe.new(design)))
+  expect user.press("P").contains("left {names[15]}, size 16")
+
+  // A piece in every size, and a warning, leave the least room.
+  user.app.unsaved = Unsaved { reason: "the disk is full", rescued_as: none }
+  screen = user.press("f\r]".repeat(34) + "f\r".repeat(4) + "Pf\rP")
+  for line in [
+    "Shoe: {design.name}",
+    "right {names[15]}, size 50",
+    "16 {names[15]}    0!     1!",
+    "right {names[0]} + 122 more",
+    "50×0",
+    "xx scar",
+  ] {
+    expect screen.contains(line)
+  }
+}
+
+test "all the derby's parts show, even with every size begun and a warning" {
+  var user = User.new(perfect_layout(120, 80))
+  user.app.unsaved = Unsaved { reason: "the disk is full", rescued_as: none }
+  screen = user.press("[[[[[" + "6f\r]".repeat(12))
+  expect ["1 vamp", "6 tongue", "Its face needs grade A", "46×0"].all(line => screen.contains(line))
 }
