@@ -38,6 +38,7 @@ pub type App {
   // The piece in hand, whose middle is at the cursor.
   pub readonly part: Part,
   pub readonly turn: Turn = 0,
+  pub is_piece_hidden: Bool = false,
 }
   claim @history.layout().hide.is_on_table(@cursor.x, @cursor.y)
   claim @part.shoe == @history.layout().shoe

@@ -24,6 +24,16 @@ fn cutting_keys(edit app: App) {
   if is_typed("f") { app.find_room() }
   if ui.is_pressed(:enter) or is_typed(" ") { app.place() }
   if is_typed("x") { app.lift() }
+  if is_typed("h") { app.is_piece_hidden = not app.is_piece_hidden }
+}
+
+// These keys move or zoom, apart from `h`, whose own handler shows the piece.
+fn leaves_piece_hidden(event: tui.Event) -> Bool {
+  :key(key, :plain) = event else return false
+  key is :char('+' | '=' | '-' | 'h') or Direction.all.any(direction => {
+    (arrow, letter) = keys_for(direction)
+    key == arrow or key == :char(letter)
+  })
 }
 
 fn typed_turn() -> Int? {
@@ -34,9 +44,11 @@ fn typed_turn() -> Int? {
   none
 }
 
+fn title_with_size(part: Part) -> Text { "{part.title()}, size {part.size}" }
+
 fn cutting_panel(app: App) {
   (part, pattern) = (app.part, app.part.pattern())
-  ui.label("{part.title()}, size {part.size}", style: heading)
+  ui.label(title_with_size(part), style: heading)
   ui.label("{pattern.per_foot} per foot")
   ui.label(grades_needed(pattern))
   ui.label("Its stretch is {app.in_hand().stretch()}° ± {pattern.tolerance}°")
@@ -117,7 +129,10 @@ fn parts_table(app: App, missing: [Need], rows: Int) {
 }
 
 fn cutting_status(app: App) {
-  if app.layout().refusal(app.in_hand()) is some(refusal) {
+  if app.is_piece_hidden {
+    under = app.layout().pieces.first_where(piece => piece.covers(app.cursor.x, app.cursor.y))
+    ui.label("Under the cursor: {under.map(piece => title_with_size(piece.part)) else "no piece"}")
+  } else if app.layout().refusal(app.in_hand()) is some(refusal) {
     ui.label("Not here: {refusal.message()}.", style: wanted)
   } else {
     ui.label("It fits here.", style: good)

@@ -26,6 +26,7 @@ const cutting_help = [
   ("r R  , .  t", "turn it by 15°, by 5°, or end for end"),
   ("W A S D", "slide it until it nestles (Shift-arrows do too)"),
   ("Enter, Space", "place it"),
+  ("h", "hide it to see what's underneath, or show it"),
   ("x", "pick up the piece that's under the cursor"),
   ("f", "find out whether there's room for it anywhere"),
 ]

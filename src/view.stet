@@ -27,6 +27,7 @@ const wanted = Style { color: :yellow, bold: true }
 pub fn show(edit app: App) {
   ui.intercept_keys(event => {
     app.notice = none
+    if not leaves_piece_hidden(event) { app.is_piece_hidden = false }
     if has_letter_outside_ascii(event) {
       app.notice = :warning("Turn off Vietnamese typing (Telex or VNI) to use the keys.")
     }
@@ -140,7 +141,7 @@ fn cutting_table(edit app: App) {
     app.camera.follow(app.cursor, app.layout().hide, frame.columns, frame.rows * 2)
     var scene = Picture.new(app.layout(), app.camera, frame.columns, frame.rows)
     match app.mode {
-      :cutting => scene.add_held(app.in_hand(), app.layout())
+      :cutting => if not app.is_piece_hidden { scene.add_held(app.in_hand(), app.layout()) }
       :marking if app.marker.pins.is_empty() =>
         scene.add_spans(grid.disc(app.cursor, app.marker.radius), :trail)
       :marking => {

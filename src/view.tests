@@ -248,7 +248,7 @@ test "a stroke that begins by changing nothing is still a step of its own" {
   expect user.app.layout() == before
 }
 
-const some_keys = "\r\r\r\t wasdWASD123456789pPm[]nrR,.tfxbuU+-v\x7f"
+const some_keys = "\r\r\r\t wasdWASD123456789pPhm[]nrR,.tfxbuU+-v\x7f"
 
 test "whatever is typed, only good leather is cut, and it can all be undone" (choices: [u8; 30]) {
   start = perfect_layout(70, 60)
@@ -426,4 +426,34 @@ test "all the derby's parts show, even with every size begun and a warning" {
   user.app.unsaved = Unsaved { reason: "the disk is full", rescued_as: none }
   screen = user.press("[[[[[" + "6f\r]".repeat(12))
   expect ["1 vamp", "6 tongue", "Its face needs grade A", "46×0"].all(line => screen.contains(line))
+}
+
+test "h shows the piece that was just placed, and names what's under the cursor" {
+  var user = User.new(plain_layout())
+  expect user.press("f\r").contains("!@!")
+  hidden = user.press("h")
+  expect hidden.contains("<@<") and not hidden.contains("!!")
+  expect hidden.contains("Under the cursor: left mũi, size 40")
+  expect user.press("dd").contains("Under the cursor: no piece")
+  expect user.press("r").contains("!@!")
+  expect user.app.part.title() == "right mũi" and user.app.turn == 15
+}
+
+test "only moving and zooming keep the piece hidden, and every key acts as usual" {
+  keeping = ["w", "a", "s", "d", "+", "=", "-", "\x1b[A", "\x1b[B", right, "\x1b[D"]
+  showing = "19pPm[]nrR,.tfxuUvWASD?z \t\r\x1b\x7fđ".char_list().map(key => "{key}") + [shift_left]
+  for key in keeping.map(key => "{key}") + showing {
+    var user = User.new(perfect_layout(60, 60)), usual = User.new(perfect_layout(60, 60))
+    screen = user.press("6\rh{key}")
+    expect (screen == usual.press("6\r{key}")) == not keeping.has(key)
+    expect screen.contains("Under the cursor:") == keeping.has(key)
+    expect user.app.is_piece_hidden == keeping.has(key)
+    expect user.app.in_hand() == usual.app.in_hand() and user.app.layout() == usual.app.layout()
+    if keeping.has(key) { expect user.press("h") == usual.press("") }
+  }
+}
+
+test "h does nothing while the hide is being marked" {
+  var user = User.new(plain_layout())
+  expect user.press("\th\t").contains("It fits here.")
 }
