@@ -51,7 +51,7 @@ fn cutting_panel(app: App) {
   ui.label(title_with_size(part), style: heading)
   ui.label("{pattern.per_foot} per foot")
   ui.label(grades_needed(pattern))
-  ui.label("Its stretch is {app.in_hand().stretch()}° ± {pattern.tolerance}°")
+  ui.label("Its stretch is {app.in_hand().stretch}° ± {pattern.tolerance}°")
   ui.with_size((columns, rows) => progress(app, columns, rows))
 }
 

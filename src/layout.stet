@@ -61,7 +61,7 @@ pub fn cell_refusal(cell: Leather?, need: Grade, piece: Piece) -> Refusal? {
   if Int(leather.grade()) < Int(need) { return :poor_leather(need, leather.grade()) }
 
   axis = leather.stretch else return :stretch_unmarked
-  (degrees, tolerance) = (degrees_between(axis, piece.stretch()), piece.part.pattern().tolerance)
+  (degrees, tolerance) = (degrees_between(axis, piece.stretch), piece.tolerance)
   if degrees > tolerance { :turned_too_far(degrees, tolerance) } else { none }
 }
 

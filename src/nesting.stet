@@ -1,6 +1,6 @@
 // Moving a piece that's in hand: sliding it up to its neighbors, and looking for room for it.
 import ./grid { Direction, Point, Span }
-import ./hide { Hide }
+import ./hide { Grade, Hide }
 import ./layout { Layout, cell_refusal }
 import ./piece { Piece }
 import ./rules

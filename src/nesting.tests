@@ -80,7 +80,7 @@ test "a scrap that's exactly a piece's shape has room for it, until it loses one
   target = Piece.new(part, each(5, 180, 250), 26, 26)
   var scrap = bare_layout(53, 53)
   shape = target.cells().flat_map(((cell, _)) => one_cell(cell.x, cell.y))
-  for paint in [Paint.leather, :zone(:a), :stretch(target.stretch())] { scrap.paint(shape, paint) }
+  for paint in [Paint.leather, :zone(:a), :stretch(target.stretch)] { scrap.paint(shape, paint) }
 
   in_hand = Piece.new(part, 0, 0, 0)
   expect find_room(scrap, in_hand) == target

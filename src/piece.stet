@@ -1,7 +1,8 @@
 // A part of a shoe that's turned and set somewhere on the table, and the cells that it covers.
+import ./design { Tolerance }
 import ./footprint { Footprint, Layer, Reach }
 import ./grid { Point, Span }
-import ./hide { Grade }
+import ./hide { Axis, Grade }
 import ./outline { Outline }
 import ./shoe { Part }
 
@@ -46,21 +47,38 @@ fn footprint_of(part: Part, turn: Turn) -> Footprint {
   Footprint.new(layers)
 }
 
+fn stretch_of(part: Part, turn: Turn) -> Axis {
+  drawn = part.pattern().stretch
+  u8(((if part.foot is :left { drawn } else { 180 - drawn }) + turn) % 180)
+}
+
 // A piece covers its own middle, so that the cursor can reach any place where it fits.
 pub type Piece {
   pub readonly part: Part,
   pub readonly turn: Turn,
   pub readonly x: Position,
   pub readonly y: Position,
+  // The slope along which it wants the leather to stretch, and how many degrees off that may be.
+  pub readonly stretch: Axis,
+  pub readonly tolerance: Tolerance,
   footprint: Footprint,
 } where footprint.need_at(0, 0) is not none
   // The cells that the rules look at are always those of this part, at this turn.
   claim @footprint == footprint_of(@part, @turn)
+  claim @stretch == stretch_of(@part, @turn) and @tolerance == @part.pattern().tolerance
 
 pub fn Piece.new(part: Part, turn: Turn, x: Position, y: Position) -> Piece {
   claim result.part == part and result.turn == turn and result.x == x and result.y == y
 
-  Piece { part, turn, x, y, footprint: footprint_of(part, turn) }
+  Piece {
+    part,
+    turn,
+    x,
+    y,
+    stretch: stretch_of(part, turn),
+    tolerance: part.pattern().tolerance,
+    footprint: footprint_of(part, turn),
+  }
 }
 
 pub fn Piece.moved_to(self, x: Position, y: Position) -> Piece {
@@ -84,12 +102,6 @@ pub fn Piece.covers(self, x: Int, y: Int) -> Bool { @need_at(x, y) is not none }
 // Whether one of its pattern's polygons touches this cell of the table.
 pub spec fn Piece.lays(self, corners: Outline, x: Int, y: Int) -> Bool {
   grid.includes(spans_of(corners, @part, @turn), x - @x, y - @y)
-}
-
-// The slope along which the piece wants the leather to stretch.
-pub fn Piece.stretch(self) -> hide.Axis {
-  drawn = @part.pattern().stretch
-  u8(((if @part.foot is :left { drawn } else { 180 - drawn }) + @turn) % 180)
 }
 
 spec fn Piece.is_listed_in(self, cells: [(Point, Grade)], x: Int, y: Int) -> Bool {

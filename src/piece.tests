@@ -60,7 +60,7 @@ test "left and right differ, and so do the sizes" {
 
 test "the stretch turns with the piece" {
   part = derby_part(:vamp, each(Foot.all), 40)
-  expect [0, 30, 90, 180, 345].map(turn => Int(Piece.new(part, turn, 0, 0).stretch()))
+  expect [0, 30, 90, 180, 345].map(turn => Int(Piece.new(part, turn, 0, 0).stretch))
     == [90, 120, 0, 90, 75]
 }
 

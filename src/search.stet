@@ -115,6 +115,18 @@ proof fn cells_decide(hide: Hide, template: Piece, x: Int, y: Int) {
   }
 }
 
+// A cell of the hide, which refuses any bit of the piece that needs this grade or better.
+data Obstacle { cell: Point, need: Grade }
+
+spec fn is_obstacle(obstacle: Obstacle, hide: Hide, template: Piece) -> Bool {
+  cell_refusal(hide.at(obstacle.cell.x, obstacle.cell.y), obstacle.need, template) is not none
+}
+
+// Whether it keeps the template from having its middle at (x, y).
+inline fn Obstacle.rules_out(self, template: Piece, x: Int, y: Int) -> Bool {
+  template.need_at(@cell.x - x, @cell.y - y) is some(need) and Int(need) >= Int(@need)
+}
+
 // `template` is at (0, 0), so its cells are offsets from its middle.
 fn leftmost_place(hide: Hide, template: Piece) -> Piece? {
   proved require template.x == 0 and template.y == 0
@@ -135,29 +147,39 @@ fn leftmost_place(hide: Hide, template: Piece) -> Piece? {
     }
   }
 
-  // The cell that ruled out one place usually rules out the one below it too, so it's tried first.
-  // The lowest such cell does so for longest.
-  lowest_first = template.cells().reversed()
-  var obstacle = Point { x: 0, y: 0 }
+  // The cell that ruled out one place usually rules out those below it and to its right too, so
+  // it's tried first. The lowest such cell does so for longest. Faces come before the hidden edge,
+  // since a large piece may be refused everywhere for one small face.
+  fussiest_first = template.cells().sorted_by(((_, need)) => Int(need)).reversed()
+  var obstacle = Obstacle { cell: Point { x: -1, y: -1 }, need: :scarred }
+  var obstacles_by_row = List.filled(hide.height, obstacle)
   for x in 0..hide.width {
+    invariant is_obstacle(obstacle, hide, template)
+    invariant every other in obstacles_by_row { is_obstacle(other, hide, template) }
     invariant every column in 0..x {
       every row in 0..hide.height { not suits_at(hide, template, column, row) }
     }
 
     for y in 0..hide.height {
+      invariant is_obstacle(obstacle, hide, template)
+      invariant every other in obstacles_by_row { is_obstacle(other, hide, template) }
       invariant every row in 0..y { not suits_at(hide, template, x, row) }
 
       proof cells_decide(hide, template, x, y)
-      if template.need_at(obstacle.x - x, obstacle.y - y) is some(need)
-          and cell_refusal(hide.at(obstacle.x, obstacle.y), need, template) is not none {
+      if obstacle.rules_out(template, x, y) {
+        obstacles_by_row[y] = obstacle
         continue
       }
 
-      (blocked, _) = lowest_first.first_where(((offset, need)) => {
+      obstacle = obstacles_by_row[y]
+      if obstacle.rules_out(template, x, y) { continue }
+
+      (blocked, unmet) = fussiest_first.first_where(((offset, need)) => {
         cell_refusal(hide.at(x + offset.x, y + offset.y), need, template) is not none
       }) else return template.moved_to(x, y)
 
-      obstacle = Point { x: x + blocked.x, y: y + blocked.y }
+      obstacle = Obstacle { cell: Point { x: x + blocked.x, y: y + blocked.y }, need: unmet }
+      obstacles_by_row[y] = obstacle
     }
   }
 

@@ -2,13 +2,17 @@
 //
 // It uses the largest table that's allowed. Whole screens are tested in src/view.tests.
 import exec
+import math
 import net
 import settings
 import tasks
 import extra/tui
 import /src/derby
+import /src/design { Design, Face, Pattern }
 import /src/hide { Hide, max_extent }
 import /src/layout { Layout }
+import /src/outline { Millimeters }
+import /src/shoe { Shoe }
 import /src/storage
 
 // Plays the program's output on `screen`, which is a terminal emulator, until that shows `text`.
@@ -19,7 +23,8 @@ fn wait_for(terminal: net.Conn, edit screen: tui.Pane, text: Str) {
   }
 }
 
-fn main() {
+// Marks the largest table as all grade A, lets `work` cut this shoe from it, and quits.
+fn cut<E>(shoe: Shoe, work: fn(net.Conn, edit tui.Pane) fails E) {
   program = settings.program("PROGRAM") else panic("PROGRAM isn't set")
   options = exec.Start {
     input: :terminal,
@@ -30,7 +35,7 @@ fn main() {
   }
 
   var file = storage.open("hide.json").0
-  file.save("hide.json", Layout.new(Hide.new(max_extent, max_extent), derby.built_in()))
+  file.save("hide.json", Layout.new(Hide.new(max_extent, max_extent), shoe))
   :started(child) = exec.start("{program} hide.json", options) else panic("it didn't start")
   terminal = Exec.stream(child, :input) else panic("it has no terminal")
   var screen = tui.Pane.new(80, 24, 0)
@@ -39,19 +44,55 @@ fn main() {
   // Zoom out, trace the whole table, and make it all grade A with one stretch.
   terminal.add("----wwaa dddd ssss aaaa\r2f6f".bytes)
   wait_for(terminal, edit screen, "of 2500.0 dm²")
-  terminal.add("\t]".bytes)
-  wait_for(terminal, edit screen, "left vamp, size 41")
-  for pairs in 1..=3 {
-    terminal.add("f\r".repeat(12).bytes)
-    wait_for(terminal, edit screen, "Pairs by size: 41×{pairs}")
-  }
-
-  // With no grade A left, the search has to try every place at every turn.
-  terminal.add("\t3f\tf".bytes)
-  wait_for(terminal, edit screen, "There's no room left for a left vamp")
+  work(terminal, edit screen)
   terminal.add("q".bytes)
 
   // Read to the end, since it can't end while the terminal's buffer is full.
   while tasks.limit_waits(10s, () => terminal.next()) is not none {}
   if not exec.wait_for_end(child) is :exited(0) { panic("it didn't end cleanly") }
+}
+
+// It has the most parts, and each is as large as can be, with a small face.
+fn largest_shoe() -> Shoe {
+  circle = List.filled_by(100, index => {
+    angle = F64(index) * math.tau / 100.0
+    (
+      Millimeters((399.0 * angle.cos()).to_int_clamped(-399, 399)),
+      Millimeters((399.0 * angle.sin()).to_int_clamped(-399, 399)),
+    )
+  })
+
+  faces = List.filled(4, Face { grade: :a, outline: [(0, 0), (9, 0), (0, 9)] })
+  parts = List.filled_by(16, index => Pattern {
+    name: "disc {index + 1}",
+    per_foot: 4,
+    stretch: 90,
+    tolerance: 90,
+    outline: circle,
+    faces,
+  })
+
+  Shoe.new(Design { name: "discs", size: 50, smallest: 16, largest: 50, parts })
+}
+
+fn main() {
+  cut(derby.built_in(), (terminal, edit screen) => {
+    terminal.add("\t]".bytes)
+    wait_for(terminal, edit screen, "left vamp, size 41")
+    for pairs in 1..=3 {
+      terminal.add("f\r".repeat(12).bytes)
+      wait_for(terminal, edit screen, "Pairs by size: 41×{pairs}")
+    }
+
+    // With no grade A left, the search has to try every place at every turn.
+    terminal.add("\t3f\tf".bytes)
+    wait_for(terminal, edit screen, "There's no room left for a left vamp")
+  })
+
+  cut(largest_shoe(), (terminal, edit screen) => {
+    terminal.add("\t{"f\r".repeat(8)}".bytes)
+    wait_for(terminal, edit screen, "left disc 2 + 119 more")
+    terminal.add("\t3f\tf".bytes)
+    wait_for(terminal, edit screen, "There's no room left for a left disc 2")
+  })
 }
