@@ -1,24 +1,29 @@
-// Compares the cells of every piece that can be made with its true shape: each part, for each foot,
-// in each size, at each turn. Every rule about placing rests on those cells.
+// Compares pieces' cells with their true shapes: for every piece of the derby that can be made, and
+// for an awkward shoe's in its extreme sizes. Every rule about placing rests on those cells.
 //
 // The true shape is worked out in floats, a cell at a time, and shares nothing with src/grid.stet.
 import /src/derby
+import /src/design { Design, Face, Pattern }
 import /src/grid { Point }
+import /src/hide { Grade }
 import /src/outline { Outline }
 import /src/piece { Piece, Turn }
-import /src/shoe { Foot, Part }
+import /src/shoe { Foot, Part, Shoe }
+import /src/tally
 
 const cell_mm = 5.0
 
-// No part of the derby reaches further than this many cells from its middle.
-const reach = 30
+// The program rounds its sines to four places, which can move a corner by about half of this. It
+// grows with the corner's distance from the middle.
+const derby_slack_mm = 0.02
+const largest_slack_mm = 0.05
 
-// The program rounds its sines to four places, which can move a corner by about half of this.
-const slack_mm = 0.02
-
-// Patterns are drawn in whole millimeters, so a face's corner that's meant to be on a slanting side
-// can be this far outside it. The piece takes those cells too.
+// Patterns are drawn in whole millimeters, so a corner of one of the derby's faces that's meant to
+// be on a slanting side can be this far outside it. The piece takes those cells too.
 const drawing_mm = 0.5
+
+// No part of the derby reaches further than this many cells from its middle.
+const derby_reach = 30
 
 // In millimeters from the piece's middle. y grows downward.
 data Spot { x: F64, y: F64 }
@@ -27,7 +32,7 @@ fn true_shape(corners: Outline, part: Part, turn: Turn) -> List<Spot> {
   corners.map(corner => {
     upward = F64(if part.foot is :left { -corner.1 } else { corner.1 })
     angle = upward.atan2(F64(corner.0)) + F64(turn).to_radians()
-    radius = F64(corner.0).hypot(upward) * F64(part.size) / 40.0
+    radius = F64(corner.0).hypot(upward) * F64(part.size) / F64(part.shoe.design.size)
     Spot { x: radius * angle.cos(), y: -radius * angle.sin() }
   })
 }
@@ -52,9 +57,9 @@ fn touches(shape: [Spot], cell: Point, margin: F64) -> Bool {
   winding != 0
 }
 
-// A cell has to be taken if the shape reaches into it, and left if the shape stays clear of it.
-fn agrees(shape: [Spot], cell: Point, is_taken: Bool) -> Bool {
-  is_taken == touches(shape, cell, if is_taken { slack_mm } else { -slack_mm })
+// A cell has to be taken if a shape reaches into it, and left if they all stay clear of it.
+fn agrees(shapes: [List<Spot>], cell: Point, is_taken: Bool, slack_mm: F64) -> Bool {
+  is_taken == shapes.any(shape => touches(shape, cell, if is_taken { slack_mm } else { -slack_mm }))
 }
 
 // The first and last of the columns, or rows, that these coordinates fall in.
@@ -63,28 +68,42 @@ fn cells_spanned(coordinates: [F64]) -> (Int, Int) {
   (cells[0], cells[cells.size - 1])
 }
 
-// The piece is at (0, 0).
-fn fault_in(piece: Piece) -> Text? {
+// The shapes that need this grade or better.
+fn shapes_needing(piece: Piece, grade: Grade) -> List<List<Spot>> {
   pattern = piece.part.pattern()
-  outline = true_shape(pattern.outline, piece.part, piece.turn)
-  face = true_shape(pattern.faces[0].outline, piece.part, piece.turn)
-  (left, right) = cells_spanned((outline + face).map(corner => corner.x))
-  (top, bottom) = cells_spanned((outline + face).map(corner => corner.y))
-  if [left, right, top, bottom].any(end => end.abs() > reach) { return "it's larger than `reach`" }
+  var outlines =
+    pattern.faces.filter(face => Int(face.grade.need) >= Int(grade)).map(face => copy face.outline)
+  if grade is :scarred { outlines.push(pattern.outline) }
+  outlines.map(corners => true_shape(corners, piece.part, piece.turn))
+}
 
+// The piece is at (0, 0).
+fn fault_in(piece: Piece, is_derby: Bool) -> Text? {
+  slack_mm = if is_derby { derby_slack_mm } else { largest_slack_mm }
+  outline = true_shape(piece.part.pattern().outline, piece.part, piece.turn)
+  by_grade = Grade.all.map(grade => shapes_needing(piece, grade))
+  corners = by_grade[Int(Grade.scarred)].flat_map(shape => copy shape)
+  (left, right) = cells_spanned(corners.map(corner => corner.x))
+  (top, bottom) = cells_spanned(corners.map(corner => corner.y))
+  furthest = max(max(-left, right), max(-top, bottom))
+  if is_derby and furthest > derby_reach { return "it's larger than `derby_reach`" }
+
+  reach = max(furthest, piece.reach())
   var covered = 0
   for y in -reach..=reach {
     for x in -reach..=reach {
       (cell, need) = (Point { x, y }, piece.need_at(x, y))
       if need is none and not (left <= x <= right and top <= y <= bottom) { continue }
 
-      is_face = need == piece.part.pattern().faces[0].grade.need
-      if not agrees(face, cell, is_face) { return "its face is wrong at {x}, {y}" }
-      if not is_face and not agrees(outline, cell, need is not none) {
-        return "its hidden edge is wrong at {x}, {y}"
+      for grade in Grade.all {
+        is_needed = need is some(best) and Int(best) >= Int(grade)
+        if not agrees(by_grade[Int(grade)], cell, is_needed, slack_mm) {
+          return "its need for {grade.title} is wrong at {x}, {y}"
+        }
       }
 
-      if is_face and not touches(outline, cell, drawing_mm) {
+      is_face = need is some(:a | :b | :c)
+      if is_derby and is_face and not touches(outline, cell, drawing_mm) {
         return "its face is outside its outline at {x}, {y}"
       }
 
@@ -103,31 +122,91 @@ fn fault_in(piece: Piece) -> Text? {
 const released_fingerprint: u64 = 1_693_530_880_773_051_840
 
 fn add_to_fingerprint(edit fingerprint: u64, piece: Piece) {
-  for y in -reach..=reach {
-    for x in -reach..=reach {
+  for y in -derby_reach..=derby_reach {
+    for x in -derby_reach..=derby_reach {
       fingerprint =
         fingerprint *% 1_000_003 +% u64(piece.need_at(x, y).map(need => Int(need) + 1) else 0)
     }
   }
 }
 
-fn main() {
+// It's drawn in the smallest size, so that its faces overhang the most in the largest.
+fn awkward_shoe() -> Shoe {
+  spike = Pattern {
+    name: "spike",
+    per_foot: 1,
+    stretch: 0,
+    tolerance: 0,
+    outline: [(128, 0), (-127, 2), (-127, -1)],
+    faces: [Face { grade: :a, outline: [(129, 0), (120, 1), (120, -1)] }],
+  }
+
+  // Its faces overlap, and one of them bridges its notch.
+  horseshoe = Pattern {
+    ..spike,
+    name: "horseshoe",
+    outline: [
+      (-30, -40),
+      (-12, -38),
+      (-10, -4),
+      (10, -4),
+      (14, -40),
+      (30, -36),
+      (28, 12),
+      (-30, 8),
+    ],
+    faces: [
+      Face { grade: :b, outline: [(-25, -30), (25, -30), (25, -20), (-25, -20)] },
+      Face { grade: :a, outline: [(-28, -35), (-15, -25), (-20, 5)] },
+      Face { grade: :c, outline: [(-28, 6), (-28, -22), (26, 8)] },
+      Face { grade: :b, outline: [(20, -25), (26, -25), (22, 10)] },
+    ],
+  }
+
+  speck = Pattern { ..spike, name: "speck", outline: [(-1, -1), (1, 0), (0, 1)], faces: [] }
+  Shoe.new(Design {
+    name: "awkward",
+    size: 16,
+    smallest: 16,
+    largest: 50,
+    parts: [spike, horseshoe, speck],
+  })
+}
+
+fn checked_piece(part: Part, turn: Turn, is_derby: Bool) -> Piece {
+  piece = Piece.new(part, turn, 0, 0)
+  if fault_in(piece, is_derby) is some(fault) {
+    panic("{part.title()} in size {part.size} at {turn}°: {fault}")
+  }
+
+  piece
+}
+
+fn check_derby() {
   var fingerprint: u64 = 0
   shoe = derby.built_in()
   for kind in 0..6 {
     for foot in Foot.all {
       for size in 35..=46 {
         for turn in 0..360 {
-          piece = Piece.new(Part { shoe, kind, foot, size }, turn, 0, 0)
-          if fault_in(piece) is some(fault) {
-            panic("{piece.part.title()} in size {size} at {turn}°: {fault}")
-          }
-
-          add_to_fingerprint(edit fingerprint, piece)
+          add_to_fingerprint(
+            edit fingerprint,
+            checked_piece(Part { shoe, kind, foot, size }, turn, is_derby: true),
+          )
         }
       }
     }
   }
 
   if fingerprint != released_fingerprint { panic("the cells' fingerprint is now {fingerprint}") }
+}
+
+fn main() {
+  check_derby()
+  shoe = awkward_shoe()
+  for size in [16, 20, 49, 50] {
+    for part in tally.parts_of_pair(shoe, size) {
+      for turn in 0..360 { _ = checked_piece(part, turn, is_derby: false) }
+    }
+  }
 }
