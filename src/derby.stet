@@ -106,6 +106,14 @@ pub const drawing = Design {
   ],
 }
 
+// This is README.md's table.
+claim drawing.parts.map(part => part.tolerance) == [15, 10, 20, 25, 30, 45]
+claim drawing.parts.map(part => part.faces.first()?.grade) == [:a, :a, :b, :b, :c, :c]
+
+claim every part in drawing.parts {
+  part.per_foot == 1 and part.stretch == 90 and part.faces.size == 1
+}
+
 // Its parts in their order, as the layouts that don't carry a shoe name them.
 pub type DerbyKind = vamp | toe_cap | outer_quarter | inner_quarter | heel | tongue
 

@@ -47,7 +47,7 @@ pub data Design {
   parts: Patterns,
 }
 
-pub Design is Json
+pub Design is Json { is_saved = true }
 
 // The first thing that's wrong, of those that the types can't rule out. It begins with its place in
 // the file, as the JSON reader's messages do.

@@ -1,4 +1,5 @@
 import ./helpers { sandal_json }
+import ./shoe
 
 const strap = "[[-200,-10],[200,-10],[200,10],[-200,10]]"
 const first_face = "[[10,-30],[50,-30],[50,30],[10,30]]"
@@ -6,8 +7,8 @@ const first_face = "[[10,-30],[50,-30],[50,30],[10,30]]"
 // What's wrong with the sandal once this change is made to its file.
 fn problem_after(from: Str, to: Str) -> Text? {
   expect sandal_json.contains(from)
-  design = json.decode_strict<Design>(sandal_json.replace(from, to)) catch e { return "{e}" }
-  design.problem()
+  _ = shoe.decode(sandal_json.replace(from, to)) catch e { return e.reason }
+  none
 }
 
 test "each fault in a shape is named, with its place" {
@@ -58,7 +59,7 @@ test "each field is needed, and has to be whole and in its range" {
     (
       `, "faces": []`,
       `, "faces": [], "grade": "A"`,
-      `"parts[1]": line 7: the name at column 71 isn't allowed here`,
+      `"parts[1].grade": isn't known to this version of the program, so a newer one may have saved it`,
     ),
     (
       `, "faces": []`,

@@ -97,12 +97,14 @@ fn mark(edit rows: List<List<Grade?>>, reach: Reach, layer: Layer) {
   for done, span in layer.spans {
     invariant is_marked(rows, old rows, reach, layer.spans[..done], layer.grade)
 
+    spec before = rows
     raise_all(edit rows[span.y + reach], span.first + reach, span.last + reach, layer.grade)
+    prove is_marked(rows, before, reach, [span], layer.grade)
   }
 }
 
 fn raise_all(edit row: List<Grade?>, first: Int, last: Int, grade: Grade) {
-  claim row.size == old row.size
+  claim row.size == old row.size and (first > last or 0 <= first <= last < row.size)
   claim every column, need in old row {
     row[column] == if first <= column <= last { some(raised(need, grade)) } else { need }
   }

@@ -70,7 +70,13 @@ fn leather_refusal(hide: Hide, piece: Piece) -> Refusal? {
 
   reach = piece.reach()
   for y in piece.y - reach..piece.y + reach + 1 {
+    invariant every row in piece.y - reach..y {
+      every column: Int { rules.suits_cell(hide, piece, column, row) }
+    }
+
     for x in piece.x - reach..piece.x + reach + 1 {
+      invariant every column in piece.x - reach..x { rules.suits_cell(hide, piece, column, y) }
+
       need = piece.need_at(x, y) else continue
       if cell_refusal(hide.at(x, y), need, piece) is some(refusal) { return refusal }
     }

@@ -35,16 +35,66 @@ fn spans_of(corners: Outline, part: Part, turn: Turn) -> List<Span> {
   grid.polygon(turned, units_per_cell)
 }
 
-fn footprint_of(part: Part, turn: Turn) -> Footprint {
+// Each face, and then the whole outline.
+fn layers_of(part: Part, turn: Turn) -> List<Layer> {
+  claim result.size == part.pattern().faces.size + 1
+  claim result.last() is some(whole)
+    and whole.grade is :scarred
+    and whole.spans == spans_of(part.pattern().outline, part, turn)
+  claim every index, face in part.pattern().faces {
+    result[index].grade == face.grade.need
+      and result[index].spans == spans_of(face.outline, part, turn)
+  }
+
   pattern = part.pattern()
-  var layers: List<Layer> = [
-    Layer { grade: :scarred, spans: spans_of(pattern.outline, part, turn) },
-  ]
+  var layers = List<Layer>()
   for face in pattern.faces {
     layers.push(Layer { grade: face.grade.need, spans: spans_of(face.outline, part, turn) })
   }
 
-  Footprint.new(layers)
+  layers.push(Layer { grade: :scarred, spans: spans_of(pattern.outline, part, turn) })
+  layers
+}
+
+// To a proof, this is none if `spans_of` doesn't return. So a spec function may call it.
+fn known_spans(corners: Outline, part: Part, turn: Turn) -> List<Span>? {
+  spans_of(corners, part, turn)
+}
+
+spec fn touches(corners: Outline, part: Part, turn: Turn, x: Int, y: Int) -> Bool {
+  known_spans(corners, part, turn) is some(spans) and grid.includes(spans, x, y)
+}
+
+// Whether a cell's need comes from the outline or from a face, and no face there needs more.
+spec fn is_need_of(part: Part, turn: Turn, x: Int, y: Int, need: Grade?) -> Bool {
+  pattern = part.pattern()
+  is_in_outline = touches(pattern.outline, part, turn, x, y)
+  has_source = match need {
+    none => not is_in_outline
+    some(:scarred) => is_in_outline
+    some(grade) => any face in pattern.faces {
+      face.grade.need == grade and touches(face.outline, part, turn, x, y)
+    }
+  }
+
+  has_source and every face in pattern.faces {
+    if touches(face.outline, part, turn, x, y) {
+      need is some(grade) and Int(grade) >= Int(face.grade.need)
+    }
+  }
+}
+
+spec fn follows_pattern(footprint: Footprint, part: Part, turn: Turn) -> Bool {
+  opaque
+  every y: Int {
+    every x: Int { is_need_of(part, turn, x, y, footprint.need_at(x, y)) }
+  }
+}
+
+fn footprint_of(part: Part, turn: Turn) -> Footprint {
+  claim follows_pattern(result, part, turn)
+
+  Footprint.new(layers_of(part, turn))
 }
 
 fn stretch_of(part: Part, turn: Turn) -> Axis {
@@ -65,6 +115,7 @@ pub type Piece {
 } where footprint.need_at(0, 0) is not none
   // The cells that the rules look at are always those of this part, at this turn.
   claim @footprint == footprint_of(@part, @turn)
+  claim follows_pattern(@footprint, @part, @turn)
   claim @stretch == stretch_of(@part, @turn) and @tolerance == @part.pattern().tolerance
 
 pub fn Piece.new(part: Part, turn: Turn, x: Position, y: Position) -> Piece {
@@ -101,7 +152,7 @@ pub fn Piece.covers(self, x: Int, y: Int) -> Bool { @need_at(x, y) is not none }
 
 // Whether one of its pattern's polygons touches this cell of the table.
 pub spec fn Piece.lays(self, corners: Outline, x: Int, y: Int) -> Bool {
-  grid.includes(spans_of(corners, @part, @turn), x - @x, y - @y)
+  touches(corners, @part, @turn, x - @x, y - @y)
 }
 
 spec fn Piece.is_listed_in(self, cells: [(Point, Grade)], x: Int, y: Int) -> Bool {

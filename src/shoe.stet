@@ -25,22 +25,42 @@ pub fn Shoe.new(take design: Design) -> Shoe {
   Shoe { areas: Frozen.of(drawn_areas(design)), design: Frozen.of(design) }
 }
 
-// Reads a shoe file.
-pub fn decode(contents: [u8]) -> Shoe {
-  claim if succeeds {
-    json.means_strictly(json.unmarked(contents), result.design.value)
-  }
-
-  Shoe.new(json.decode_strict<Design>(contents) catch e { fail BadShoe { reason: "{e}" } })
+// Whether a shoe file with these contents gives this shoe's values.
+spec fn describes(contents: [u8], shoe: Shoe) -> Bool {
+  opaque
+  text = json.unmarked(contents)
+  is_utf8(text) and json.means_as_saved(text, shoe.design.value)
 }
 
-pub fn encode(shoe: Shoe) -> Text { json.pretty(json.encode(shoe.design.value)) }
+// Reads a shoe file.
+pub fn decode(contents: [u8]) -> Shoe {
+  claim if succeeds { describes(contents, result) }
+  claim every shoe: Shoe {
+    if describes(contents, shoe) { succeeds and result == shoe }
+  }
+
+  Shoe.new(json.decode_saved<Design>(contents) catch e { fail BadShoe { reason: explain(e) } })
+}
+
+// The error's own text would hide the name of an unknown field.
+fn explain(error: json.Error) -> Text {
+  if error.path.is_empty() { "{error}" } else { "{json.quote(error.path)}: {error.reason}" }
+}
+
+pub fn encode(shoe: Shoe) -> Text {
+  claim json.means_as_saved(result, shoe.design.value)
+
+  json.pretty(json.encode(shoe.design.value))
+}
 
 // Every printed shoe reads back as the same shoe. This is only here for its claim.
 pub fn reads_back(shoe: Shoe) -> Bool {
   claim succeeds and result
 
-  decode(encode(shoe) + "\n") == shoe
+  printed = encode(shoe) + "\n"
+  prove json.means_as_saved(printed, shoe.design.value)
+  prove describes(printed, shoe)
+  decode(printed) == shoe
 }
 
 // A part's place in its shoe's list.

@@ -56,9 +56,11 @@ pub fn parts_of_pair(shoe: Shoe, size: ShoeSize) -> List<Part> {
   require shoe.has_size(size)
 
   claim every part in result { part.shoe == shoe and part.size == size }
+  claim result.size == 2 * shoe.design.parts.size
+  claim every index, part in result { index == 2 * part.kind + Int(part.foot) }
   claim every kind, _ in shoe.design.parts {
-    result.has(Part { shoe, kind, foot: :left, size })
-      and result.has(Part { shoe, kind, foot: :right, size })
+    result[2 * kind] == Part { shoe, kind, foot: :left, size }
+      and result[2 * kind + 1] == Part { shoe, kind, foot: :right, size }
   }
 
   List.filled_by(2 * shoe.design.parts.size, index => Part {
@@ -117,7 +119,14 @@ pub fn missing(shoe: Shoe, pieces: [Piece], size: ShoeSize) -> List<Need> {
 
   pairs = pairs_of(shoe, pieces, size)
   var needs = List<Need>()
-  for part in parts_of_pair(shoe, size) {
+  for done, part in parts_of_pair(shoe, size) {
+    invariant every need: Need {
+      needs.has(need)
+        == (2 * need.kind + Int(need.foot) < done
+          and need.count > 0
+          and need.count == shortfall(shoe, pieces, need.kind, need.foot, size))
+    }
+
     count = still_needed(pieces, part, pairs + 1)
     if count > 0 { needs.push(Need { kind: part.kind, foot: part.foot, count }) }
   }
@@ -145,11 +154,15 @@ pub data Tally {
   sizes: List<SizeTally>,
 }
 
-// The area of all the pieces of a pair.
+// The area of a pair's lefts and rights of one part.
+spec fn mm2_per_pair(shoe: Shoe, kind: Int, size: ShoeSize) -> Int {
+  pattern = shoe.design.parts.get(kind) else return 0
+  2 * pattern.per_foot * shoe.area_of(kind, size)
+}
+
 spec fn pair_mm2(shoe: Shoe, size: ShoeSize) -> Int {
   opaque
-  range_list(0, shoe.design.parts.size)
-    .sum(kind => 2 * shoe.design.parts[kind].per_foot * shoe.area_of(kind, size))
+  range_list(0, shoe.design.parts.size).sum(kind => mm2_per_pair(shoe, kind, size))
 }
 
 fn area_of_pair(shoe: Shoe, size: ShoeSize) -> Int {

@@ -20,7 +20,18 @@ proof fn area_adds_up_by_part(shoe: Shoe, pieces: [Piece], size: ShoeSize) {
   claim mm2_in_size(pieces, size)
     == range_list(0, shoe.design.parts.size).sum(kind => mm2_of_kind(shoe, pieces, kind, size))
 
-  if pieces.size > 0 { area_adds_up_by_part(shoe, pieces[..pieces.size - 1], size) }
+  last = pieces.last() else return
+  earlier = pieces[..pieces.size - 1]
+  area_adds_up_by_part(shoe, earlier, size)
+  prove mm2_of_kind(shoe, pieces, last.part.kind, size)
+      - mm2_of_kind(shoe, earlier, last.part.kind, size)
+    == if last.part.size == size { last.part.area() } else { 0 }
+  sum_differs_at(
+    range_list(0, shoe.design.parts.size),
+    last.part.kind,
+    kind => mm2_of_kind(shoe, pieces, kind, size),
+    kind => mm2_of_kind(shoe, earlier, kind, size),
+  )
 }
 
 proof fn area_adds_up_by_size(pieces: [Piece]) {
@@ -40,6 +51,19 @@ proof fn pairs_in_size_are_made_of_pieces(shoe: Shoe, pieces: [Piece], size: Sho
   claim 0 <= most_pairs(shoe, pieces, size) * pair_mm2(shoe, size) <= mm2_in_size(pieces, size)
 
   area_adds_up_by_part(shoe, pieces, size)
+  kinds = range_list(0, shoe.design.parts.size)
+  pairs = most_pairs(shoe, pieces, size)
+  sum_scaled(
+    kinds,
+    pairs,
+    kind => mm2_per_pair(shoe, kind, size),
+    kind => pairs * mm2_per_pair(shoe, kind, size),
+  )
+  sum_le(
+    kinds,
+    kind => pairs * mm2_per_pair(shoe, kind, size),
+    kind => mm2_of_kind(shoe, pieces, kind, size),
+  )
 }
 
 proof fn pairs_are_made_of_pieces(shoe: Shoe, pieces: [Piece]) {
