@@ -1,9 +1,12 @@
 // A Session runs the view with no terminal.
 import ./derby
+import ./design { Face, PerFoot, Stretch, Tolerance }
+import ./document
 import ./grid { Point }
 import ./helpers { bare_layout, left_piece, perfect_layout, plain_layout, sandal_json }
 import ./hide { Leather }
 import ./layout { Layout }
+import ./outline { Millimeters, Outline }
 import ./sample
 
 const shift_left = "\x1b[1;2D"
@@ -456,4 +459,56 @@ test "only moving and zooming keep the piece hidden, and every key acts as usual
 test "h does nothing while the hide is being marked" {
   var user = User.new(plain_layout())
   expect user.press("\th\t").contains("It fits here.")
+}
+
+// A part with a corner on each of eight spokes, and with faces that fill overlapping wedges of it.
+data Star {
+  spokes: [u8; 8],
+  grades: [FaceGrade; 2],
+  per_foot: PerFoot,
+  stretch: Stretch,
+  tolerance: Tolerance,
+}
+
+fn Star.pattern(self, name: Str) -> Pattern {
+  directions = [(1, 0), (1, 1), (0, 1), (-1, 1), (-1, 0), (-1, -1), (0, -1), (1, -1)]
+  corners: Outline = List.filled_by(8, index => {
+    length = 1 + Int(@spokes[index]) % 40
+    (Millimeters(directions[index].0 * length), Millimeters(directions[index].1 * length))
+  })
+
+  faces = List.filled_by(2, index => Face {
+    grade: @grades[index],
+    outline: [(0, 0), corners[index], corners[index + 2]],
+  })
+
+  Pattern {
+    name,
+    per_foot: @per_foot,
+    stretch: @stretch,
+    tolerance: @tolerance,
+    outline: corners,
+    faces,
+  }
+}
+
+test "with any shoe and any keys, no leather is cut twice or overcounted, and it all reopens" (
+  stars: [Star; 2],
+  choices: [u8; 12],
+) {
+  parts = List.filled_by(2, kind => stars[kind].pattern("sao {kind}"))
+  starry = shoe.Shoe.new(Design { name: "sao", size: 40, smallest: 39, largest: 41, parts })
+  var layout = Layout.new(perfect_layout(50, 40).hide, starry)
+  layout.paint(layout.hide.whole_table(), :stretch(u8(stars[0].stretch)))
+  var user = User.new(layout)
+  _ = user.press("f\r".repeat(4))
+  expect not user.app.layout().pieces.is_empty()
+  for choice in choices { _ = user.press("{Char(some_keys[choice % some_keys.size])}") }
+
+  layout = user.app.layout()
+  cut = layout.pieces.flat_map(piece => piece.cells().map(((cell, _)) => cell))
+  totals = user.app.tally()
+  expect Set.of(cut).size == cut.size
+  expect totals.pairs_mm2 <= totals.pieces_mm2 <= 25 * cut.size <= totals.hide_mm2
+  expect document.reads_back(layout) and shoe.reads_back(starry)
 }
