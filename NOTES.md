@@ -36,8 +36,9 @@ These hold for every shoe, with the grades, tolerances and numbers per foot that
 - A piece that doesn't fit slides to the first place in that direction where it does.
 - If the next pair lacks several pieces, the one that's named is the first in the shoe's order, left before right. It's for the size that's in hand. The screen's "+ 2 more" counts pieces, and not parts.
 - `f` finds the leftmost place with the least turning, in steps of 5°, and turns counterclockwise if both ways are as good. It doesn't try to save good leather, which is the trainee's job.
-- Saving may wait for keys that were typed ahead. A search that finds no room can take over a second on the largest table, so holding `f` down there holds up the screen and the save.
+- Saving may wait for keys that were typed ahead. A search that finds no room can take about a second on the largest table, or several for the largest parts, so holding `f` down there holds up the screen and the save.
 - The table is at most 5 m each way, and keeps the size that it was made with.
+- An older layout is saved in the new format once it's changed, and earlier versions of the program can't open that.
 - Undo goes back as far as when the file was opened.
 - Any letter outside ASCII, typed or pasted, gives the warning about Vietnamese typing until the next key. It also closes a question, as other keys do.
 - A terminal with fewer than 256 colors, or with NO_COLOR set, starts with letters in place of colors.

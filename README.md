@@ -6,8 +6,10 @@ A full-screen terminal program for teaching leather cutting. A trainer traces a 
     tmp/main practice.json --sample              # start on a hide that's already marked
     tmp/main hide.json                           # trace a new hide, or carry on with this file
     tmp/main goat.json --width 100 --height 80   # trace one on a table of this size, in cm
-    tmp/main linh.json --hide hide.json          # give a trainee a copy of a hide
+    tmp/main linh.json --hide hide.json          # give a trainee a copy of a hide, and its shoe
+    tmp/main an.json --sample --shoe sandal.json # cut a shoe of your own, on any new hide
     tmp/main linh.json --report                  # print the pairs and the yield
+    tmp/main linh.json --print-shoe              # print its shoe as a shoe file
 
 It's laid out for 80 by 24 characters or more. Press `?` for all the keys, Tab to switch between the two jobs, `u` to undo and `q` to quit. The arrows move a little, `w a s d` move a lot, and `+` and `-` zoom. Changes are saved every second.
 
@@ -17,12 +19,40 @@ It's laid out for 80 by 24 characters or more. Press `?` for all the keys, Tab t
 
 Pins aren't saved, so fill an outline before you leave. Esc and `q` ask before they drop any pins, and only `y` goes ahead. Ctrl-C and signals, as when the window is closed, end the program without asking.
 
-**Placing pieces.** `r` and `R` turn the piece in hand, and `W A S D` slide it until it nestles against something. Any bit of it that breaks a rule is red, and a line below says why. Enter places it and hands you the next piece that the pair needs. `x` picks a piece up again, and `f` looks for room anywhere on the hide.
+**Placing pieces.** `1` to `9` choose a part, and `p` and `P` step to the next and the previous. `r` and `R` turn the piece in hand, and `W A S D` slide it until it nestles against something. Any bit of it that breaks a rule is red, and a line below says why. Enter places it and hands you the next piece that the pair needs. `x` picks a piece up again, and `f` looks for room anywhere on the hide. `h` hides the piece in hand while you move and zoom, and names the placed piece under the cursor.
 
 **If saving fails,** because of the disk or because somebody else has changed the file, the screen says "Not saved" and why. The layout goes at once to rescued-N.json in the working folder, with the first free number, and so do later changes. The screen names that file, or says "Not rescued" if that failed too. Both saves go on being tried. Once the layout's own file can be saved again, the warning goes, and the rescued file is left as it is.
 
-## The shoe
-A pair is a left and a right of each of these parts, in one EU size from 35 to 46. Each part also has a hidden edge, which may lie on any grade or on a scar, but not on a hole.
+## Shoe files
+`--shoe` gives a new layout the shoe in a JSON file, such as this sandal.json. The layout keeps its own copy, so the file isn't needed again.
+
+    {"name": "Dép quai", "size": 40, "smallest": 30, "largest": 44, "parts": [
+      {"name": "mũi", "per_foot": 1, "stretch": 90, "tolerance": 10,
+       "outline": [[-60,-40],[60,-40],[60,40],[-60,40]],
+       "faces": [{"grade": "A", "outline": [[10,-30],[50,-30],[50,30],[10,30]]},
+                 {"grade": "B", "outline": [[-50,-30],[50,-30],[50,30],[-50,30]]}]},
+      {"name": "strap", "per_foot": 2, "stretch": 30, "tolerance": 5,
+       "outline": [[-200,-10],[200,-10],[200,10],[-200,10]], "faces": []}]}
+
+Every field is required, and there are no others. Numbers are whole, with no decimal point.
+
+| Field | What it gives |
+|-|-|
+| `name` | 1 to 20 printable characters. No two parts share one. |
+| `size`, `smallest`, `largest` | The EU size that the patterns are drawn in, and the sizes that they scale to in proportion. 16 ≤ smallest ≤ size ≤ largest ≤ 50. |
+| `parts` | 1 to 16 parts. Trainees are handed them in this order, so put the hardest to place first. |
+| `per_foot` | How many of the part each foot needs, 1 to 4. A pair needs that many lefts and as many rights, all in one size. |
+| `stretch` | The direction that the unturned left piece wants, 0 to 179° counterclockwise from level. |
+| `tolerance` | How far off the leather's stretch it may be, 0 to 90°. |
+| `outline` | 3 to 100 corners in millimeters, with x to the right and y down. It never crosses or touches itself, so don't repeat the first corner at the end. |
+| `faces` | 0 to 4 areas that show, each with an `outline` and the `grade` that it needs: A, B or C. Where faces share a cell, the best grade applies. Their corners may lie up to 1 mm outside the part. |
+
+A part's outline is its left piece. The cursor holds it at [0,0], which has to be strictly inside, and in the largest size no corner may be over 400 mm from there. The right piece is the left mirrored top to bottom, stretch included. Whatever isn't in a face is hidden edge, which may lie on any grade or on a scar, but not on a hole.
+
+A bad file starts no layout, and the message says where it's wrong, counting from 0: `"parts[1].per_foot": must be 1 to 4`.
+
+## The built-in derby
+A layout has this shoe unless it was given another, and so do those from earlier versions. A pair is a left and a right of each of these parts, in one EU size from 35 to 46. Each part also has a hidden edge.
 
 | Part | Its face needs | It may be off the stretch by |
 |-|-|-|
@@ -33,16 +63,17 @@ A pair is a left and a right of each of these parts, in one EU size from 35 to 4
 | heel | A, B or C | 30° |
 | tongue | A, B or C | 45° |
 
+## The yield
 *Yield* is the share of the hide that's in complete pairs. *Used* counts the spare pieces too.
 
-**Yields read low.** A piece takes every 5 mm cell that it touches, but only its pattern's area is counted. On the grid, a size 40 pair takes an eighth more leather than its patterns.
+**Yields read low.** A piece takes every 5 mm cell that it touches, but only its pattern's area is counted. On the grid, a size 40 pair of derbies takes an eighth more leather than its patterns.
 
 ## What's proved
-The hide is a grid of 5 mm cells, and these hold cell by cell for every layout, even one that has been repainted, undone or read from an edited file. None of them says that the program can't crash.
+The hide is a grid of 5 mm cells, and these hold cell by cell for every shoe and every layout, even one that has been repainted, undone or read from an edited file. None of them says that the program can't crash.
 
 **Placing**
 - Pieces never overlap.
-- Each piece's face lies on the grade in the table above or better, and its hidden edge lies on leather. All of it is within the table's tolerance of that leather's stretch.
+- Each of a piece's faces lies on the grade that its shoe gives or better, and its hidden edge lies on leather. All of it is within its part's tolerance of that leather's stretch. The derby's grades and tolerances are those in the table above.
 - A piece is refused only if it breaks one of those rules. Repainting lifts just the pieces that then would.
 - Lifting takes the piece that's on the chosen cell, and changes nothing else in the layout.
 
@@ -54,21 +85,24 @@ The hide is a grid of 5 mm cells, and these hold cell by cell for every layout, 
 - Paint changes the cells that it's given and no others, and only the mark that it's for. So a zone keeps a scar, only tracing makes leather, and only a hole takes it away.
 
 **Counting**
-- The pairs in a size are exactly as many as its left and right pieces can make, and the total is their sum over all sizes. The piece that's named as holding back the next pair is one that it lacks.
+- The pairs in a size are exactly as many as its left and right pieces can make, with `per_foot` of each, and the total is their sum over all sizes. The piece that's named as holding back the next pair is the first that it lacks, and the numbers that it still needs are exact.
 - The yield is the area of the parts in complete pairs over the hide's area, rounded down to 0.1%. *Used* is the same for all the pieces, and is never less than the yield.
 
 **Keeping the work**
-- The text that a layout is saved as has that yield in it, and reads back as exactly the same layout.
+- The text that a layout is saved as has that yield in it, and reads back as exactly the same layout, with the same shoe.
+- A shoe that's read has just the values that its file gives, and the text that it's printed as reads back as the same shoe.
 - Undo and redo each move by one version, and lose none.
 - Whenever a save fails, a rescue of the same layout is tried.
 - Asking to cancel an outline or to quit keeps its pins, and so does answering no.
 
 ## Where the proofs stop
 These are only tested.
-- **Which cells a turned pattern's outline and face touch.** test/patterns.stet compares all 51,840 possible pieces with their true shapes. None misses a cell that it reaches into, or takes one that it stays clear of, to within 0.02 mm.
+- **Which cells a turned pattern's outline and faces touch.** test/patterns.stet compares all 51,840 possible pieces of the derby with their true shapes, and 8,640 of an awkward shoe. None misses a cell that it reaches into, or takes one that it stays clear of, to within 0.02 mm for the derby and 0.05 mm for the other.
+- **Which shoe files are refused,** and what the message says.
+- **That an older layout opens as a derby** with the same pieces.
 - **Each part's own area,** and that *used* can't pass 100%.
 - **Which cells the trainer's outline or brush gives to the paint.**
 - **The keys and the screen:** which action a key calls, that only `y` means yes, which paint a tool gives, what counts as one step for undo, that `u` and `U` take that step, and that the screen and the report show the proved numbers.
 - **Getting the text to and from the disk,** including power cuts, signals, links, a failing disk, two people on one file, and which file a rescue goes to. The compiler checks that just one function can replace a file.
 
-That a piece is at most 61 cells across, and covers its own middle, is checked at run time whenever one is made.
+That a piece is at most 163 cells across, and covers its own middle, is checked at run time whenever one is made.
