@@ -77,9 +77,7 @@ pub fn App.switch_mode(edit self) {
 pub fn App.undo(edit self) {
   @marker.is_brush_down = false
   placed = copy @layout().pieces
-  prove every piece in placed { @layout().hide.is_on_table(piece.x, piece.y) } by {
-    rules.middle_is_on_table(@layout().hide, piece)
-  }
+  prove every piece in placed { @layout().hide.is_on_table(piece.x, piece.y) }
 
   if not @history.undo() { return @warn("There's nothing to undo.") }
 

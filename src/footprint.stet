@@ -34,7 +34,6 @@ pub fn Footprint.new(layers: [Layer]) -> Footprint {
   nothing: Grade? = none
   var rows = List.filled(2 * reach + 1, List.filled(2 * reach + 1, nothing))
   for done, layer in layers {
-    invariant is_square(rows, reach)
     invariant every y: Int {
       every x: Int { is_best_of(layers[..done], x, y, need_in(rows, reach, x, y)) }
     }
@@ -97,9 +96,7 @@ fn mark(edit rows: List<List<Grade?>>, reach: Reach, layer: Layer) {
   for done, span in layer.spans {
     invariant is_marked(rows, old rows, reach, layer.spans[..done], layer.grade)
 
-    spec before = rows
     raise_all(edit rows[span.y + reach], span.first + reach, span.last + reach, layer.grade)
-    prove is_marked(rows, before, reach, [span], layer.grade)
   }
 }
 

@@ -69,6 +69,4 @@ pub spec fn fits(hide: Hide, placed: [Piece], piece: Piece) -> Bool {
 
 pub proof fn middle_is_on_table(hide: Hide, piece: Piece) {
   claim if suits(hide, piece) { hide.is_on_table(piece.x, piece.y) }
-
-  prove if suits(hide, piece) { suits_cell(hide, piece, piece.x, piece.y) }
 }

@@ -58,8 +58,6 @@ pub fn reads_back(shoe: Shoe) -> Bool {
   claim succeeds and result
 
   printed = encode(shoe) + "\n"
-  prove json.means_as_saved(printed, shoe.design.value)
-  prove describes(printed, shoe)
   decode(printed) == shoe
 }
 

@@ -23,9 +23,6 @@ proof fn area_adds_up_by_part(shoe: Shoe, pieces: [Piece], size: ShoeSize) {
   last = pieces.last() else return
   earlier = pieces[..pieces.size - 1]
   area_adds_up_by_part(shoe, earlier, size)
-  prove mm2_of_kind(shoe, pieces, last.part.kind, size)
-      - mm2_of_kind(shoe, earlier, last.part.kind, size)
-    == if last.part.size == size { last.part.area() } else { 0 }
   sum_differs_at(
     range_list(0, shoe.design.parts.size),
     last.part.kind,
