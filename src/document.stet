@@ -67,8 +67,14 @@ spec fn Document.describes_hide(self, hide: Hide) -> Bool {
 }
 
 spec fn describes_pieces(placements: [Placement], pieces: [Piece]) -> Bool {
-  placements.size == pieces.size
-    and every index, piece in pieces { placements[index] == placement_of(piece) }
+  placements.size == pieces.size and every index, piece in pieces {
+    placements[index] == Placement {
+      part: PartName { kind: piece.part.kind, foot: piece.part.foot, size: piece.part.size },
+      turn: piece.turn,
+      x: piece.x,
+      y: piece.y,
+    }
+  }
 }
 
 spec fn Document.describes(self, layout: Layout) -> Bool {
