@@ -81,7 +81,7 @@ pub fn Shoe.title_of(self, kind: Kind, foot: Foot) -> Text {
   "{foot.name} {@design.parts[kind].name}"
 }
 
-// In square millimeters, however the part is turned.
+// In square millimeters, however the part is turned. It's rounded down, so a speck's may be 0.
 pub fn Shoe.area_of(self, kind: Kind, size: ShoeSize) -> Int {
   require kind < @design.parts.size
 

@@ -32,3 +32,9 @@ test "a part's area is its outline's, and grows with the square of its size" {
   sizes: [ShoeSize; 3] = [35, 40, 46]
   expect sizes.map(size => derby_part(kind, foot, size).area()) == areas
 }
+
+test "a speck that's scaled down has no area to count" {
+  strap = "[[-200,-10],[200,-10],[200,10],[-200,10]]"
+  sandal = decode(sandal_json.replace(strap, "[[-1,-1],[1,0],[0,1]]"))
+  expect (sandal.area_of(1, 40), sandal.area_of(1, 30)) == (1, 0)
+}
