@@ -1,8 +1,7 @@
 # Notes
 
 ## Open questions
-- Does the limit of 400 mm cover a face's corners too? For now it's only for the part's outline, so a face may use its 1 mm beyond that.
-- May a shoe file have fields of its own, such as a comment? For now it's refused, so that a misplaced `grade` can't go unnoticed, and a printed shoe loses nothing.
+- What should `--keep-pieces` do with a piece that no longer fits, because its part has grown, needs better leather or wants another stretch? The ticket leaves a piece out only for its name or size, but keeping this one would break rules 1 to 3. For now it's left out too, and of two that would overlap, the earlier stays. The status line doesn't say which went, or why.
 
 ## Rules that must always hold
 These hold for every shoe, with the grades, tolerances and numbers per foot that its file gives.
@@ -17,13 +16,16 @@ These hold for every shoe, with the grades, tolerances and numbers per foot that
 8. Esc and `q` never drop a pin without a `y`.
 9. After each try at saving, the work is in its own file or in the one that the screen names, or the screen says "Not rescued".
 10. A printed shoe reads back as the same shoe.
+11. Starting a new file never changes OTHER or the shoe file.
+12. A kept piece has the name, foot, size, turn and place that it had, the kept pieces stay in order, and no piece is added. One is left out only if the new shoe lacks its part or its size, or if it would break rule 1, 2 or 3.
+13. The two numbers in "Kept 2 of 6 pieces." are the pieces in FILE and in OTHER.
 
 ## Other rules
 - A hidden edge may take a scar, and never a hole.
 - A piece must be within its tolerance of every area under it. Leather whose stretch isn't marked takes no piece.
 - The screen is in English.
-- A letter is the same whether its accents are written with it or after it, both for a name's length and for telling two parts' names apart. Capitals differ from small letters. A name is kept as it was written.
-- A face's 1 mm is measured in the size that the shoe is drawn in.
+- A letter is the same whether its accents are written with it or after it, for a name's length, for telling two parts' names apart and for matching a kept piece to its part. Capitals differ from small letters. A name is kept as it was written.
+- A face's 1 mm is measured in the size that the shoe is drawn in. The limit of 400 mm covers only a part's outline, so a face may use its 1 mm beyond that.
 - A bad shoe file's message gives one problem. It counts parts, faces and corners from 0, as in `parts[1].outline[0]`.
 - The side panel widens for a shoe with long names, and its list of parts scrolls to the one in hand if they don't all fit.
 - `h` works only while placing pieces. Sliding isn't moving, so it shows the piece, as does a key that has no job.
