@@ -60,8 +60,7 @@ pub fn Design.problem(self) -> Text? {
     place = "parts[{index}]"
     if name_problem(pattern.name, "{place}.name") is some(problem) { return problem }
 
-    name = unicode.nfc(pattern.name)
-    if @parts[..index].find_where(other => unicode.nfc(other.name) == name) is some(earlier) {
+    if find_named(@parts[..index], pattern.name) is some(earlier) {
       return "\"{place}.name\": parts[{earlier}] is named {pattern.name} too"
     }
 
@@ -75,6 +74,12 @@ pub fn Design.problem(self) -> Text? {
   }
 
   none
+}
+
+// A letter is the same whether its accents are written with it or after it.
+pub fn find_named(parts: [Pattern], name: Str) -> Int? {
+  wanted = unicode.nfc(name)
+  parts.find_where(pattern => unicode.nfc(pattern.name) == wanted)
 }
 
 // A Vietnamese letter counts once, even if its accents are written after it.

@@ -4,9 +4,11 @@ import ./document
 import ./grid { Span }
 import ./hide { Extent, Hide }
 import ./layout { Layout }
+import ./nesting
 import ./piece { Piece, Position, Turn }
 import ./sample
 import ./shoe { Foot, Part, Shoe }
+import ./tally
 
 pub fn bare_layout(width: Extent, height: Extent) -> Layout {
   Layout.new(Hide.new(width, height), derby.built_in())
@@ -49,6 +51,19 @@ pub const sandal_json: Text = [
 // 100 by 60 cm of the best leather, with the shoe that this file describes.
 pub fn plain_layout(shoe_file: Str = sandal_json) -> Layout {
   Layout.new(perfect_layout(200, 120).hide, shoe.decode(shoe_file))
+}
+
+// That layout once `f` and Enter have placed a pair of sandals.
+pub fn sandal_pair() -> Layout {
+  var layout = plain_layout(), turn: Turn = 0
+  for _ in 0..6 {
+    in_hand = Piece.new(tally.holding_back(layout.shoe, layout.pieces, 40), turn, 0, 0)
+    found = nesting.find_room(layout, in_hand) else panic("there's room for a pair")
+    layout.place(found)
+    turn = found.turn
+  }
+
+  layout
 }
 
 // Where the first version's `f` put a pair on the practice hide, left before right.

@@ -118,6 +118,18 @@ pub fn Layout.place(edit self, piece: Piece) {
   @pieces.push(piece)
 }
 
+// The same hide with another shoe. Each piece in turn becomes that shoe's part of the same name,
+// and is left out if there's none in its size, or if that doesn't fit where the piece lay.
+pub fn Layout.carried_over(self, shoe: Shoe) -> Layout {
+  var carried = Layout.new(@hide, shoe)
+  for piece in @pieces {
+    part = shoe.counterpart(piece.part) else continue
+    carried.place(Piece.new(part, piece.turn, piece.x, piece.y)) catch _ { continue }
+  }
+
+  carried
+}
+
 // Removes and returns the piece that covers this cell.
 pub fn Layout.lift(edit self, x: Int, y: Int) -> Piece? {
   claim (result is none) == every piece in old @pieces { not piece.covers(x, y) }

@@ -1,6 +1,9 @@
 import ./derby { DerbyKind }
 import ./grid { Point }
-import ./helpers { DerbyPart, bare_layout, derby_part, left_piece, one_cell, perfect_layout }
+import ./helpers {
+  DerbyPart, bare_layout, derby_part, left_piece, one_cell, perfect_layout, sandal_json,
+  sandal_pair,
+}
 
 // Why a piece at (30, 30) is refused, once the cell at (x, 30) has been painted.
 fn refusal_over(kind: DerbyKind, x: Int, paint: Paint) -> Refusal? {
@@ -128,4 +131,65 @@ test "no leather is ever cut twice" (tries: [(DerbyPart, u8, u8); 12]) {
       cut.extend(cells)
     }
   }
+}
+
+fn sandal_with(from: Str, to: Str) -> Shoe {
+  expect sandal_json.contains(from)
+  shoe.decode(sandal_json.replace(from, to))
+}
+
+fn places(pieces: [Piece]) -> List<Text> {
+  pieces.map(
+    piece => "{piece.part.title()} {piece.part.size}, {piece.turn}° at {piece.x},{piece.y}"
+  )
+}
+
+test "a layout that's carried over to its own shoe is the same" {
+  layout = sandal_pair()
+  expect layout.carried_over(layout.shoe) == layout
+}
+
+test "a piece that's carried over has the new shoe's shape, in its old place" {
+  (layout, narrower) = (sandal_pair(), sandal_with("[-200,-10],[200,-10]", "[-200,-2],[200,-2]"))
+  carried = layout.carried_over(narrower)
+  expect carried.shoe == narrower and carried.hide == layout.hide
+  expect places(carried.pieces) == places(layout.pieces)
+  expect carried.pieces[2].cells().size < layout.pieces[2].cells().size
+}
+
+test "names match however their accents are written, but not in other capitals" {
+  (name, kept) = each((`mu\u0303i`, 6), ("Mũi", 4), ("mui", 4), ("mũi ", 4))
+  carried = sandal_pair().carried_over(sandal_with("mũi", name))
+  expect carried.pieces.size == kept
+  expect carried.carried_over(sandal_pair().shoe).pieces == sandal_pair().pieces.last_items(kept)
+}
+
+test "a piece is left out if its corrected part would break a rule where it lies" {
+  (from, to, kept): (Str, Str, List<Int>) = each(
+    // The left mũi grows into the right, which was placed after it.
+    ("[60,40],[-60,40]", "[60,45],[-60,45]", [0, 2, 3, 4, 5]),
+    // The left mũi grows off the table, and the right takes the place of the first strap.
+    ("[-60,-40],[60,-40]", "[-60,-80],[60,-80]", [1, 3, 4, 5]),
+    // The straps were turned as little as their tolerance allowed.
+    (`"tolerance": 5`, `"tolerance": 4`, [0, 1]),
+    (`"stretch": 90`, `"stretch": 101`, [2, 3, 4, 5]),
+    // The left mũi has a cell of grade B under this face.
+    (`"grade": "B"`, `"grade": "A"`, [1, 2, 3, 4, 5]),
+  )
+
+  var layout = sandal_pair()
+  layout.paint(one_cell(6, 8), :zone(:b))
+  expect places(layout.carried_over(sandal_with(from, to)).pieces)
+    == places(kept.map(index => layout.pieces[index]))
+}
+
+test "a piece that's left out doesn't keep a later one out" {
+  layout = sandal_pair()
+
+  // The left mũi would hang off the table and reach into the right, which has room without it.
+  taller = sandal_with(
+    "[-60,-40],[60,-40],[60,40],[-60,40]",
+    "[-60,-45],[-50,-40],[60,-40],[60,45],[-60,45]",
+  )
+  expect places(layout.carried_over(taller).pieces) == places(layout.pieces[1..])
 }

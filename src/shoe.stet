@@ -77,6 +77,11 @@ pub fn Shoe.part(self, kind: Int, foot: Foot, size: Int) -> Part? {
   Part { shoe: self, kind, foot, size }
 }
 
+// This shoe's part with the name, foot and size of another shoe's, if it has one.
+pub fn Shoe.counterpart(self, other: Part) -> Part? {
+  @part(try design.find_named(@design.parts, other.pattern().name), other.foot, other.size)
+}
+
 pub fn Shoe.title_of(self, kind: Kind, foot: Foot) -> Text {
   "{foot.name} {@design.parts[kind].name}"
 }
