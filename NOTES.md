@@ -28,6 +28,7 @@ These hold for every shoe, with the grades, tolerances and numbers per foot that
 - A face's 1 mm is measured in the size that the shoe is drawn in. The limit of 400 mm covers only a part's outline, so a face may use its 1 mm beyond that.
 - A bad shoe file's message gives one problem. It counts parts, faces and corners from 0, as in `parts[1].outline[0]`.
 - The side panel widens for a shoe with long names, and its list of parts scrolls to the one in hand if they don't all fit.
+- "Kept 2 of 6 pieces." is red if any piece was left out, and otherwise green.
 - `h` works only while placing pieces. Sliding isn't moving, so it shows the piece, as does a key that has no job.
 - The built-in derby stays as it is. That includes three corners of a face that lie up to 0.13 mm outside their outline, so that about 1 piece in 20 takes a little more leather than its outline touches.
 - A piece takes every cell that its outline touches, so neighbors may be a few millimeters apart. Its area in the yield is the pattern's own. Percentages are rounded down.

@@ -51,6 +51,15 @@ A part's outline is its left piece. The cursor holds it at [0,0], which has to b
 
 A bad file starts no layout, and the message says where it's wrong, counting from 0: `"parts[1].per_foot": must be 1 to 4`.
 
+## Keeping the pieces
+When a shoe is corrected, `--keep-pieces` saves laying out each hide again:
+
+    tmp/main new.json --hide linh.json --shoe corrected.json --keep-pieces
+
+The new file starts with linh.json's pieces as well as its hide, and linh.json is left as it is. They keep their order, foot, size, turn and place, and each becomes the new shoe's part of the same name. Pairs and yield are counted by the new shoe. Without `--shoe` the shoe stays the same, so a trainer can hand out a half-finished layout. The option needs `--hide`.
+
+A piece is left out if the new shoe lacks its part or its size. **It's also left out if the corrected part doesn't fit there,** because it would overlap an earlier piece that's kept, or lie off the leather, on too poor a grade or too far off the stretch. Until the first key, the status line says how many came along, as in "Kept 2 of 6 pieces." There's nothing to undo.
+
 ## The built-in derby
 A layout has this shoe unless it was given another, and so do those from earlier versions. A pair is a left and a right of each of these parts, in one EU size from 35 to 46. Each part also has a hidden edge.
 

@@ -8,7 +8,7 @@ import system
 import tasks
 import terminal
 import extra/term_ui as ui
-import ./app { App, Unsaved }
+import ./app { App, Notice, Unsaved }
 import ./derby
 import ./document
 import ./grid
@@ -34,6 +34,7 @@ data Options {
   file: cli.File,
   sample: Bool,          // start a new FILE with a hide to practice on
   hide: cli.File?,       // start a new FILE with the hide and shoe from OTHER, without its pieces
+  keep_pieces: Bool,     // with --hide, keep OTHER's pieces too, if the shoe has them and they fit
   width: Centimeters?,   // start a new FILE with an empty table this wide, instead of 240
   height: Centimeters?,  // and this high, instead of 140
   shoe: cli.File?,       // start a new FILE with the shoe that the file SHOE describes
@@ -90,11 +91,17 @@ fn read_shoe(path: Path) -> Shoe {
   }
 }
 
-fn new_layout(options: Options) -> Layout {
+// The notice is for the status line, until the first key.
+fn new_layout(options: Options) -> (Layout, Notice?) {
   chosen: Shoe? = if options.shoe is some(file) { read_shoe(file.path()) } else { none }
   if options.hide is some(file) {
     other = existing_layout(file.path())
-    return Layout.new(other.hide, chosen else other.shoe)
+    if not options.keep_pieces {
+      return (Layout.new(other.hide, chosen else other.shoe), none)
+    }
+
+    carried = other.carried_over(chosen else other.shoe)
+    return (carried, kept_notice(carried.pieces.size, other.pieces.size))
   }
 
   (width, height) = (options.width else usual_width_cm, options.height else usual_height_cm)
@@ -104,7 +111,12 @@ fn new_layout(options: Options) -> Layout {
     Hide.new(width * grid.cells_per_cm, height * grid.cells_per_cm)
   }
 
-  Layout.new(hide, chosen else derby.built_in())
+  (Layout.new(hide, chosen else derby.built_in()), none)
+}
+
+fn kept_notice(kept: Size, total: Size) -> Notice {
+  message = "Kept {kept.with_commas()} of {total.with_noun("piece")}."
+  if kept == total { :done(message) } else { :warning(message) }
 }
 
 // Saves the layout in its own file, or failing that in a rescued one.
@@ -182,9 +194,15 @@ fn run(options: Options) -> ui.Ending {
     }
   }
 
-  layout = saved else new_layout(options)
+  (layout, notice): (Layout, Notice?) = if saved is some(existing) {
+    (existing, none)
+  } else {
+    new_layout(options)
+  }
+
   has_colors = terminal.palette(:output) is :ansi256 | :true_color
   var state = State { app: App.new(layout, if has_colors { :colors } else { :letters }), storage }
+  state.app.notice = notice
   (ending, unsaved) = run_on_screen(path, edit state)
   if unsaved is some(problem) {
     fail Failure { message: explain(problem, state.app.layout()) }
@@ -204,6 +222,10 @@ pub fn main() -> u8 {
 
   if Int(options.starts_file()) + Int(options.report) + Int(options.print_shoe) > 1 {
     return cli.report(cli.invalid("hidecut", "--report and --print-shoe take no other option"))
+  }
+
+  if options.keep_pieces and options.hide is none {
+    return cli.report(cli.invalid("hidecut", "--keep-pieces needs --hide"))
   }
 
   ending = run(options) catch failure { return io.report(1, "hidecut: {failure.message}") }
