@@ -92,6 +92,10 @@ fn Rescue.save_as_new(edit self, layout: Layout) -> Text {
   loop {
     number += 1
     name = "rescued-{number}.json"
+
+    // A file that's already there isn't ours, even if it holds this very layout.
+    if io.exists("./{name}") { continue }
+
     io.save_new("./{name}", contents, wait: max_wait) catch e {
       if e.reason is :exists { continue }
 

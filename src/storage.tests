@@ -779,7 +779,8 @@ test "neither a long path nor the help hides why the work isn't saved, or where 
 }
 
 test "a rescue leaves alone whatever else has its name, or takes it later" with scenarios {
-  (obstacle, comes_later) = (each("folder", "link", "broken link", "private"), each(false, true))
+  (obstacle, comes_later) =
+    (each("folder", "link", "broken link", "far link", "private"), each(false, true))
   with_hide(() => {
     hide_before = read_file("hide.json")
     app = start_and_lose_folder()
@@ -791,6 +792,7 @@ test "a rescue leaves alone whatever else has its name, or takes it later" with 
     match obstacle {
       "folder" => write_file("rescued-1.json/notes.txt", "buy thread")
       "link" => add_link("rescued-1.json", "hide.json")
+      "far link" => add_link("rescued-1.json", "/share/class/linh.json")
       "broken link" => add_link("rescued-1.json", "missing.json")
       else => {
         write_file("rescued-1.json", "taken")
@@ -850,6 +852,40 @@ test "a rescue that fails at any point is finished in the same file"
   Fs.failing_changes = []
   expect rescue.save(perfect_layout(3, 1)) == "rescued-1.json"
   expect open("rescued-1.json").1 == perfect_layout(3, 1)
+}
+
+test "a rescued file whose pieces are kept isn't taken for this run's own" with scenarios {
+  trouble = each("full", "failing", "protected")
+  with_hide(() => {
+    theirs = document.encode(helpers.sandal_pair())
+    write_file("rescued-1.json", theirs)
+    match trouble {
+      "full" => set_disk_fault(:full, optional: true)
+      "failing" => set_disk_fault(:error, optional: true)
+      else => set_mode(".", 0o555)
+    }
+
+    // The layout that it has to rescue is byte for byte the one in that file.
+    app = start("nowhere/an.json --hide rescued-1.json --keep-pieces")
+    expect shows(app, "Not rescued")
+    set_disk_fault(:ok)
+    set_mode(".", 0o755)
+    expect finish(app, "f\rq") == 1 and read_file("rescued-1.json") == theirs
+    expect parts_in("rescued-2.json").size == 7
+  })
+}
+
+test "whatever fails, the file that the pieces came from isn't changed" with scenarios {
+  with_hide(() => {
+    var layout = perfect_layout(60, 60)
+    layout.place(helpers.left_piece(:tongue, 11, 6))
+    theirs = document.encode(layout)
+    write_file("rescued-1.json", theirs)
+    app = start("nowhere/an.json --hide rescued-1.json --keep-pieces")
+    simulate(() => wait(2500ms))
+    _ = finish(app, "6f\rq")
+    expect read_file("rescued-1.json") == theirs
+  })
 }
 
 table Target | path: Str {
