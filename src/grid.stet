@@ -20,6 +20,20 @@ pub spec fn includes(spans: [Span], x: Int, y: Int) -> Bool {
   any span in spans { span.y == y and span.first <= x <= span.last }
 }
 
+// Just these cells. One that's next to the right of the one before shares its span.
+pub fn spans_of(cells: [Point]) -> List<Span> {
+  var spans = List<Span>()
+  for cell in cells {
+    if edit spans.last() is some(span) and span.y == cell.y and span.last == cell.x - 1 {
+      span.last = cell.x
+    } else {
+      spans.push(Span { y: cell.y, first: cell.x, last: cell.x })
+    }
+  }
+
+  spans
+}
+
 // Where the line through a and b, which isn't level, is at this height. It's rounded down.
 fn crossing(a: Point, b: Point, y: Int) -> Int {
   a.x + ((b.x - a.x) * (y - a.y)).floor_div(b.y - a.y)

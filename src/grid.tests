@@ -70,3 +70,14 @@ test "any outline fills just its own trail and all that it goes around" (corners
     }
   }
 }
+
+test "cells that are side by side share a span, and no cell is gained or lost" (
+  drawn: List<(u8, u8)>,
+) {
+  expect spans_of(points([(1, 0), (2, 0), (4, 0), (5, 1)])).map(span => (span.first, span.last))
+    == [(1, 2), (4, 4), (5, 5)]
+
+  cells = drawn.map(((x, y)) => Point { x: x % 4, y: y % 2 })
+  expect picture(spans_of(cells), 5, 3)
+    == picture(cells.map(cell => Span { y: cell.y, first: cell.x, last: cell.x }), 5, 3)
+}

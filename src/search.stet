@@ -87,7 +87,8 @@ fn offcut(layout: Layout) -> Hide {
   for done, piece in layout.pieces {
     invariant is_cut_from(hide, layout.hide, layout.pieces[..done])
 
-    cut = piece.cells().map(((cell, _)) => Span { y: cell.y, first: cell.x, last: cell.x })
+    // Painting copies a row for each span, so there should be few.
+    cut = grid.spans_of(piece.cells().map(((cell, _)) => cell))
     prove every y: Int {
       every x: Int { grid.includes(cut, x, y) == piece.covers(x, y) }
     }
