@@ -121,6 +121,20 @@ pub fn Hide.whole_table(self) -> List<Span> {
   List.filled_by(@height, y => Span { y, first: 0, last: @width - 1 })
 }
 
+// Each kind of leather that it has, by zone, scar and stretch.
+pub fn Hide.leathers(self) -> Set<Leather> {
+  var found = Set<Leather>(), previous: Leather? = none
+  for row in @rows {
+    for cell in row.value {
+      if cell == previous { continue }
+      if cell is some(leather) { found.add(leather) }
+      previous = cell
+    }
+  }
+
+  found
+}
+
 spec fn Hide.leather_cells_in_row(self, y: Int) -> Int {
   range_list(0, @width).count(x => @is_on_table(x, y) and @at(x, y) is not none)
 }

@@ -1,8 +1,8 @@
 // Moving a piece that's in hand: sliding it up to its neighbors, and looking for room for it.
 import ./grid { Direction, Point, Span }
-import ./hide { Grade, Hide }
+import ./hide { Grade, Hide, Leather }
 import ./layout { Layout, cell_refusal }
-import ./piece { Piece }
+import ./piece { Piece, Turn }
 import ./rules
 import ./shoe { Part }
 

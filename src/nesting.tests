@@ -87,3 +87,16 @@ test "a scrap that's exactly a piece's shape has room for it, until it loses one
   scrap.paint(shape[..1], :hole)
   expect find_room(scrap, in_hand) is none
 }
+
+test "a turn is tried if any leather stretches its way, even just a scarred patch" {
+  var layout = helpers.plain_layout()
+  patch = grid.within(grid.points([(100, 100), (199, 100), (199, 119), (100, 119)]))
+  layout.paint(layout.hide.whole_table(), :hole)
+  for paint in [Paint.leather, :scar, :stretch(30)] { layout.paint(patch, paint) }
+  for paint in [Paint.leather, :stretch(90)] { layout.paint(one_cell(0, 0), paint) }
+
+  // A strap is all hidden edge.
+  strap = Part { shoe: layout.shoe, kind: 1, foot: :left, size: 40 }
+  expect layout.hide.leathers().size == 2
+  expect find_room(layout, Piece.new(strap, 90, 0, 0)) == Piece.new(strap, 175, 140, 105)
+}

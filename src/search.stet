@@ -31,15 +31,16 @@ pub fn find_room(layout: Layout, piece: Piece) -> Piece? {
   }
 
   remaining = offcut(layout)
+  leathers = remaining.leathers()
   for degrees in 0..=180 by turn_step {
-    if place_turned_by(remaining, piece, degrees) is some(found) { return found }
+    if place_turned_by(remaining, leathers, piece, degrees) is some(found) { return found }
   }
 
   none
 }
 
 // The leftmost place for the piece once it's turned so far, in either direction.
-fn place_turned_by(hide: Hide, piece: Piece, degrees: Int) -> Piece? {
+fn place_turned_by(hide: Hide, leathers: Set<Leather>, piece: Piece, degrees: Int) -> Piece? {
   proved require 0 <= degrees <= 180
 
   claim if result is some(found) {
@@ -53,11 +54,18 @@ fn place_turned_by(hide: Hide, piece: Piece, degrees: Int) -> Piece? {
   }
 
   (forward, back) = ((piece.turn + degrees) % 360, (piece.turn + 360 - degrees) % 360)
-  counterclockwise = leftmost_place(hide, Piece.new(piece.part, forward, 0, 0))
+  counterclockwise = place_at_turn(hide, leathers, piece.part, forward)
   if back == forward { return counterclockwise }
 
-  clockwise = leftmost_place(hide, Piece.new(piece.part, back, 0, 0)) else return counterclockwise
+  clockwise = place_at_turn(hide, leathers, piece.part, back) else return counterclockwise
   if counterclockwise is some(place) and place.x <= clockwise.x { place } else { clockwise }
+}
+
+// Most turns are too far off the stretch of all the hide's leathers, and then no place is tried.
+fn place_at_turn(hide: Hide, leathers: Set<Leather>, part: Part, turn: Turn) -> Piece? {
+  template = Piece.new(part, turn, 0, 0)
+  if not leathers.any(leather => cell_refusal(leather, :scarred, template) is none) { return none }
+  leftmost_place(hide, template)
 }
 
 spec fn is_place_for(hide: Hide, part: Part, place: Piece) -> Bool {
