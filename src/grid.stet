@@ -22,8 +22,17 @@ pub spec fn includes(spans: [Span], x: Int, y: Int) -> Bool {
 
 // Just these cells. One that's next to the right of the one before shares its span.
 pub fn spans_of(cells: [Point]) -> List<Span> {
+  claim every y: Int {
+    every x: Int { includes(result, x, y) == cells.has(Point { x, y }) }
+  }
+
   var spans = List<Span>()
-  for cell in cells {
+  for done, cell in cells {
+    invariant every span in spans { span.first <= span.last }
+    invariant every y: Int {
+      every x: Int { includes(spans, x, y) == cells[..done].has(Point { x, y }) }
+    }
+
     if edit spans.last() is some(span) and span.y == cell.y and span.last == cell.x - 1 {
       span.last = cell.x
     } else {

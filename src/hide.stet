@@ -121,11 +121,34 @@ pub fn Hide.whole_table(self) -> List<Span> {
   List.filled_by(@height, y => Span { y, first: 0, last: @width - 1 })
 }
 
+pub spec fn Hide.has_only(self, leathers: Set<Leather>) -> Bool {
+  every y: Int {
+    every x: Int {
+      if @at(x, y) is some(leather) { leathers.has(leather) }
+    }
+  }
+}
+
+spec fn are_among(cells: [Leather?], leathers: Set<Leather>) -> Bool {
+  every cell in cells {
+    if cell is some(leather) { leathers.has(leather) }
+  }
+}
+
 // Each kind of leather that it has, by zone, scar and stretch.
 pub fn Hide.leathers(self) -> Set<Leather> {
+  claim @has_only(result)
+
   var found = Set<Leather>(), previous: Leather? = none
-  for row in @rows {
-    for cell in row.value {
+  for y, row in @rows {
+    invariant are_among([previous], found)
+    invariant every earlier in @rows[..y] { are_among(earlier.value, found) }
+
+    for x, cell in row.value {
+      invariant are_among([previous], found)
+      invariant every earlier in @rows[..y] { are_among(earlier.value, found) }
+      invariant are_among(row.value[..x], found)
+
       if cell == previous { continue }
       if cell is some(leather) { found.add(leather) }
       previous = cell

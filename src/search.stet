@@ -41,7 +41,7 @@ pub fn find_room(layout: Layout, piece: Piece) -> Piece? {
 
 // The leftmost place for the piece once it's turned so far, in either direction.
 fn place_turned_by(hide: Hide, leathers: Set<Leather>, piece: Piece, degrees: Int) -> Piece? {
-  proved require 0 <= degrees <= 180
+  proved require 0 <= degrees <= 180 and hide.has_only(leathers)
 
   claim if result is some(found) {
     is_place_for(hide, piece.part, found) and turning(piece, found) == degrees
@@ -63,6 +63,15 @@ fn place_turned_by(hide: Hide, leathers: Set<Leather>, piece: Piece, degrees: In
 
 // Most turns are too far off the stretch of all the hide's leathers, and then no place is tried.
 fn place_at_turn(hide: Hide, leathers: Set<Leather>, part: Part, turn: Turn) -> Piece? {
+  proved require hide.has_only(leathers)
+
+  claim if result is some(found) { is_place_for(hide, part, found) and found.turn == turn }
+  claim every other: Piece {
+    if is_place_for(hide, part, other) and other.turn == turn {
+      result is some(found) and found.x <= other.x
+    }
+  }
+
   template = Piece.new(part, turn, 0, 0)
   if not leathers.any(leather => cell_refusal(leather, :scarred, template) is none) { return none }
   leftmost_place(hide, template)
