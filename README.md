@@ -97,6 +97,10 @@ The hide is a grid of 5 mm cells, and these hold cell by cell for every shoe and
 - The pairs in a size are exactly as many as its left and right pieces can make, with `per_foot` of each, and the total is their sum over all sizes. The piece that's named as holding back the next pair is the first that it lacks, and the numbers that it still needs are exact.
 - The yield is the area of the parts in complete pairs over the hide's area, rounded down to 0.1%. *Used* is the same for all the pieces, and is never less than the yield.
 
+**Carrying pieces over to another shoe**
+- The hide stays the same. Each kept piece has the name, foot, size, turn and place that it had, they stay in order, and none is added.
+- A piece is left out only if the new shoe lacks its part or its size, or if it would break a placing rule beside the earlier pieces that are kept. If the shoe is the same, so is the whole layout.
+
 **Keeping the work**
 - The text that a layout is saved as has that yield in it, and reads back as exactly the same layout, with the same shoe.
 - A shoe that's read has just the values that its file gives, and the text that it's printed as reads back as the same shoe.
@@ -109,6 +113,7 @@ These are only tested.
 - **Which cells a turned pattern's outline and faces touch.** test/patterns.stet compares all 51,840 possible pieces of the derby with their true shapes, and 8,640 of an awkward shoe. None misses a cell that it reaches into, or takes one that it stays clear of, to within 0.02 mm for the derby and 0.05 mm for the other.
 - **Which shoe files are refused,** and what the message says.
 - **That an older layout opens as a derby** with the same pieces.
+- **That `--keep-pieces` carries over the right file's pieces to the right shoe,** that the status line gives their numbers, and that OTHER and the shoe file are left as they were.
 - **Each part's own area,** and that *used* can't pass 100%.
 - **Which cells the trainer's outline or brush gives to the paint.**
 - **The keys and the screen:** which action a key calls, that only `y` means yes, which paint a tool gives, what counts as one step for undo, that `u` and `U` take that step, and that the screen and the report show the proved numbers.

@@ -49,14 +49,28 @@ pub data Design {
 
 pub Design is Json { is_saved = true }
 
+pub spec fn is_same_name(a: Pattern, b: Pattern) -> Bool {
+  unicode.nfc_spec(a.name) == unicode.nfc_spec(b.name)
+}
+
+pub spec fn have_own_names(parts: [Pattern]) -> Bool {
+  every j in 0..parts.size {
+    every i in 0..j { not is_same_name(parts[i], parts[j]) }
+  }
+}
+
 // The first thing that's wrong, of those that the types can't rule out. It begins with its place in
 // the file, as the JSON reader's messages do.
 pub fn Design.problem(self) -> Text? {
+  claim if result is none { have_own_names(@parts) }
+
   if name_problem(@name, "name") is some(problem) { return problem }
   if @smallest > @largest { return `"smallest": can't be more than "largest"` }
   if not (@smallest <= @size <= @largest) { return "\"size\": must be {@smallest} to {@largest}" }
 
   for index, pattern in @parts {
+    invariant have_own_names(@parts[..index])
+
     place = "parts[{index}]"
     if name_problem(pattern.name, "{place}.name") is some(problem) { return problem }
 

@@ -121,8 +121,27 @@ pub fn Layout.place(edit self, piece: Piece) {
 // The same hide with another shoe. Each piece in turn becomes that shoe's part of the same name,
 // and is left out if there's none in its size, or if that doesn't fit where the piece lay.
 pub fn Layout.carried_over(self, shoe: Shoe) -> Layout {
+  claim result.hide == @hide and result.shoe == shoe
+  claim rules.are_kept_from(@hide, shoe, result.pieces, @pieces)
+
+  // No piece is added, and a layout that keeps its shoe loses nothing.
+  claim result.pieces.size <= @pieces.size
+  claim every piece in result.pieces {
+    any original in @pieces { rules.stands_for(shoe, piece, original) }
+  }
+
+  claim if shoe == @shoe { result == self }
+
   var carried = Layout.new(@hide, shoe)
-  for piece in @pieces {
+  for done, piece in @pieces {
+    invariant carried.hide == @hide and carried.shoe == shoe and carried.pieces.size <= done
+    invariant rules.are_kept_from(@hide, shoe, carried.pieces, @pieces[..done])
+    invariant every kept in carried.pieces {
+      any original in @pieces { rules.stands_for(shoe, kept, original) }
+    }
+
+    invariant if shoe == @shoe { carried.pieces == @pieces[..done] }
+
     part = shoe.counterpart(piece.part) else continue
     carried.place(Piece.new(part, piece.turn, piece.x, piece.y)) catch _ { continue }
   }

@@ -3,6 +3,7 @@
 import ./design { FaceGrade }
 import ./hide { Grade, Hide, Leather }
 import ./piece { Piece }
+import ./shoe { Shoe }
 
 spec fn has_face_on(piece: Piece, grade: FaceGrade, x: Int, y: Int) -> Bool {
   any face in piece.part.pattern().faces { face.grade == grade and piece.lays(face.outline, x, y) }
@@ -69,4 +70,28 @@ pub spec fn fits(hide: Hide, placed: [Piece], piece: Piece) -> Bool {
 
 pub proof fn middle_is_on_table(hide: Hide, piece: Piece) {
   claim if suits(hide, piece) { hide.is_on_table(piece.x, piece.y) }
+}
+
+// Whether it's a piece of this shoe with the name, foot, size, turn and place of the original.
+pub spec fn stands_for(shoe: Shoe, piece: Piece, original: Piece) -> Bool {
+  piece.part.shoe == shoe
+    and piece.part.matches(original.part)
+    and piece.turn == original.turn
+    and piece.x == original.x
+    and piece.y == original.y
+}
+
+// Whether the kept pieces stand for some of the originals, one each and in order, and nothing that
+// stands for one of the rest would have fitted beside those that were kept before it.
+pub spec fn are_kept_from(hide: Hide, shoe: Shoe, kept: [Piece], originals: [Piece]) -> Bool {
+  original = originals.last() else return kept.is_empty()
+  earlier = originals[..originals.size - 1]
+  is_kept = kept.last() is some(piece)
+    and stands_for(shoe, piece, original)
+    and are_kept_from(hide, shoe, kept[..kept.size - 1], earlier)
+
+  is_kept
+    or (are_kept_from(hide, shoe, kept, earlier) and every piece: Piece {
+      not (stands_for(shoe, piece, original) and fits(hide, kept, piece))
+    })
 }

@@ -7,6 +7,7 @@ import ./grid { Point }
 pub type Shoe { pub readonly design: Frozen<Design>, areas: Frozen<List<u32>> }
   where areas.size == design.parts.size
   claim @design.value.problem() == none
+  claim design.have_own_names(@design.parts)
   claim @areas.value == drawn_areas(@design.value)
 
 fn drawn_areas(design: Design) -> List<u32> {
@@ -77,8 +78,17 @@ pub fn Shoe.part(self, kind: Int, foot: Foot, size: Int) -> Part? {
   Part { shoe: self, kind, foot, size }
 }
 
+// They may be parts of different shoes.
+pub spec fn Part.matches(self, other: Part) -> Bool {
+  design.is_same_name(@pattern(), other.pattern()) and @foot == other.foot and @size == other.size
+}
+
 // This shoe's part with the name, foot and size of another shoe's, if it has one.
 pub fn Shoe.counterpart(self, other: Part) -> Part? {
+  claim every part: Part {
+    (result == part) == (part.shoe == self and part.matches(other))
+  }
+
   @part(try design.find_named(@design.parts, other.pattern().name), other.foot, other.size)
 }
 
