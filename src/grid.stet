@@ -29,6 +29,8 @@ pub fn spans_of(cells: [Point]) -> List<Span> {
   var spans = List<Span>()
   for done, cell in cells {
     invariant every span in spans { span.first <= span.last }
+
+    // Whether a span grows or a new one starts, just this cell is added.
     invariant every y: Int {
       every x: Int { includes(spans, x, y) == cells[..done].has(Point { x, y }) }
     }

@@ -142,10 +142,8 @@ pub fn Hide.leathers(self) -> Set<Leather> {
   var found = Set<Leather>(), previous: Leather? = none
   for y, row in @rows {
     invariant are_among([previous], found)
-    invariant every earlier in @rows[..y] { are_among(earlier.value, found) }
 
     for x, cell in row.value {
-      invariant are_among([previous], found)
       invariant every earlier in @rows[..y] { are_among(earlier.value, found) }
       invariant are_among(row.value[..x], found)
 

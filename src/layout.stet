@@ -134,12 +134,7 @@ pub fn Layout.carried_over(self, shoe: Shoe) -> Layout {
 
   var carried = Layout.new(@hide, shoe)
   for done, piece in @pieces {
-    invariant carried.hide == @hide and carried.shoe == shoe and carried.pieces.size <= done
     invariant rules.are_kept_from(@hide, shoe, carried.pieces, @pieces[..done])
-    invariant every kept in carried.pieces {
-      any original in @pieces { rules.stands_for(shoe, kept, original) }
-    }
-
     invariant if shoe == @shoe { carried.pieces == @pieces[..done] }
 
     part = shoe.counterpart(piece.part) else continue
