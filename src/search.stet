@@ -31,8 +31,12 @@ pub fn find_room(layout: Layout, piece: Piece) -> Piece? {
   }
 
   remaining = offcut(layout)
+  if leftmost_place(remaining, Piece.new(piece.part, piece.turn, 0, 0)) is some(found) {
+    return found
+  }
+
   leathers = remaining.leathers()
-  for degrees in 0..=180 by turn_step {
+  for degrees in turn_step..=180 by turn_step {
     if place_turned_by(remaining, leathers, piece, degrees) is some(found) { return found }
   }
 

@@ -84,7 +84,7 @@ fn main() {
       wait_for(terminal, edit screen, "Pairs by size: 41×{pairs}")
     }
 
-    // With no grade A left, the search has to try every place at every turn.
+    // With no grade A left, the search has to try every place at every turn that suits the stretch.
     terminal.add("\t3f\tf".bytes)
     wait_for(terminal, edit screen, "There's no room left for a left vamp")
   })
