@@ -4,15 +4,15 @@
 import exec
 import math
 import net
-import settings
 import tasks
 import extra/tui
 import /src/derby
 import /src/design { Design, Face, Pattern }
-import /src/hide { Hide, max_extent }
+import /src/hide { Hide, Paint, max_extent }
 import /src/layout { Layout }
 import /src/outline { Millimeters }
-import /src/shoe { Shoe }
+import /src/piece { Piece }
+import /src/shoe { Part, Shoe }
 import /src/storage
 
 // Plays the program's output on `screen`, which is a terminal emulator, until that shows `text`.
@@ -23,9 +23,10 @@ fn wait_for(terminal: net.Conn, edit screen: tui.Pane, text: Str) {
   }
 }
 
-// Marks the largest table as all grade A, lets `work` cut this shoe from it, and quits.
-fn cut<E>(shoe: Shoe, work: fn(net.Conn, edit tui.Pane) fails E) {
-  program = settings.program("PROGRAM") else panic("PROGRAM isn't set")
+fn program() -> Setting { Env.get("PROGRAM") else panic("PROGRAM isn't set") }
+
+// Saves the layout as hide.json, starts the program, lets `work` use it, and quits.
+fn run_on<E>(layout: Layout, command: exec.Command, work: fn(net.Conn, edit tui.Pane) fails E) {
   options = exec.Start {
     input: :terminal,
     output: :terminal,
@@ -35,21 +36,45 @@ fn cut<E>(shoe: Shoe, work: fn(net.Conn, edit tui.Pane) fails E) {
   }
 
   var file = storage.open("hide.json").0
-  file.save("hide.json", Layout.new(Hide.new(max_extent, max_extent), shoe))
-  :started(child) = exec.start("{program} hide.json", options) else panic("it didn't start")
+  file.save("hide.json", layout)
+  :started(child) = exec.start(command, options) else panic("it didn't start")
   terminal = Exec.stream(child, :input) else panic("it has no terminal")
   var screen = tui.Pane.new(80, 24, 0)
-  wait_for(terminal, edit screen, "Marking the hide")
-
-  // Zoom out, trace the whole table, and make it all grade A with one stretch.
-  terminal.add("----wwaa dddd ssss aaaa\r2f6f".bytes)
-  wait_for(terminal, edit screen, "of 2500.0 dm²")
   work(terminal, edit screen)
   terminal.add("q".bytes)
 
   // Read to the end, since it can't end while the terminal's buffer is full.
   while tasks.limit_waits(10s, () => terminal.next()) is not none {}
   if not exec.wait_for_end(child) is :exited(0) { panic("it didn't end cleanly") }
+}
+
+// Marks the largest table as all grade A, and lets `work` cut this shoe from it.
+fn cut<E>(shoe: Shoe, work: fn(net.Conn, edit tui.Pane) fails E) {
+  run_on(
+    Layout.new(Hide.new(max_extent, max_extent), shoe),
+    "{program()} hide.json",
+    (terminal, edit screen) => {
+      wait_for(terminal, edit screen, "Marking the hide")
+
+      // Zoom out, trace the whole table, and make it all grade A with one stretch.
+      terminal.add("----wwaa dddd ssss aaaa\r2f6f".bytes)
+      wait_for(terminal, edit screen, "of 2500.0 dm²")
+      work(terminal, edit screen)
+    },
+  )
+}
+
+// The largest table, full of the derby's smallest part.
+fn tongues() -> Layout {
+  var layout = Layout.new(Hide.new(max_extent, max_extent), derby.built_in())
+  for paint in [Paint.leather, :stretch(90)] { layout.paint(layout.hide.whole_table(), paint) }
+
+  tongue = Piece.new(Part { shoe: layout.shoe, kind: 5, foot: :left, size: 40 }, 0, 0, 0)
+  for y in 6..max_extent - 7 by 14 {
+    for x in 11..max_extent - 10 by 22 { layout.place(tongue.moved_to(x, y)) }
+  }
+
+  layout
 }
 
 // It has the most parts, and each is as large as can be, with a small face.
@@ -95,4 +120,12 @@ fn main() {
     terminal.add("\t3f\tf".bytes)
     wait_for(terminal, edit screen, "There's no room left for a left disc 2")
   })
+
+  run_on(
+    tongues(),
+    "{program()} kept.json --hide hide.json --keep-pieces",
+    (terminal, edit screen) => {
+      wait_for(terminal, edit screen, "Kept 3,195 of 3,195 pieces.")
+    },
+  )
 }
