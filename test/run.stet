@@ -71,7 +71,9 @@ fn tongues() -> Layout {
 
   tongue = Piece.new(Part { shoe: layout.shoe, kind: 5, foot: :left, size: 40 }, 0, 0, 0)
   for y in 6..max_extent - 7 by 14 {
-    for x in 11..max_extent - 10 by 22 { layout.place(tongue.moved_to(x, y)) }
+    for x in 11..max_extent - 10 by 22 {
+      layout.place(tongue.moved_to(x, y)) catch refusal { panic("{refusal.message()}") }
+    }
   }
 
   layout
