@@ -81,14 +81,14 @@ A layout has this shoe unless it was given another, and so do those from earlier
 The hide is a grid of 5 mm cells, and these hold cell by cell for every shoe and every layout, even one that has been repainted, undone or read from an edited file. None of them says that the program can't crash.
 
 **Placing**
-- Pieces never overlap.
+- Pieces never overlap. A piece takes the cells that its outline touches, and those that its faces touch, even where a face runs outside the outline.
 - Each of a piece's faces lies on the grade that its shoe gives or better, and its hidden edge lies on leather. All of it is within its part's tolerance of that leather's stretch. The derby's grades and tolerances are those in the table above.
 - A piece is refused only if it breaks one of those rules. Repainting lifts just the pieces that then would.
 - Lifting takes the piece that's on the chosen cell, and changes nothing else in the layout.
 
 **Sliding and looking for room**
 - A slide goes straight, and ends where the piece fits. A piece that fitted at the start jumps over nothing, and couldn't go one cell further. One that didn't stops at the first place where it does, and is refused only if there's none.
-- The search finds no room only if the piece fits nowhere, however it's turned in steps of 5°. Otherwise it finds the leftmost place with the least turning.
+- The search finds no room only if the piece fits nowhere, however it's turned in steps of 5°. Otherwise it turns the piece as little as it can, and takes the leftmost place where it then fits.
 
 **Painting**
 - Paint changes the cells that it's given and no others, and only the mark that it's for. So a zone keeps a scar, only tracing makes leather, and only a hole takes it away.
@@ -102,9 +102,9 @@ The hide is a grid of 5 mm cells, and these hold cell by cell for every shoe and
 - A piece is left out only if the new shoe lacks its part or its size, or if it would break a placing rule beside the earlier pieces that are kept. If the shoe is the same, so is the whole layout.
 
 **Keeping the work**
-- The text that a layout is saved as has that yield in it, and reads back as exactly the same layout, with the same shoe.
+- The text that a layout is saved as gives its true yield, and reads back as exactly the same layout, with the same shoe.
 - A shoe that's read has just the values that its file gives, and the text that it's printed as reads back as the same shoe.
-- Undo and redo each move by one version, and lose none.
+- Undo goes back one version of the layout, and redo goes forward one. Neither loses a version.
 - Whenever a save fails, a rescue of the same layout is tried.
 - Asking to cancel an outline or to quit keeps its pins, and so does answering no.
 
@@ -117,6 +117,7 @@ These are only tested.
 - **Each part's own area,** and that *used* can't pass 100%.
 - **Which cells the trainer's outline or brush gives to the paint.**
 - **The keys and the screen:** which action a key calls, that only `y` means yes, which paint a tool gives, what counts as one step for undo, that `u` and `U` take that step, and that the screen and the report show the proved numbers.
+- **That the layout is saved every second and at the end.** A long search holds that up, and if the window is closed with over 30 s of searches still waiting, the changes since the last save are lost.
 - **Getting the text to and from the disk,** including power cuts, signals, links, a failing disk, two people on one file, and which file a rescue goes to. The compiler checks that just one function can replace a file.
 
 That a piece is at most 163 cells across, and covers its own middle, is checked at run time whenever one is made.
