@@ -25,8 +25,8 @@ fn wait_for(terminal: net.Conn, edit screen: tui.Pane, text: Str) {
 
 fn program() -> Setting { Env.get("PROGRAM") else panic("PROGRAM isn't set") }
 
-// Saves the layout as hide.json, starts the program, lets `work` use it, and quits.
-fn run_on<E>(layout: Layout, command: exec.Command, work: fn(net.Conn, edit tui.Pane) fails E) {
+// Saves the layout as hide.json, and starts the program.
+fn start_on(layout: Layout, command: exec.Command) -> (exec.Child, net.Conn) {
   options = exec.Start {
     input: :terminal,
     output: :terminal,
@@ -39,6 +39,12 @@ fn run_on<E>(layout: Layout, command: exec.Command, work: fn(net.Conn, edit tui.
   file.save("hide.json", layout)
   :started(child) = exec.start(command, options) else panic("it didn't start")
   terminal = Exec.stream(child, :input) else panic("it has no terminal")
+  (child, terminal.into_owner())
+}
+
+// Starts the program, lets `work` use it, and quits.
+fn run_on<E>(layout: Layout, command: exec.Command, work: fn(net.Conn, edit tui.Pane) fails E) {
+  (child, terminal) = start_on(layout, command)
   var screen = tui.Pane.new(80, 24, 0)
   work(terminal, edit screen)
   terminal.add("q".bytes)
@@ -102,7 +108,61 @@ fn largest_shoe() -> Shoe {
   Shoe.new(Design { name: "discs", size: 50, smallest: 16, largest: 50, parts })
 }
 
+// The largest table in grade C, with README.md's sandal. Its mũi may lie at any turn here, so a
+// search tries them all before it finds that there's no grade A.
+fn slow_to_search() -> Layout {
+  toe = Pattern {
+    name: "mũi",
+    per_foot: 1,
+    stretch: 90,
+    tolerance: 90,
+    outline: [(-60, -40), (60, -40), (60, 40), (-60, 40)],
+    faces: [
+      Face { grade: :a, outline: [(10, -30), (50, -30), (50, 30), (10, 30)] },
+      Face { grade: :b, outline: [(-50, -30), (50, -30), (50, 30), (-50, 30)] },
+    ],
+  }
+
+  strap = Pattern {
+    name: "strap",
+    per_foot: 2,
+    stretch: 30,
+    tolerance: 5,
+    outline: [(-200, -10), (200, -10), (200, 10), (-200, 10)],
+    faces: [],
+  }
+
+  sandal = Design { name: "Dép quai", size: 40, smallest: 30, largest: 44, parts: [toe, strap] }
+  var layout = Layout.new(Hide.new(max_extent, max_extent), Shoe.new(sandal))
+  for paint in [Paint.leather, :stretch(90)] { layout.paint(layout.hide.whole_table(), paint) }
+  layout
+}
+
+fn has_just_the_strap(path: Path) -> Bool {
+  storage.open(path).1 is some(layout)
+    and layout.pieces is [piece]
+    and (piece.part.title(), piece.turn, piece.x, piece.y) == ("left strap", 55, 25, 34)
+}
+
+fn close_window_on_searches() {
+  (child, terminal) = start_on(slow_to_search(), "{program()} hide.json")
+  var screen = tui.Pane.new(80, 24, 0)
+  wait_for(terminal, edit screen, "q quit")
+  terminal.add("2f\r".bytes)
+  wait_for(terminal, edit screen, "Placed")
+  terminal.add("1{"f".repeat(400)}".bytes)
+  _ = tasks.sleep(100ms)
+  _ = Net.close(terminal)
+  if tasks.limit_waits(5s, () => exec.wait_for_end(child)) is not :killed(1) {
+    panic("it didn't end by SIGHUP within 5 s")
+  }
+
+  if not has_just_the_strap("hide.json") { panic("the strap is lost") }
+}
+
 fn main() {
+  close_window_on_searches()
+
   cut(derby.built_in(), (terminal, edit screen) => {
     terminal.add("\t]".bytes)
     wait_for(terminal, edit screen, "left vamp, size 41")
