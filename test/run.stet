@@ -5,6 +5,7 @@ import exec
 import math
 import net
 import tasks
+import unix
 import extra/tui
 import /src/derby
 import /src/design { Design, Face, Pattern }
@@ -25,6 +26,11 @@ fn wait_for(terminal: net.Conn, edit screen: tui.Pane, text: Str) {
 
 fn program() -> Setting { Env.get("PROGRAM") else panic("PROGRAM isn't set") }
 
+fn save(layout: Layout) {
+  var file = storage.open("hide.json").0
+  file.save("hide.json", layout)
+}
+
 // Saves the layout as hide.json, and starts the program.
 fn start_on(layout: Layout, command: exec.Command) -> (exec.Child, net.Conn) {
   options = exec.Start {
@@ -35,8 +41,7 @@ fn start_on(layout: Layout, command: exec.Command) -> (exec.Child, net.Conn) {
     input_permit: exec.any_input(),
   }
 
-  var file = storage.open("hide.json").0
-  file.save("hide.json", layout)
+  save(layout)
   :started(child) = exec.start(command, options) else panic("it didn't start")
   terminal = Exec.stream(child, :input) else panic("it has no terminal")
   (child, terminal.into_owner())
@@ -144,24 +149,83 @@ fn has_just_the_strap(path: Path) -> Bool {
     and (piece.part.title(), piece.turn, piece.x, piece.y) == ("left strap", 55, 25, 34)
 }
 
-fn close_window_on_searches() {
-  (child, terminal) = start_on(slow_to_search(), "{program()} hide.json")
+// Each of these keeps the program busy for long, and its last key would take the strap away.
+const searches = "1" + "f".repeat(400) + "u"
+const moves = "1f" + "ad".repeat(1900) + "u"
+const repaints = "\t" + "2f3f".repeat(900) + "\tx"
+const focus_reports = "1f" + "\x1b[I".repeat(1300) + "u"
+
+// Places a strap, and sends the keys as soon as the screen shows that.
+fn start_with_backlog(command: exec.Command, keys: Str) -> (exec.Child, net.Conn) {
+  (child, terminal) = start_on(slow_to_search(), command)
   var screen = tui.Pane.new(80, 24, 0)
   wait_for(terminal, edit screen, "q quit")
   terminal.add("2f\r".bytes)
   wait_for(terminal, edit screen, "Placed")
-  terminal.add("1{"f".repeat(400)}".bytes)
+  terminal.add(keys.bytes)
   _ = tasks.sleep(100ms)
-  _ = Net.close(terminal)
-  if tasks.limit_waits(5s, () => exec.wait_for_end(child)) is not :killed(1) {
-    panic("it didn't end by SIGHUP within 5 s")
+  (child, terminal)
+}
+
+fn ending_of(child: exec.Child) -> exec.StopResult {
+  ending = tasks.limit_waits(5s, () => exec.wait_for_end(child))
+  if ending is :timed_out { panic("it didn't end within 5 s") }
+  ending
+}
+
+// The window is closed if there's no signal to send.
+fn stop_during(backlog: Str, signal: unix.SignalKind?) {
+  (child, terminal) = start_with_backlog("{program()} hide.json", backlog)
+  if signal is some(kind) { _ = Exec.signal(child, kind, false) } else { Net.close(terminal) }
+
+  expected = signal else :hup
+  if ending_of(child) != :killed(expected.number) { panic("it didn't end by {expected.name}") }
+  if not has_just_the_strap("hide.json") { panic("the strap is lost after {expected.name}") }
+}
+
+// SIGHUP may never arrive, and then only the terminal says that its window is closed.
+fn close_without_hangup() {
+  command = exec.any_shell("sh", `trap "" HUP; exec "$PROGRAM" hide.json`)
+  (child, terminal) = start_with_backlog(command, searches)
+  Net.close(terminal)
+  _ = ending_of(child)
+  if not has_just_the_strap("hide.json") { panic("the strap is lost without SIGHUP") }
+}
+
+fn close_with_file_taken() {
+  (child, terminal) = start_with_backlog("{program()} hide.json", searches)
+  theirs = Layout.new(Hide.new(1, 1), derby.built_in())
+  save(theirs)
+  Net.close(terminal)
+  if ending_of(child) != :killed(1) { panic("it didn't end by hup") }
+  if storage.open("hide.json").1 != theirs { panic("somebody else's work is lost") }
+  if not has_just_the_strap("rescued-1.json") { panic("the strap isn't rescued") }
+}
+
+// A power cut or SIGKILL gives no notice, so the usual save can't wait for the keys either.
+fn kill_once_saved() {
+  (child, _terminal) = start_with_backlog("{program()} hide.json", searches)
+  deadline = Clock.monotonic() + 5s
+  while not has_just_the_strap("hide.json") {
+    if Clock.monotonic() > deadline { panic("the waiting keys hold up the save") }
+    _ = tasks.sleep(100ms)
   }
 
-  if not has_just_the_strap("hide.json") { panic("the strap is lost") }
+  _ = exec.stop(child, :kill, 0s)
+}
+
+// Waiting keys never cost a change that the screen has shown. Only the built program can show that,
+// since a search takes no simulated time.
+fn check_backlogs() {
+  for backlog in [searches, moves, repaints, focus_reports] { stop_during(backlog, none) }
+  for signal in [unix.SignalKind.term, :hup, :int, :quit] { stop_during(searches, signal) }
+  close_without_hangup()
+  close_with_file_taken()
+  kill_once_saved()
 }
 
 fn main() {
-  close_window_on_searches()
+  check_backlogs()
 
   cut(derby.built_in(), (terminal, edit screen) => {
     terminal.add("\t]".bytes)
