@@ -19,6 +19,7 @@ These hold for every shoe, with the grades, tolerances and numbers per foot that
 11. Starting a new file never changes OTHER or the shoe file.
 12. A kept piece has the name, foot, size, turn and place that it had, the kept pieces stay in order, and no piece is added. One is left out only if the new shoe lacks its part or its size, or if it would break rule 1, 2 or 3.
 13. The two numbers in "Kept 2 of 6 pieces." are the pieces in FILE and in OTHER.
+14. No waiting keys can cost a change that the screen has shown. A signal or a closed window drops them, and the layout is saved or rescued.
 
 ## Other rules
 - A hidden edge may take a scar, and never a hole.
@@ -39,7 +40,7 @@ These hold for every shoe, with the grades, tolerances and numbers per foot that
 - A piece that doesn't fit slides to the first place in that direction where it does.
 - If the next pair lacks several pieces, the one that's named is the first in the shoe's order, left before right. It's for the size that's in hand. The screen's "+ 2 more" counts pieces, and not parts.
 - `f` finds the leftmost place with the least turning, in steps of 5°, and turns counterclockwise if both ways are as good. It doesn't try to save good leather, which is the trainee's job.
-- Saving may wait for keys that were typed ahead. A search that finds no room can take about a second on the largest table, or several for the largest parts, so holding `f` down there holds up the screen and the save.
+- A search that finds no room can take about a second on the largest table, or several for the largest parts, so holding `f` down there holds up the screen. Saving goes on between those keys. One that was carried out before a signal counts, even if the screen hadn't caught up with it.
 - The table is at most 5 m each way, and keeps the size that it was made with.
 - An older layout is saved in the new format once it's changed, and earlier versions of the program can't open that.
 - Undo goes back as far as when the file was opened.
@@ -50,4 +51,4 @@ These hold for every shoe, with the grades, tolerances and numbers per foot that
 - A run keeps to one rescued file, even through separate failures, and writes it again if it's deleted while needed. If somebody else changes it, protects it or puts something else in its place, that's left alone, and the run takes the first free number.
 - The warning that the layout isn't saved shows even with the help open. A reason that's too long for its line loses its start.
 - If the layout's own file still can't be saved at the end, the exit code is 1, and the message names the rescued file. If there's none that holds the layout, it goes to standard output.
-- After a signal, such as when its window is closed, the program has 30 s to save or rescue the layout, and then exits by that signal.
+- After a signal, such as when its window is closed, the program has 30 s to finish any search that's under way and to save or rescue the layout, and then exits by that signal.

@@ -11,13 +11,13 @@ A full-screen terminal program for teaching leather cutting. A trainer traces a 
     tmp/main linh.json --report                  # print the pairs and the yield
     tmp/main linh.json --print-shoe              # print its shoe as a shoe file
 
-It's laid out for 80 by 24 characters or more. Press `?` for all the keys, Tab to switch between the two jobs, `u` to undo and `q` to quit. The arrows move a little, `w a s d` move a lot, and `+` and `-` zoom. Changes are saved every second.
+It's laid out for 80 by 24 characters or more. Press `?` for all the keys, Tab to switch between the two jobs, `u` to undo and `q` to quit. The arrows move a little, `w a s d` move a lot, and `+` and `-` zoom. Changes are saved every second. Ctrl-Z doesn't save first, so the last second's changes wait until the program goes on or ends.
 
 **Vietnamese typing (Telex or VNI) must be off.** It rewrites the keys, and the Backspace that it sends may take out a pin. The screen warns you when a letter such as đ arrives.
 
 **Marking a hide.** Go around its edge, pin each corner with Space, and press Enter at the last. Then choose another tool with `2` to `8`, and outline each zone, scar or area of stretch in the same way. `b` paints with a brush instead, and `f` paints the whole hide, so `6` `f` is a quick start on the stretch.
 
-Pins aren't saved, so fill an outline before you leave. Esc and `q` ask before they drop any pins, and only `y` goes ahead. Ctrl-C and signals, as when the window is closed, end the program without asking.
+Pins aren't saved, so fill an outline before you leave. Esc and `q` ask before they drop any pins, and only `y` goes ahead. Ctrl-C and signals, as when the window is closed, end the program without asking. A signal or a closed window also drops any keys that are still waiting, and only a search that's under way holds up the last save.
 
 **Placing pieces.** `1` to `9` choose a part, and `p` and `P` step to the next and the previous. `r` and `R` turn the piece in hand, and `W A S D` slide it until it nestles against something. Any bit of it that breaks a rule is red, and a line below says why. Enter places it and hands you the next piece that the pair needs. `x` picks a piece up again, and `f` looks for room anywhere on the hide. `h` hides the piece in hand while you move and zoom, and names the placed piece under the cursor.
 
@@ -117,7 +117,7 @@ These are only tested.
 - **Each part's own area,** and that *used* can't pass 100%.
 - **Which cells the trainer's outline or brush gives to the paint.**
 - **The keys and the screen:** which action a key calls, that only `y` means yes, which paint a tool gives, what counts as one step for undo, that `u` and `U` take that step, and that the screen and the report show the proved numbers.
-- **That the layout is saved every second and at the end.** A long search holds that up, and if the window is closed with over 30 s of searches still waiting, the changes since the last save are lost.
+- **That the layout is saved every second and at the end,** however many keys are waiting. A signal leaves 30 s for the search that's under way and the save, so a search that outlasted them would cost the second before it. The slowest that we could contrive took 18 s.
 - **Getting the text to and from the disk,** including power cuts, signals, links, a failing disk, two people on one file, and which file a rescue goes to. The compiler checks that just one function can replace a file.
 
 That a piece is at most 163 cells across, and covers its own middle, is checked at run time whenever one is made.

@@ -62,7 +62,13 @@ const time_to_stop = 30s
 const save_interval = 1s
 
 type Failure { message: LogLine }
-type State { app: App, storage: Storage, rescue: Rescue = Rescue.new() }
+
+type State {
+  app: App,
+  storage: Storage,
+  rescue: Rescue = Rescue.new(),
+  last_try_at_saving: MonotonicTime,
+}
 
 fn open(path: Path) -> (Storage, Layout?) {
   storage.open(path) catch e {
@@ -142,14 +148,29 @@ fn save(path: Path, edit state: State) -> Unsaved? {
   none
 }
 
+// A signal is only noticed at a wait, and `ui.run` has none between keys that were typed ahead.
+fn is_told_to_stop() -> Bool { not tasks.yield_now() or not Terminal.is_terminal(:input) }
+
+// Nor does its timer beat between those keys.
+fn save_when_due(path: Path, edit state: State) {
+  is_overdue = Clock.monotonic() - state.last_try_at_saving > save_interval
+  if ui.every("save", save_interval) or is_overdue {
+    state.app.unsaved = save(path, edit state)
+    state.last_try_at_saving = Clock.monotonic()
+  }
+}
+
 fn run_on_screen(path: Path, edit state: State) -> (ui.Ending, Unsaved?) {
   options = ui.Options { uses_mouse: false, uses_alt: false }
   var unsaved: Unsaved? = none
   (ending, received) = terminal.full_screen(time_to_stop, screen => with ScreenIo = screen.io() {
     outcome = ui.run(edit state, options, (edit draft, edit provider) => {
       with ui.View = edit provider {
+        // Quitting drops the keys that are waiting.
+        if is_told_to_stop() { return ui.quit() }
+
         view.show(edit draft.app)
-        if ui.every("save", save_interval) { draft.app.unsaved = save(path, edit draft) }
+        save_when_due(path, edit draft)
       }
     })
 
@@ -201,7 +222,8 @@ fn run(options: Options) -> ui.Ending {
   }
 
   has_colors = terminal.palette(:output) is :ansi256 | :true_color
-  var state = State { app: App.new(layout, if has_colors { :colors } else { :letters }), storage }
+  app = App.new(layout, if has_colors { :colors } else { :letters })
+  var state = State { app, storage, last_try_at_saving: Clock.monotonic() }
   state.app.notice = notice
   (ending, unsaved) = run_on_screen(path, edit state)
   if unsaved is some(problem) {
