@@ -173,6 +173,28 @@ test "y drops the pins, or quits from either job" {
   expect user.session.has_quit()
 }
 
+const no_leather = "There's no leather there. Tool 1 traces the hide."
+const no_change = "That would change nothing. Choose another tool, or press Esc."
+
+test "Enter on the bare table keeps the outline for the tool that traces" {
+  var user = User.new(bare_layout(480, 280))
+  screen = user.press("{each(2..=8)} d s a\r")
+  expect screen.contains(no_leather) and screen.count("*") == 3
+  expect user.press("1").contains("3 pins. Enter fills")
+  expect user.press("\r").contains("of 0.7 dm²") and user.app.marker.pins.is_empty()
+}
+
+test "Enter with a tool that would change nothing keeps the outline for another" {
+  var user = User.new(plain_layout())
+  expect user.press("\t{each(1, 2)} d s a\r").contains(no_change)
+  expect user.press("q").contains("Quit and drop 3 pins?")
+  _ = user.press("n3\r")
+  cells = List.filled_by(200 * 120, index => user.leather_at(index % 200, index / 200))
+  expect cells.count(cell => cell?.zone == :b) == 289
+  expect user.press("u").contains("Undone.") and user.app.layout() == plain_layout()
+  expect user.press("u").contains("There's nothing to undo.")
+}
+
 const outline_keys = "\x1b\x1b\x1bqqqyy  \t\t?\r\x7fYdsbfxuU5"
 
 test "whatever is typed, pins are dropped only by a y that answers a question" (choices: [u8; 30]) {
