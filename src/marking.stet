@@ -83,6 +83,14 @@ pub fn App.answer(edit self, is_yes: Bool) -> Bool {
 
 // Paints inside the pins, with the cursor as the last corner. With no pins, it dabs the brush.
 pub fn App.fill_outline(edit self) {
+  spec before = old @layout().hide
+
+  // The pins are used up just when the hide changes. Otherwise there's a warning and nothing else.
+  claim if @layout().hide != before { @marker.pins.is_empty() }
+  claim if @layout().hide == before and not (old @marker.pins).is_empty() {
+    @marker == old @marker and @history == old @history and @notice is some(:warning(_))
+  }
+
   @history.begin_step()
   if @marker.pins.is_empty() { return @brush_from(@cursor) }
   @paint(grid.within(@marker.pins + [@cursor]))

@@ -195,6 +195,33 @@ test "Enter with a tool that would change nothing keeps the outline for another"
   expect user.press("u").contains("There's nothing to undo.")
 }
 
+const marking_choices = "12345678\r\r   wasdbuU"
+
+test "whatever was marked, a fill changes the hide or else only says why not" (choices: [u8; 20]) {
+  var user = User.new(bare_layout(40, 40))
+  _ = user.press(" a w\rd ")
+  for choice in choices {
+    _ = user.press("{Char(marking_choices[choice % marking_choices.size])}")
+    if user.app.marker.pins.is_empty() { continue }
+
+    var filled = copy user.app
+    filled.fill_outline()
+    if filled.layout().hide != user.app.layout().hide {
+      expect filled.marker.pins.is_empty()
+      filled.undo()
+      expect filled.layout() == user.app.layout()
+    } else {
+      var trimmed = copy filled.layout().hide
+      trimmed.paint(grid.within(user.app.marker.pins + [user.app.cursor]), :hole)
+      holds_leather = trimmed.area() < filled.layout().hide.area()
+
+      var warned = copy user.app
+      warned.notice = :warning(if holds_leather { no_change } else { no_leather })
+      expect filled == warned
+    }
+  }
+}
+
 const outline_keys = "\x1b\x1b\x1bqqqyy  \t\t?\r\x7fYdsbfxuU5"
 
 test "whatever is typed, pins are dropped only by a y that answers a question" (choices: [u8; 30]) {
@@ -216,7 +243,11 @@ test "whatever is typed, pins are dropped only by a y that answers a question" (
     } else {
       is_marking = before.mode is :marking
       expect user.session.has_quit() == (key == 'q' and had.is_empty())
-      if not (is_marking and key is '\r' | '\x7f') { expect pins.first_items(had.size) == had }
+      has_filled = key == '\r' and user.app.layout().hide != before.layout().hide
+      if not (has_filled or (is_marking and key == '\x7f')) {
+        expect pins.first_items(had.size) == had
+      }
+
       if not had.is_empty() and (key == 'q' or (key == '\x1b' and is_marking)) { question = key }
     }
 
