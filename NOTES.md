@@ -13,7 +13,7 @@ These hold for every shoe, with the grades, tolerances and numbers per foot that
 5. A pair counts only when it has `per_foot` lefts and as many rights of every part, in one size.
 6. The piece that's said to hold back another pair really is missing from that pair.
 7. A saved layout opens as it was left, with its shoe, its pieces and its true yield, whatever becomes of the shoe file. Neither saving nor rescuing ever destroys somebody else's work.
-8. Esc and `q` never drop a pin without a `y`.
+8. Esc and `q` never drop a pin without a `y`, and Enter never drops one without changing the hide.
 9. After each try at saving, the work is in its own file or in the one that the screen names, or the screen says "Not rescued".
 10. A printed shoe reads back as the same shoe.
 11. Starting a new file never changes OTHER or the shoe file.
@@ -36,6 +36,7 @@ These hold for every shoe, with the grades, tolerances and numbers per foot that
 - A hide's area includes its scars, but not its holes.
 - Angles are counterclockwise from level. An unturned piece of the derby points its toe to the right, and wants the stretch at 90°, across the foot. Turning a piece end for end makes no difference to its stretch.
 - An outline fills all that it goes around, even twice. Going around a part of it again the other way leaves that part out.
+- Only an outline's fill warns that it would change nothing. The brush and `f` have no pins to lose, and stay silent.
 - Newly traced leather is grade C. Painting a zone doesn't erase a scar.
 - A piece that doesn't fit slides to the first place in that direction where it does.
 - If the next pair lacks several pieces, the one that's named is the first in the shoe's order, left before right. It's for the size that's in hand. The screen's "+ 2 more" counts pieces, and not parts.

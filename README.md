@@ -17,6 +17,8 @@ It's laid out for 80 by 24 characters or more. Press `?` for all the keys, Tab t
 
 **Marking a hide.** Go around its edge, pin each corner with Space, and press Enter at the last. Then choose another tool with `2` to `8`, and outline each zone, scar or area of stretch in the same way. `b` paints with a brush instead, and `f` paints the whole hide, so `6` `f` is a quick start on the stretch.
 
+If Enter would change nothing, as when the tool needs leather and the outline holds none, it says so and keeps the pins. Choose another tool, and press Enter again.
+
 Pins aren't saved, so fill an outline before you leave. Esc and `q` ask before they drop any pins, and only `y` goes ahead. Ctrl-C and signals, as when the window is closed, end the program without asking. A signal or a closed window also drops any keys that are still waiting, and only a search that's under way holds up the last save.
 
 **Placing pieces.** `1` to `9` choose a part, and `p` and `P` step to the next and the previous. `r` and `R` turn the piece in hand, and `W A S D` slide it until it nestles against something. Any bit of it that breaks a rule is red, and a line below says why. Enter places it and hands you the next piece that the pair needs. `x` picks a piece up again, and `f` looks for room anywhere on the hide. `h` hides the piece in hand while you move and zoom, and names the placed piece under the cursor.
@@ -107,6 +109,7 @@ The hide is a grid of 5 mm cells, and these hold cell by cell for every shoe and
 - Undo goes back one version of the layout, and redo goes forward one. Neither loses a version.
 - Whenever a save fails, a rescue of the same layout is tried.
 - Asking to cancel an outline or to quit keeps its pins, and so does answering no.
+- Filling an outline uses up its pins just when it changes the hide. Otherwise it warns, and leaves the pins, undo and redo as they were.
 
 ## Where the proofs stop
 These are only tested.
@@ -116,7 +119,7 @@ These are only tested.
 - **That `--keep-pieces` carries over the right file's pieces to the right shoe,** that the status line gives their numbers, and that OTHER and the shoe file are left as they were.
 - **Each part's own area,** and that *used* can't pass 100%.
 - **Which cells the trainer's outline or brush gives to the paint.**
-- **The keys and the screen:** which action a key calls, that only `y` means yes, which paint a tool gives, what counts as one step for undo, that `u` and `U` take that step, and that the screen and the report show the proved numbers.
+- **The keys and the screen:** which action a key calls, that only `y` means yes, which paint a tool gives, which warning a fill gives, what counts as one step for undo, that `u` and `U` take that step, and that the screen and the report show the proved numbers.
 - **That the layout is saved every second and at the end,** however many keys are waiting. A signal leaves 30 s for the search that's under way and the save, so a search that outlasted them would cost the second before it. The slowest that we could contrive took 18 s.
 - **Getting the text to and from the disk,** including power cuts, signals, links, a failing disk, two people on one file, and which file a rescue goes to. The compiler checks that just one function can replace a file.
 

@@ -1,7 +1,7 @@
 // The state of the interface, and what the user can do to it. It knows nothing about keys.
 import ./camera { Camera }
 import ./grid { Direction, Point, Span }
-import ./hide { Axis, Paint }
+import ./hide { Axis, Hide, Paint }
 import ./history { History }
 import ./layout { Layout }
 import ./nesting

@@ -85,16 +85,42 @@ pub fn App.answer(edit self, is_yes: Bool) -> Bool {
 pub fn App.fill_outline(edit self) {
   spec before = old @layout().hide
 
+  claim if not (old @marker.pins).is_empty() {
+    @layout().hide
+      .is_painted_from(before, grid.within(old @marker.pins + [old @cursor]), old @marker.paint())
+  }
+
   // The pins are used up just when the hide changes. Otherwise there's a warning and nothing else.
   claim if @layout().hide != before { @marker.pins.is_empty() }
   claim if @layout().hide == before and not (old @marker.pins).is_empty() {
     @marker == old @marker and @history == old @history and @notice is some(:warning(_))
   }
 
+  if @marker.pins.is_empty() {
+    @history.begin_step()
+    return @brush_from(@cursor)
+  }
+
+  spans = grid.within(@marker.pins + [@cursor])
+  var filled = copy @layout().hide
+  filled.paint(spans, @marker.paint())
+  if filled == @layout().hide { return @warn(why_unchanged(filled, spans)) }
+
   @history.begin_step()
-  if @marker.pins.is_empty() { return @brush_from(@cursor) }
-  @paint(grid.within(@marker.pins + [@cursor]))
+  @paint(spans)
   @marker.pins.clear()
+}
+
+fn why_unchanged(hide: Hide, spans: [Span]) -> Str {
+  has_leather = spans.any(span => {
+    any x in span.first..=span.last { hide.at(x, span.y) is not none }
+  })
+
+  if has_leather {
+    "That would change nothing. Choose another tool, or press Esc."
+  } else {
+    "There's no leather there. Tool 1 traces the hide."
+  }
 }
 
 pub fn App.fill_hide(edit self) {
