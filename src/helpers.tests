@@ -48,6 +48,18 @@ pub const sandal_json: Text = [
   `   "outline": [[-200,-10],[200,-10],[200,10],[-200,10]], "faces": []}]}`,
 ].join("\n")
 
+// A shoe file with the sandal's other fields. Each part is its name, its outline and its faces.
+pub fn shoe_json(parts: [(Str, Str, Str)]) -> Text {
+  items = parts.map(((name, outline, faces)) => {
+    `{"name": "NAME", "per_foot": 1, "stretch": 90, "tolerance": 10, "outline": OUTLINE, "faces": FACES}`
+      .replace("NAME", name)
+      .replace("OUTLINE", outline)
+      .replace("FACES", faces)
+  })
+
+  "{sandal_json.lines()[0]}{items.join(",")}]\}"
+}
+
 // 100 by 60 cm of the best leather, with the shoe that this file describes.
 pub fn plain_layout(shoe_file: Str = sandal_json) -> Layout {
   Layout.new(perfect_layout(200, 120).hide, shoe.decode(shoe_file))

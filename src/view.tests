@@ -3,7 +3,7 @@ import ./derby
 import ./design { Face, PerFoot, Stretch, Tolerance }
 import ./document
 import ./grid { Point }
-import ./helpers { bare_layout, left_piece, perfect_layout, plain_layout, sandal_json }
+import ./helpers { bare_layout, left_piece, perfect_layout, plain_layout, sandal_json, shoe_json }
 import ./hide { Leather }
 import ./layout { Layout }
 import ./outline { Millimeters, Outline }
@@ -418,6 +418,28 @@ test "each face needs its own grade, and the best where they meet, in either ord
     layout.paint(helpers.one_cell(x, 60), :scar)
     user = User.new(layout)
     expect user.press("").contains(status)
+  }
+}
+
+test "a face that's drawn across a hollow neither takes it nor needs its grade there" {
+  layout = plain_layout(shoe_json([
+    (
+      "U",
+      "[[-20,-100],[200,-100],[200,-80],[20,-80],[20,80],[200,80],[200,100],[-20,100]]",
+      `[{"grade": "A", "outline": [[-10,-90],[190,-90],[190,90],[-10,90]]}]`,
+    ),
+    ("tab", "[[-10,-10],[10,-10],[10,10],[-10,10]]", "[]"),
+  ]))
+
+  var user = User.new(layout)
+  expect user.press("\r2d\r").contains("Placed the right tab.")
+  expect user.report_after(0)[0] == "0 pairs from 60.0 dm²: yield 0.0%, used 2.6%"
+  for (keys, status) in [
+    ("d\t5\r\ta\r", "Placed the left U."),
+    ("\t5\r\t\r", "Refused: it needs grade A but lies on a scar."),
+  ] {
+    user = User.new(layout)
+    expect user.press(keys).contains(status)
   }
 }
 
