@@ -9,20 +9,25 @@ spec fn has_face_on(piece: Piece, grade: FaceGrade, x: Int, y: Int) -> Bool {
   any face in piece.part.pattern().faces { face.grade == grade and piece.lays(face.outline, x, y) }
 }
 
-// A piece needs the best grade of the faces that lie on a cell, any leather under the rest of its
-// outline, and nothing elsewhere.
+// A piece takes the leather that its outline touches and no other, however its faces are drawn.
+pub proof fn takes_just_its_outline(piece: Piece, x: Int, y: Int) {
+  claim piece.covers(x, y) == piece.lays(piece.part.pattern().outline, x, y)
+}
+
+// Under its outline, a piece needs the best grade of the faces that lie on a cell, or any leather
+// if none does.
 pub proof fn needs_follow_the_pattern(piece: Piece, x: Int, y: Int) {
   claim piece.need_at(x, y)
-    == if has_face_on(piece, :a, x, y) {
+    == if not piece.lays(piece.part.pattern().outline, x, y) {
+      none
+    } else if has_face_on(piece, :a, x, y) {
       some(Grade.a)
     } else if has_face_on(piece, :b, x, y) {
       some(Grade.b)
     } else if has_face_on(piece, :c, x, y) {
       some(Grade.c)
-    } else if piece.lays(piece.part.pattern().outline, x, y) {
-      some(Grade.scarred)
     } else {
-      none
+      some(Grade.scarred)
     }
 }
 

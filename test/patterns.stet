@@ -18,10 +18,6 @@ const cell_mm = 5.0
 const derby_slack_mm = 0.02
 const largest_slack_mm = 0.05
 
-// Patterns are drawn in whole millimeters, so a corner of one of the derby's faces that's meant to
-// be on a slanting side can be this far outside it. The piece takes those cells too.
-const drawing_mm = 0.5
-
 // No part of the derby reaches further than this many cells from its middle.
 const derby_reach = 30
 
@@ -57,9 +53,18 @@ fn touches(shape: [Spot], cell: Point, margin: F64) -> Bool {
   winding != 0
 }
 
-// A cell has to be taken if a shape reaches into it, and left if they all stay clear of it.
-fn agrees(shapes: [List<Spot>], cell: Point, is_taken: Bool, slack_mm: F64) -> Bool {
-  is_taken == shapes.any(shape => touches(shape, cell, if is_taken { slack_mm } else { -slack_mm }))
+// A cell has to need a grade if both the outline and one of that grade's shapes reach into it, and
+// mustn't if the outline stays clear of it, or all those shapes do.
+fn agrees(
+  outline: [Spot],
+  shapes: [List<Spot>],
+  cell: Point,
+  is_needed: Bool,
+  slack_mm: F64,
+) -> Bool {
+  margin = if is_needed { slack_mm } else { -slack_mm }
+  is_needed
+    == (shapes.any(shape => touches(shape, cell, margin)) and touches(outline, cell, margin))
 }
 
 // The first and last of the columns, or rows, that these coordinates fall in.
@@ -97,14 +102,9 @@ fn fault_in(piece: Piece, is_derby: Bool) -> Text? {
 
       for grade in Grade.all {
         is_needed = need is some(best) and Int(best) >= Int(grade)
-        if not agrees(by_grade[Int(grade)], cell, is_needed, slack_mm) {
+        if not agrees(outline, by_grade[Int(grade)], cell, is_needed, slack_mm) {
           return "its need for {grade.title} is wrong at {x}, {y}"
         }
-      }
-
-      is_face = need is some(:a | :b | :c)
-      if is_derby and is_face and not touches(outline, cell, drawing_mm) {
-        return "its face is outside its outline at {x}, {y}"
       }
 
       covered += Int(need is not none)
