@@ -20,6 +20,8 @@ These hold for every shoe, with the grades, tolerances and numbers per foot that
 12. A kept piece has the name, foot, size, turn and place that it had, the kept pieces stay in order, and no piece is added. One is left out only if the new shoe lacks its part or its size, or if it would break rule 1, 2 or 3.
 13. The two numbers in "Kept 2 of 6 pieces." are the pieces in FILE and in OTHER.
 14. No waiting keys can cost a change that the screen has shown. A signal or a closed window drops them, and the layout is saved or rescued.
+15. A piece takes just the cells that its outline touches, and a face's grade applies only to those.
+16. A layout that an earlier version opened still opens, with the same pieces and report.
 
 ## Other rules
 - A hidden edge may take a scar, and never a hole.
@@ -31,7 +33,7 @@ These hold for every shoe, with the grades, tolerances and numbers per foot that
 - The side panel widens for a shoe with long names, and its list of parts scrolls to the one in hand if they don't all fit.
 - "Kept 2 of 6 pieces." is red if any piece was left out, and otherwise green.
 - `h` works only while placing pieces. Sliding isn't moving, so it shows the piece, as does a key that has no job.
-- The built-in derby stays as it is. That includes three corners of a face that lie up to 0.13 mm outside their outline, so that about 1 piece in 20 takes a little more leather than its outline touches.
+- The built-in derby's patterns stay as they are, though three corners of a face lie up to 0.13 mm outside their outline.
 - A piece takes every cell that its outline touches, so neighbors may be a few millimeters apart. Its area in the yield is the pattern's own. Percentages are rounded down.
 - A hide's area includes its scars, but not its holes.
 - Angles are counterclockwise from level. An unturned piece of the derby points its toe to the right, and wants the stretch at 90°, across the foot. Turning a piece end for end makes no difference to its stretch.

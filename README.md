@@ -47,7 +47,7 @@ Every field is required, and there are no others. Numbers are whole, with no dec
 | `stretch` | The direction that the unturned left piece wants, 0 to 179° counterclockwise from level. |
 | `tolerance` | How far off the leather's stretch it may be, 0 to 90°. |
 | `outline` | 3 to 100 corners in millimeters, with x to the right and y down. It never crosses or touches itself, so don't repeat the first corner at the end. |
-| `faces` | 0 to 4 areas that show, each with an `outline` and the `grade` that it needs: A, B or C. Where faces share a cell, the best grade applies. Their corners may lie up to 1 mm outside the part. |
+| `faces` | 0 to 4 areas that show, each with an `outline` and the `grade` that it needs: A, B or C. Where faces share a cell, the best grade applies. Their corners may lie up to 1 mm outside the part, and their sides may cross a hollow in it. A face only counts where the part lies. |
 
 A part's outline is its left piece. The cursor holds it at [0,0], which has to be strictly inside, and in the largest size no corner may be over 400 mm from there. The right piece is the left mirrored top to bottom, stretch included. Whatever isn't in a face is hidden edge, which may lie on any grade or on a scar, but not on a hole.
 
@@ -83,8 +83,8 @@ A layout has this shoe unless it was given another, and so do those from earlier
 The hide is a grid of 5 mm cells, and these hold cell by cell for every shoe and every layout, even one that has been repainted, undone or read from an edited file. None of them says that the program can't crash.
 
 **Placing**
-- Pieces never overlap. A piece takes the cells that its outline touches, and those that its faces touch, even where a face runs outside the outline.
-- Each of a piece's faces lies on the grade that its shoe gives or better, and its hidden edge lies on leather. All of it is within its part's tolerance of that leather's stretch. The derby's grades and tolerances are those in the table above.
+- Pieces never overlap. A piece takes just the cells that its outline touches, however its faces are drawn.
+- Those of a piece's cells that a face touches lie on the grade that its shoe gives that face or better, and the rest lie on leather. All of it is within its part's tolerance of that leather's stretch. The derby's grades and tolerances are those in the table above.
 - A piece is refused only if it breaks one of those rules. Repainting lifts just the pieces that then would.
 - Lifting takes the piece that's on the chosen cell, and changes nothing else in the layout.
 

@@ -35,24 +35,18 @@ fn spans_of(corners: Outline, part: Part, turn: Turn) -> List<Span> {
   grid.polygon(turned, units_per_cell)
 }
 
-// Each face, and then the whole outline.
-fn layers_of(part: Part, turn: Turn) -> List<Layer> {
-  claim result.size == part.pattern().faces.size + 1
-  claim result.last() is some(whole)
-    and whole.grade is :scarred
-    and whole.spans == spans_of(part.pattern().outline, part, turn)
+fn faces_of(part: Part, turn: Turn) -> List<Layer> {
+  claim result.size == part.pattern().faces.size
   claim every index, face in part.pattern().faces {
     result[index].grade == face.grade.need
       and result[index].spans == spans_of(face.outline, part, turn)
   }
 
-  pattern = part.pattern()
   var layers = List<Layer>()
-  for face in pattern.faces {
+  for face in part.pattern().faces {
     layers.push(Layer { grade: face.grade.need, spans: spans_of(face.outline, part, turn) })
   }
 
-  layers.push(Layer { grade: :scarred, spans: spans_of(pattern.outline, part, turn) })
   layers
 }
 
@@ -65,22 +59,17 @@ spec fn touches(corners: Outline, part: Part, turn: Turn, x: Int, y: Int) -> Boo
   known_spans(corners, part, turn) is some(spans) and grid.includes(spans, x, y)
 }
 
-// Whether a cell's need comes from the outline or from a face, and no face there needs more.
+// Whether a cell has a need just if the outline touches it, and then that of its best face, if any.
 spec fn is_need_of(part: Part, turn: Turn, x: Int, y: Int, need: Grade?) -> Bool {
   pattern = part.pattern()
   is_in_outline = touches(pattern.outline, part, turn, x, y)
-  has_source = match need {
-    none => not is_in_outline
-    some(:scarred) => is_in_outline
-    some(grade) => any face in pattern.faces {
-      face.grade.need == grade and touches(face.outline, part, turn, x, y)
-    }
+  grade = need else return not is_in_outline
+  has_source = grade is :scarred or any face in pattern.faces {
+    face.grade.need == grade and touches(face.outline, part, turn, x, y)
   }
 
-  has_source and every face in pattern.faces {
-    if touches(face.outline, part, turn, x, y) {
-      need is some(grade) and Int(grade) >= Int(face.grade.need)
-    }
+  is_in_outline and has_source and every face in pattern.faces {
+    if touches(face.outline, part, turn, x, y) { Int(grade) >= Int(face.grade.need) }
   }
 }
 
@@ -94,7 +83,7 @@ spec fn follows_pattern(footprint: Footprint, part: Part, turn: Turn) -> Bool {
 fn footprint_of(part: Part, turn: Turn) -> Footprint {
   claim follows_pattern(result, part, turn)
 
-  Footprint.new(layers_of(part, turn))
+  Footprint.new(spans_of(part.pattern().outline, part, turn), faces_of(part, turn))
 }
 
 fn stretch_of(part: Part, turn: Turn) -> Axis {

@@ -119,7 +119,7 @@ fn fault_in(piece: Piece, is_derby: Bool) -> Text? {
 // A saved piece is placed again when its file is opened. So if any piece's cells change, even
 // within the slack, layouts that trainees have already saved may no longer open. Only update this
 // number if that's meant.
-const released_fingerprint: u64 = 1_693_530_880_773_051_840
+const released_fingerprint: u64 = 13_570_742_443_348_489_776
 
 fn add_to_fingerprint(edit fingerprint: u64, piece: Piece) {
   for y in -derby_reach..=derby_reach {
