@@ -517,6 +517,46 @@ test "h shows the piece that was just placed, and names what's under the cursor"
   expect user.app.part.title() == "right mũi" and user.app.turn == 15
 }
 
+// The picture's rows that have any piece in them, with a piece as o and anything else as a space.
+fn User.pieces_drawn(edit self) -> List<Text> {
+  inks = [picture.Ink.left_piece, :right_piece, :left_rim, :right_rim]
+  frame = @session.render((edit provider) => with ui.View = edit provider { show(edit @app) })
+  var rows = List<Text>()
+  for runs in frame.runs()[1..22] {
+    var row = ""
+    for run in runs {
+      colors = [run.style.color, run.style.background]
+      for letter in run.text.chars {
+        is_cursor = letter == '@' or colors.has(:numbered(picture.Ink.cursor.color))
+        is_piece = letter is '<' | '>' | 'o' or inks.any(ink => colors.has(:numbered(ink.color)))
+        row.push(if is_cursor { '@' } else if is_piece { 'o' } else { ' ' })
+      }
+    }
+
+    if not row.first_bytes(50).is_blank() { rows.push(row.first_bytes(50).trim()) }
+  }
+
+  rows
+}
+
+test "thin strips show at the opening zoom, and further out" {
+  var user =
+    User.new(plain_layout(shoe_json([("piping", "[[-150,-2],[150,-2],[150,2],[-150,2]]", "[]")])))
+  _ = user.press("{each("", "v")}\rw\rw\rh")
+  (half, strip) = ("o".repeat(15), "o".repeat(31))
+  expect user.pieces_drawn() == ["{half}@{half}", strip, strip]
+  _ = user.press("-")
+  expect user.pieces_drawn().map(row => row.size) == [16, 16, 16]
+}
+
+test "the sandal's straps show when a whole side is in view" {
+  var layout = Layout.new(perfect_layout(480, 280).hide, plain_layout().shoe)
+  layout.paint(layout.hide.whole_table(), :stretch(30))
+  var user = User.new(layout)
+  _ = user.press("{each("", "v")}2\r{"2s\r".repeat(5)}h---")
+  expect user.pieces_drawn() == ["oooooo", "oooooo", "ooo@oo"]
+}
+
 test "only moving and zooming keep the piece hidden, and every key acts as usual" {
   keeping = ["w", "a", "s", "d", "+", "=", "-", "\x1b[A", "\x1b[B", right, "\x1b[D"]
   showing = "19pPm[]nrR,.tfxuUvWASD?z \t\r\x1b\x7fđ".char_list().map(key => "{key}") + [shift_left]
