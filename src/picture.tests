@@ -1,4 +1,5 @@
-import ./helpers { left_piece, one_cell, perfect_layout }
+import ./helpers { left_piece, one_cell, perfect_layout, shoe_json }
+import ./shoe { Foot, Part }
 
 fn in_letters(picture: Picture) -> Text {
   var frame = Frame.new((picture.width, picture.height / 2))
@@ -44,4 +45,95 @@ test "the piece in hand is marked just where it breaks a rule" {
   var picture = Picture.new(layout, Camera { scale: 1 }, 40, 20)
   picture.add_held(left_piece(:tongue, 20, 20), layout)
   expect in_letters(picture).count("!") == 1 and in_letters(picture).contains("#!#######+++.")
+}
+
+data Try { kind: u8, foot: Foot, turn: piece.Turn, x: u8, y: u8 }
+
+// Thin, tiny, broad and hollow pieces, wherever they fit on leather that has a hole and a scar.
+fn odd_pieces(tries: [Try]) -> Layout {
+  parts = shoe_json([
+    ("piping", "[[-90,-2],[90,-2],[90,2],[-90,2]]", "[]"),
+    ("speck", "[[-1,-1],[1,0],[0,1]]", "[]"),
+    ("tab", "[[-30,-20],[30,-20],[30,20],[-30,20]]", "[]"),
+    ("U", "[[-5,-40],[70,-40],[70,-35],[5,-35],[5,35],[70,35],[70,40],[-5,40]]", "[]"),
+  ])
+
+  odd_shoe = shoe.decode(parts.replace(`"tolerance": 10`, `"tolerance": 90`))
+  var layout = Layout.new(perfect_layout(70, 70).hide, odd_shoe)
+  layout.paint(one_cell(9, 60), :hole)
+  layout.paint(one_cell(35, 35), :scar)
+  for drawn in tries {
+    part = Part { shoe: odd_shoe, kind: drawn.kind % 4, foot: drawn.foot, size: 40 }
+    layout.place(Piece.new(part, drawn.turn, 10 + drawn.x % 50, 10 + drawn.y % 50)) catch _ {
+      continue
+    }
+  }
+
+  layout
+}
+
+// Which of the pieces have a cell in each pixel.
+fn pieces_by_pixel(layout: Layout, camera: Camera) -> Map<Point, Set<Int>> {
+  var found = Map<Point, Set<Int>>()
+  for index, piece in layout.pieces {
+    for (cell, _) in piece.cells() { found.get_or_insert(camera.pixel_of(cell), Set()).add(index) }
+  }
+
+  found
+}
+
+// Each character's text and style, row by row.
+fn characters(picture: Picture, look: Look) -> List<List<tui.Run>> {
+  var frame = Frame.new((picture.width, picture.height / 2))
+  picture.draw(edit frame, look)
+  frame.runs().map(runs => {
+    runs.flat_map(run => run.text.chars.map(letter => tui.Run {
+      text: "{letter}",
+      style: run.style,
+    }))
+  })
+}
+
+const piece_inks = [Ink.left_piece, :right_piece, :left_rim, :right_rim]
+
+test "a spot shows a piece just if it holds any cell of one, unless it holds the hole" (
+  tries: [Try; 12],
+  left: u8,
+  top: u8,
+) {
+  (layout, scale) = (odd_pieces(tries), each(1, 2, 4, 8, 16, 32))
+
+  // Pieces may run off any side of the view.
+  camera = Camera { scale, left: left % 32 / scale - 1, top: top % 32 / scale - 1 }
+  picture = Picture.new(layout, camera, 30, 15)
+  (letters, colors) = (characters(picture, :letters), characters(picture, :colors))
+  (taken, hole) = (pieces_by_pixel(layout, camera), camera.pixel_of(Point { x: 9, y: 60 }))
+  for row in 0..15 {
+    for x in 0..30 {
+      (upper, lower) = (Point { x, y: 2 * row }, Point { x, y: 2 * row + 1 })
+      letter = letters[row].get(x)?.text else " "
+      expect "<>o40".contains(letter)
+        == ((taken.has(upper) or taken.has(lower)) and hole != upper and hole != lower)
+
+      drawn = colors[row][x]
+      upper_color = if drawn.text == "▀" { drawn.style.color } else { drawn.style.background }
+      for (pixel, color) in [(upper, upper_color), (lower, drawn.style.background)] {
+        expect piece_inks.any(ink => color == :numbered(ink.color))
+          == (taken.has(pixel) and hole != pixel)
+      }
+    }
+  }
+}
+
+test "a rim lies between any two pieces, across and down, however they touch" (tries: [Try; 24]) {
+  (layout, camera) = (odd_pieces(tries), Camera { scale: each(1, 2, 4, 8) })
+  (picture, taken) = (Picture.new(layout, camera, 70, 35), pieces_by_pixel(layout, camera))
+  for pixel, pieces in taken {
+    if picture.ink_at(pixel.x, pixel.y) is not some(:left_piece | :right_piece) { continue }
+
+    // With no rim here, every piece in this pixel goes on into the next.
+    for next in [Point { ..pixel, x: pixel.x + 1 }, Point { ..pixel, y: pixel.y + 1 }] {
+      expect taken.get(next) is some(there) and there.has_all(pieces)
+    }
+  }
 }
