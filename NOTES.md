@@ -21,7 +21,8 @@ These hold for every shoe, with the grades, tolerances and numbers per foot that
 13. The two numbers in "Kept 2 of 6 pieces." are the pieces in FILE and in OTHER.
 14. No waiting keys can cost a change that the screen has shown. A signal or a closed window drops them, and the layout is saved or rescued.
 15. A piece takes just the cells that its outline touches, and a face's grade applies only to those.
-16. A layout that an earlier version opened still opens, with the same pieces and report.
+16. Leather that a piece takes is never drawn as free.
+17. A layout that an earlier version opened still opens, with the same pieces and report.
 
 ## Other rules
 - A hidden edge may take a scar, and never a hole.

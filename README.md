@@ -23,6 +23,8 @@ Pins aren't saved, so fill an outline before you leave. Esc and `q` ask before t
 
 **Placing pieces.** `1` to `9` choose a part, and `p` and `P` step to the next and the previous. `r` and `R` turn the piece in hand, and `W A S D` slide it until it nestles against something. Any bit of it that breaks a rule is red, and a line below says why. Enter places it and hands you the next piece that the pair needs. `x` picks a piece up again, and `f` looks for room anywhere on the hide. `h` hides the piece in hand while you move and zoom, and names the placed piece under the cursor.
 
+**The picture.** At every zoom, in colors and in letters, a spot that holds any cell of a placed piece shows a piece. So pieces look a little larger than they are when the view is zoomed out, and may hide a scar beside them. Holes, bare table, the piece in hand, outlines being pinned and the cursor with its brush show over them. A piece has a rim along its right and lower sides, which tells it from its neighbors.
+
 **If saving fails,** because of the disk or because somebody else has changed the file, the screen says "Not saved" and why. The layout goes at once to rescued-N.json in the working folder, with the first free number, and so do later changes. The screen names that file, or says "Not rescued" if that failed too. Both saves go on being tried. Once the layout's own file can be saved again, the warning goes, and the rescued file is left as it is.
 
 ## Shoe files
@@ -119,6 +121,7 @@ These are only tested.
 - **That `--keep-pieces` carries over the right file's pieces to the right shoe,** that the status line gives their numbers, and that OTHER and the shoe file are left as they were.
 - **Each part's own area,** and that *used* can't pass 100%.
 - **Which cells the trainer's outline or brush gives to the paint.**
+- **That the picture shows every placed piece,** at every zoom, with a rim between neighbors.
 - **The keys and the screen:** which action a key calls, that only `y` means yes, which paint a tool gives, which warning a fill gives, what counts as one step for undo, that `u` and `U` take that step, and that the screen and the report show the proved numbers.
 - **That the layout is saved every second and at the end,** however many keys are waiting. A signal leaves 30 s for the search that's under way and the save, so a search that outlasted them would cost the second before it. The slowest that we could contrive took 18 s.
 - **Getting the text to and from the disk,** including power cuts, signals, links, a failing disk, two people on one file, and which file a rescue goes to. The compiler checks that just one function can replace a file.

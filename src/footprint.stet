@@ -9,8 +9,19 @@ pub data Layer { grade: Grade, spans: List<Span> }
 pub type Reach = Int where 0 <= it <= 81
 
 // A square. The rules look at all of it, so it's no larger than its piece needs.
-pub type Footprint { pub readonly reach: Reach, rows: Frozen<List<List<Grade?>>> }
+pub type Footprint {
+  pub readonly reach: Reach,
+  // The cells that have a need. For a thin piece, these are far quicker to go through than the
+  // rows.
+  pub readonly spans: Frozen<List<Span>>,
+  rows: Frozen<List<List<Grade?>>>,
+}
   claim is_square(@rows.value, @reach)
+  claim every y: Int {
+    every x: Int {
+      grid.includes(@spans.value, x, y) == (need_in(@rows.value, @reach, x, y) is not none)
+    }
+  }
 
 spec fn is_square(rows: [List<Grade?>], reach: Int) -> Bool {
   rows.size == 2 * reach + 1 and every row in rows { row.size == 2 * reach + 1 }
@@ -45,7 +56,7 @@ pub fn Footprint.new(outline: [Span], faces: [Layer]) -> Footprint {
     mark(edit rows, reach, face)
   }
 
-  Footprint { reach, rows: Frozen.of(rows) }
+  Footprint { reach, spans: Frozen.of(grid.joined(outline)), rows: Frozen.of(rows) }
 }
 
 pub fn Footprint.need_at(self, x: Int, y: Int) -> Grade? {

@@ -45,6 +45,31 @@ pub fn spans_of(cells: [Point]) -> List<Span> {
   spans
 }
 
+// The same cells, with the spans that overlap or touch joined into one.
+pub fn joined(spans: [Span]) -> List<Span> {
+  claim every y: Int {
+    every x: Int { includes(result, x, y) == includes(spans, x, y) }
+  }
+
+  in_order = spans.sorted_by(span => (span.y, span.first))
+  var wholes = List<Span>()
+  for done, span in in_order {
+    invariant every y: Int {
+      every x: Int { includes(wholes, x, y) == includes(in_order[..done], x, y) }
+    }
+
+    if edit wholes.last() is some(whole)
+        and whole.y == span.y
+        and whole.first <= span.first <= whole.last + 1 {
+      whole.last = max(whole.last, span.last)
+    } else {
+      wholes.push(span)
+    }
+  }
+
+  wholes
+}
+
 // Where the line through a and b, which isn't level, is at this height. It's rounded down.
 fn crossing(a: Point, b: Point, y: Int) -> Int {
   a.x + ((b.x - a.x) * (y - a.y)).floor_div(b.y - a.y)

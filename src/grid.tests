@@ -81,3 +81,14 @@ test "cells that are side by side share a span, and no cell is gained or lost" (
   expect picture(spans_of(cells), 5, 3)
     == picture(cells.map(cell => Span { y: cell.y, first: cell.x, last: cell.x }), 5, 3)
 }
+
+test "spans that overlap or touch are joined, and those with a gap aren't" {
+  spans = [(1, 0, 1), (0, 6, 6), (0, 0, 3), (0, 1, 2), (0, 4, 4)].map(((y, first, last)) => Span {
+    y,
+    first,
+    last,
+  })
+
+  expect joined(spans).map(span => (span.y, span.first, span.last))
+    == [(0, 0, 4), (0, 6, 6), (1, 0, 1)]
+}

@@ -6,8 +6,8 @@ import ./hide { Axis, Grade, Hide }
 import ./layout { Layout, cell_refusal }
 import ./piece { Piece }
 
-// Where two inks fall on one pixel or letter, the later one here shows. So a small scar or hole
-// stays visible when the view is zoomed out.
+// Where two inks fall on one pixel or letter, the later one here shows. So a small scar, piece
+// or hole stays visible when the view is zoomed out.
 pub table Ink | color: u8 | letter: Str {
   floor       | 16        | " "
   grade_a     | 223       | "."
@@ -123,15 +123,13 @@ fn Picture.add_placed(edit self, piece: Piece) {
     :right => (Ink.right_piece, Ink.right_rim)
   }
 
-  reach = piece.reach()
-  first = @camera.pixel_of(Point { x: piece.x - reach, y: piece.y - reach })
-  last = @camera.pixel_of(Point { x: piece.x + reach, y: piece.y + reach })
-  for y in max(first.y, 0)..=min(last.y, @height - 1) {
-    for x in max(first.x, 0)..=min(last.x, @width - 1) {
-      if not @shows(piece, x, y) { continue }
+  patch = @patch_under(piece) else return
+  for y in patch.top..=patch.bottom {
+    for x in patch.left..=patch.right {
+      if not patch.has(x, y) { continue }
 
       // A rim on two sides is enough to tell a piece from the one that it touches.
-      is_inside = @shows(piece, x + 1, y) and @shows(piece, x, y + 1)
+      is_inside = patch.has(x + 1, y) and patch.has(x, y + 1)
       @add_pixel(Point { x, y }, if is_inside { fill } else { rim })
     }
   }
@@ -140,9 +138,38 @@ fn Picture.add_placed(edit self, piece: Piece) {
   @labels.push((Point { ..middle, x: middle.x - 1 }, "{piece.part.size}", fill))
 }
 
-fn Picture.shows(self, piece: Piece, x: Int, y: Int) -> Bool {
-  corner = @camera.cell_of(x, y)
-  piece.covers(corner.x + @camera.scale / 2, corner.y + @camera.scale / 2)
+// Some of the pixels in a rectangle, which includes its last column and row.
+type Patch { left: Int, top: Int, right: Int, bottom: Int, is_in: List<Bool> }
+
+fn Patch.index_of(self, x: Int, y: Int) -> Int { (y - @top) * (@right - @left + 1) + x - @left }
+
+fn Patch.has(self, x: Int, y: Int) -> Bool {
+  @left <= x <= @right and @top <= y <= @bottom and @is_in[@index_of(x, y)]
+}
+
+// The pixels that hold any of the piece's cells, or none if it's out of view. They go one past the
+// view, so that its edge isn't taken for a rim.
+fn Picture.patch_under(self, piece: Piece) -> Patch? {
+  reach = piece.reach()
+  first = @camera.pixel_of(Point { x: piece.x - reach, y: piece.y - reach })
+  last = @camera.pixel_of(Point { x: piece.x + reach, y: piece.y + reach })
+  (left, top, right, bottom) =
+    (max(first.x, 0), max(first.y, 0), min(last.x, @width), min(last.y, @height))
+  if left > right or top > bottom { return none }
+
+  is_in = List.filled((right - left + 1) * (bottom - top + 1), false)
+  var patch = Patch { left, top, right, bottom, is_in }
+  for span in piece.spans_from_middle() {
+    start = @camera.pixel_of(Point { x: piece.x + span.first, y: piece.y + span.y })
+    if not (top <= start.y <= bottom) { continue }
+
+    end = @camera.pixel_of(Point { x: piece.x + span.last, y: piece.y + span.y })
+    for x in max(start.x, left)..=min(end.x, right) {
+      patch.is_in[patch.index_of(x, start.y)] = true
+    }
+  }
+
+  patch
 }
 
 // Draws the piece that's in hand, and marks each bit of it that breaks a rule.

@@ -139,6 +139,15 @@ pub fn Piece.need_at(self, x: Int, y: Int) -> Grade? {
 
 pub fn Piece.covers(self, x: Int, y: Int) -> Bool { @need_at(x, y) is not none }
 
+// The cells that it covers, counted from its middle.
+pub fn Piece.spans_from_middle(self) -> [Span] {
+  claim every y: Int {
+    every x: Int { grid.includes(result, x - @x, y - @y) == @covers(x, y) }
+  }
+
+  @footprint.spans.value
+}
+
 // Whether one of its pattern's polygons touches this cell of the table.
 pub spec fn Piece.lays(self, corners: Outline, x: Int, y: Int) -> Bool {
   touches(corners, @part, @turn, x - @x, y - @y)
