@@ -425,6 +425,50 @@ test "a bad shoe file makes no file, and its message names the place and the pro
   })
 }
 
+fn sandal_with_toe(stretch: Int, tolerance: Int) -> Text {
+  sandal_json.replace(
+    `"stretch": 90, "tolerance": 10`,
+    "\"stretch\": {stretch}, \"tolerance\": {tolerance}",
+  )
+}
+
+test "a shoe is refused if no turn would suit one of its parts" with scenarios {
+  (stretch, tolerance, least) =
+    each((92, 1, 2), (93, 1, 2), (32, 1, 2), (178, 1, 2), (91, 0, 1), (179, 0, 1))
+  with_sandals(() => {
+    write_file("bad.json", sandal_with_toe(stretch, tolerance))
+    for hide in ["", "--hide plain.json", "--hide linh.json --keep-pieces"] {
+      outcome = run_command("new.json {hide} --shoe bad.json")
+      expect outcome.exit_code == 1 and read_file("new.json") is none
+      expect outcome.stderr.ends_with(
+        "\"parts[0].tolerance\": must be at least {least} for a stretch of {stretch}, since pieces turn in steps of 5°\n"
+      )
+    }
+  })
+}
+
+test "a part whose tolerance just reaches a turn can be placed" with scenarios {
+  (stretch, tolerance) = each((92, 2), (91, 1), (90, 0), (179, 1))
+  with_sandals(() => {
+    write_file("tight.json", sandal_with_toe(stretch, tolerance))
+    expect finish(start("new.json --hide plain.json --shoe tight.json"), "f\rq") == 0
+    expect parts_in("new.json") == ["left mũi"]
+  })
+}
+
+test "a layout that already has such a shoe can still be used, and corrected" with scenarios {
+  with_hide(() => {
+    write_file("old.json", document.encode(plain_layout(sandal_with_toe(92, 1))))
+    expect finish(start("old.json"), "2f\rq") == 0 and shows(start("old.json"), "used 1.3%")
+    expect run_command("old.json --report").stdout
+      .starts_with("0 pairs from 60.0 dm²: yield 0.0%, used 1.3%\n")
+    expect json.normalize(run_command("old.json --print-shoe").stdout)
+      == json.normalize(sandal_with_toe(92, 1))
+    expect finish(start("a.json --hide old.json"), "q") == 0
+    expect carry_over(sandal_json, "old.json").status == "Kept 1 of 1 piece."
+  })
+}
+
 test "a wrong command line changes no file" with scenarios {
   (arguments, exit_code, message) = each(
     ("hide.json --sample", 1, "already exists"),
