@@ -1,6 +1,6 @@
 // The rules for placing a piece, in the words of SPEC.md. Only claims use these. They're written
 // apart from the checks in layout.stet, so that one slip can't change both.
-import ./design { FaceGrade }
+import ./design { FaceGrade, Pattern }
 import ./hide { Grade, Hide, Leather }
 import ./piece { Piece }
 import ./shoe { Shoe }
@@ -49,6 +49,11 @@ pub spec fn is_within_tolerance(piece: Piece, leather: Leather) -> Bool {
   any half_turns in [-360, -180, 0, 180, 360, 540] {
     (apart - half_turns).abs() <= pattern.tolerance
   }
+}
+
+// The keys turn both a piece and the hide's stretch in steps of 5°.
+pub spec fn can_follow_a_stretch(pattern: Pattern) -> Bool {
+  any steps in 0..=36 { (pattern.stretch - 5 * steps).abs() <= pattern.tolerance }
 }
 
 pub spec fn suits_cell(hide: Hide, piece: Piece, x: Int, y: Int) -> Bool {

@@ -2,6 +2,7 @@
 import io
 import ./document
 import ./layout { Layout }
+import ./rules
 import ./shoe { Shoe }
 
 // How long a save waits for another run that's saving the same file.
@@ -30,7 +31,13 @@ pub fn open(path: Path) -> (Storage, Layout?) {
   (Storage { saved: Frozen.of(layout), expected: [contents] }, layout)
 }
 
-pub fn read_shoe(path: Path) -> Shoe { shoe.decode(io.read(path)) }
+pub fn read_shoe(path: Path) -> Shoe {
+  claim if succeeds {
+    every pattern in result.design.parts { rules.can_follow_a_stretch(pattern) }
+  }
+
+  shoe.decode(io.read(path))
+}
 
 // If the file can't be read, saving it again will say why.
 fn Storage.is_still_in(self, path: Path) -> Bool {

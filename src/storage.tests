@@ -8,9 +8,12 @@ import server/scenarios {
   HostProcess, becomes_true, power_loss, read_file, run_command, set_disk_fault, start_command,
   wait, write_file,
 }
-import ./helpers { perfect_layout, plain_layout, sandal_json }
+import ./helpers { perfect_layout, plain_layout, sandal_json, shoe_json }
 import ./hide { Hide }
 import ./main as program
+import ./nesting
+import ./piece
+import ./tally
 
 fn with_hide(scene: fn()) {
   scenarios.run(program.main, autostart: false, () => {
@@ -445,6 +448,34 @@ test "a shoe is refused if no turn would suit one of its parts" with scenarios {
       )
     }
   })
+}
+
+test "a shoe file is read just if its parts can be placed, and is told the least tolerance for that"
+    with Fs, Disk, FileInfo, FileControl = FakeDisk.new() {
+  run_as_written()  // A fault of the disk would refuse any shoe.
+  (stretch, leather) = (each(0..180), perfect_layout(8, 8).hide)
+  tab = "[[-5,-5],[5,-5],[5,5],[-5,5]]"
+  var design =
+    copy shoe.decode(shoe_json([("first", tab, "[]"), ("second", tab, "[]")])).design.value
+  var least = 3
+  for tolerance in reverse 0..=3 {
+    (design.parts[1].stretch, design.parts[1].tolerance) = (stretch, tolerance)
+    Fs.files["shoe.json"] = json.encode(design).into_bytes()
+
+    layout = Layout.new(leather, Shoe.new(design))
+    has_room = tally.parts_of_pair(layout.shoe, 40).all(part => {
+      nesting.find_room(layout, piece.Piece.new(part, 0, 0, 0)) is not none
+    })
+
+    if has_room { least = tolerance }
+    accepted = read_shoe("shoe.json") catch shoe.BadShoe(bad) {
+      expect not has_room
+      expect bad.reason.starts_with("\"parts[1].tolerance\": must be at least {least} for")
+      continue
+    }
+
+    expect has_room and accepted == layout.shoe
+  }
 }
 
 test "a part whose tolerance just reaches a turn can be placed" with scenarios {
