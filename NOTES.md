@@ -1,7 +1,7 @@
 # Notes
 
 ## Open questions
-- What should `--keep-pieces` do with a piece that no longer fits, because its part has grown, needs better leather or wants another stretch? The ticket leaves a piece out only for its name or size, but keeping this one would break rules 1 to 3. For now it's left out too, and of two that would overlap, the earlier stays. The status line doesn't say which went, or why.
+None.
 
 ## Rules that must always hold
 These hold for every shoe, with the grades, tolerances and numbers per foot that its file gives.
@@ -15,7 +15,7 @@ These hold for every shoe, with the grades, tolerances and numbers per foot that
 7. A saved layout opens as it was left, with its shoe, its pieces and its true yield, whatever becomes of the shoe file. Neither saving nor rescuing ever destroys somebody else's work.
 8. Esc and `q` never drop a pin without a `y`, and Enter never drops one without changing the hide.
 9. After each try at saving, the work is in its own file or in the one that the screen names, or the screen says "Not rescued".
-10. A printed shoe reads back as the same shoe.
+10. A printed shoe reads back as the same shoe. `--shoe` refuses one with a part that nobody could place, and nothing else does.
 11. Starting a new file never changes OTHER or the shoe file.
 12. A kept piece has the name, foot, size, turn and place that it had, the kept pieces stay in order, and no piece is added. One is left out only if the new shoe lacks its part or its size, or if it would break rule 1, 2 or 3.
 13. The two numbers in "Kept 2 of 6 pieces." are the pieces in FILE and in OTHER.
@@ -31,6 +31,7 @@ These hold for every shoe, with the grades, tolerances and numbers per foot that
 - A letter is the same whether its accents are written with it or after it, for a name's length, for telling two parts' names apart and for matching a kept piece to its part. Capitals differ from small letters. A name is kept as it was written.
 - A face's 1 mm is measured in the size that the shoe is drawn in. The limit of 400 mm covers only a part's outline, so a face may use its 1 mm beyond that.
 - A bad shoe file's message gives one problem. It counts parts, faces and corners from 0, as in `parts[1].outline[0]`.
+- A tolerance that's too small for its stretch is only reported once nothing else is wrong with the shoe file.
 - The side panel widens for a shoe with long names, and its list of parts scrolls to the one in hand if they don't all fit.
 - "Kept 2 of 6 pieces." is red if any piece was left out, and otherwise green.
 - `h` works only while placing pieces. Sliding isn't moving, so it shows the piece, as does a key that has no job.

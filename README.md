@@ -47,13 +47,15 @@ Every field is required, and there are no others. Numbers are whole, with no dec
 | `parts` | 1 to 16 parts. Trainees are handed them in this order, so put the hardest to place first. |
 | `per_foot` | How many of the part each foot needs, 1 to 4. A pair needs that many lefts and as many rights, all in one size. |
 | `stretch` | The direction that the unturned left piece wants, 0 to 179° counterclockwise from level. |
-| `tolerance` | How far off the leather's stretch it may be, 0 to 90°. |
+| `tolerance` | How far off the leather's stretch it may be, 0 to 90°. Pieces turn in steps of 5°, so it has to reach from `stretch` to a multiple of 5: a stretch of 92 needs at least 2. |
 | `outline` | 3 to 100 corners in millimeters, with x to the right and y down. It never crosses or touches itself, so don't repeat the first corner at the end. |
 | `faces` | 0 to 4 areas that show, each with an `outline` and the `grade` that it needs: A, B or C. Where faces share a cell, the best grade applies. Their corners may lie up to 1 mm outside the part, and their sides may cross a hollow in it. A face only counts where the part lies. |
 
 A part's outline is its left piece. The cursor holds it at [0,0], which has to be strictly inside, and in the largest size no corner may be over 400 mm from there. The right piece is the left mirrored top to bottom, stretch included. Whatever isn't in a face is hidden edge, which may lie on any grade or on a scar, but not on a hole.
 
 A bad file starts no layout, and the message says where it's wrong, counting from 0: `"parts[1].per_foot": must be 1 to 4`.
+
+Only `--shoe` refuses a tolerance that's too small for its stretch. A layout that already has one still opens, reports, prints its shoe and serves for `--hide`, so the shoe can be corrected and the pieces kept.
 
 ## Keeping the pieces
 When a shoe is corrected, `--keep-pieces` saves laying out each hide again:
@@ -107,7 +109,7 @@ The hide is a grid of 5 mm cells, and these hold cell by cell for every shoe and
 
 **Keeping the work**
 - The text that a layout is saved as gives its true yield, and reads back as exactly the same layout, with the same shoe.
-- A shoe that's read has just the values that its file gives, and the text that it's printed as reads back as the same shoe.
+- A shoe that's read has just the values that its file gives, and the text that it's printed as reads back as the same shoe. `--shoe` then refuses it if any part's stretch is further than its tolerance from every multiple of 5.
 - Undo goes back one version of the layout, and redo goes forward one. Neither loses a version.
 - Whenever a save fails, a rescue of the same layout is tried.
 - Asking to cancel an outline or to quit keeps its pins, and so does answering no.
@@ -116,7 +118,7 @@ The hide is a grid of 5 mm cells, and these hold cell by cell for every shoe and
 ## Where the proofs stop
 These are only tested.
 - **Which cells a turned pattern's outline and faces touch.** test/patterns.stet compares all 51,840 possible pieces of the derby with their true shapes, and 8,640 of an awkward shoe. None misses a cell that it reaches into, or takes one that it stays clear of, to within 0.02 mm for the derby and 0.05 mm for the other.
-- **Which shoe files are refused,** and what the message says.
+- **Which other shoe files are refused,** and what the message says.
 - **That an older layout opens as a derby** with the same pieces.
 - **That `--keep-pieces` carries over the right file's pieces to the right shoe,** that the status line gives their numbers, and that OTHER and the shoe file are left as they were.
 - **Each part's own area,** and that *used* can't pass 100%.

@@ -2,6 +2,7 @@
 import json { Json }
 import unicode
 import ./hide { Grade }
+import ./nesting { turn_step }
 import ./outline { Outline, max_overhang_mm, max_radius_mm }
 
 // EU sizes, which are proportional to length.
@@ -88,6 +89,19 @@ pub fn Design.problem(self) -> Text? {
   }
 
   none
+}
+
+// The first part that nobody could place. It's apart from `problem`, since a saved layout may have
+// such a shoe, and still has to open.
+pub fn Design.tolerance_problem(self) -> Text? {
+  index = try @parts.find_where(pattern => pattern.tolerance < least_tolerance(pattern.stretch))
+  stretch = @parts[index].stretch
+  "\"parts[{index}].tolerance\": must be at least {least_tolerance(stretch)} for a stretch of "
+    + "{stretch}, since pieces turn in steps of {turn_step}°"
+}
+
+fn least_tolerance(stretch: Stretch) -> Int {
+  min(stretch % turn_step, turn_step - stretch % turn_step)
 }
 
 // A letter is the same whether its accents are written with it or after it.

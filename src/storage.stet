@@ -3,7 +3,7 @@ import io
 import ./document
 import ./layout { Layout }
 import ./rules
-import ./shoe { Shoe }
+import ./shoe { BadShoe, Shoe }
 
 // How long a save waits for another run that's saving the same file.
 const max_wait = 2s
@@ -31,12 +31,15 @@ pub fn open(path: Path) -> (Storage, Layout?) {
   (Storage { saved: Frozen.of(layout), expected: [contents] }, layout)
 }
 
+// For `--shoe`, which asks more of a shoe than opening a layout does.
 pub fn read_shoe(path: Path) -> Shoe {
   claim if succeeds {
     every pattern in result.design.parts { rules.can_follow_a_stretch(pattern) }
   }
 
-  shoe.decode(io.read(path))
+  chosen = shoe.decode(io.read(path))
+  if chosen.design.value.tolerance_problem() is some(reason) { fail BadShoe { reason } }
+  chosen
 }
 
 // If the file can't be read, saving it again will say why.
