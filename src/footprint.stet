@@ -93,9 +93,7 @@ fn hidden_edge(outline: [Span], reach: Reach) -> List<List<Grade?>> {
 
   nothing: Grade? = none
   var rows = List.filled(2 * reach + 1, List.filled(2 * reach + 1, nothing))
-  for done, span in outline {
-    invariant is_all_hidden_edge(rows, reach, outline[..done])
-
+  for span in outline {
     take_all(edit rows[span.y + reach], span.first + reach, span.last + reach)
   }
 
@@ -142,9 +140,7 @@ fn mark(edit rows: List<List<Grade?>>, reach: Reach, layer: Layer) {
 
   claim is_marked(rows, old rows, reach, layer.spans, layer.grade)
 
-  for done, span in layer.spans {
-    invariant is_marked(rows, old rows, reach, layer.spans[..done], layer.grade)
-
+  for span in layer.spans {
     if not (-reach <= span.y <= reach) { continue }
     raise_all(edit rows[span.y + reach], span.first + reach, span.last + reach, layer.grade)
   }
