@@ -45,7 +45,7 @@ These hold for every shoe, with the grades, tolerances and numbers per foot that
 - A piece that doesn't fit slides to the first place in that direction where it does.
 - If the next pair lacks several pieces, the one that's named is the first in the shoe's order, left before right. It's for the size that's in hand. The screen's "+ 2 more" counts pieces, and not parts.
 - `f` finds the leftmost place with the least turning, in steps of 5°, and turns counterclockwise if both ways are as good. It doesn't try to save good leather, which is the trainee's job.
-- A search that finds no room can take about a second on the largest table, or several for the largest parts, so holding `f` down there holds up the screen. Saving goes on between those keys. One that was carried out before a signal counts, even if the screen hadn't caught up with it.
+- A search that finds no room can take about a second on the largest table, or several for the largest parts, so holding `f` down there holds up the screen. Saving goes on between those keys. A key that was carried out before a signal counts, even if the screen hadn't caught up with it.
 - The table is at most 5 m each way, and keeps the size that it was made with.
 - An older layout is saved in the new format once it's changed, and earlier versions of the program can't open that. They also refuse a layout that uses leather under a face but outside its part.
 - Undo goes back as far as when the file was opened.
