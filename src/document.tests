@@ -1,16 +1,16 @@
 import ./grid { Point }
-import ./helpers { DerbyPart, first_pair, first_version_pair, left_piece, perfect_layout }
+import ./helpers { DerbyPart, derby_layout, first_pair, first_version_pair, left_piece }
 import ./hide { Paint }
 
 fn two_tongues() -> Text {
-  var layout = perfect_layout(60, 16)
+  var layout = derby_layout(60, 16)
   layout.place(left_piece(:tongue, 15, 7))
   layout.place(left_piece(:tongue, 45, 7))
   encode(layout)
 }
 
 test "a layout reads back as it was" (strokes: List<(u8, u8, Paint)>, drawn: DerbyPart) {
-  var layout = perfect_layout(120, 60)
+  var layout = derby_layout(120, 60)
   layout.place(Piece.new(drawn.part(), 185, 90, 30))
   for (x, y, paint) in strokes {
     layout.paint(grid.disc(Point { x: x % 50, y: y % 60 }, 9), paint)
@@ -98,7 +98,7 @@ test "a file from the first version still can't have a size that the derby lacks
 test "a table with no rows, or too many, is refused" {
   rows = each(0, 1001)
   document = Document {
-    ..document_of(perfect_layout(1, 1)),
+    ..document_of(derby_layout(1, 1)),
     rows: List.filled(rows, [Run { cells: 1 }]),
   }
 

@@ -2,7 +2,7 @@ import json
 import ./derby { DerbyKind }
 import ./document
 import ./grid { Span }
-import ./hide { Extent, Hide }
+import ./hide { Extent, Hide, Paint }
 import ./layout { Layout }
 import ./nesting
 import ./piece { Piece, Position, Turn }
@@ -10,17 +10,21 @@ import ./sample
 import ./shoe { Foot, Part, Shoe }
 import ./tally
 
-pub fn bare_layout(width: Extent, height: Extent) -> Layout {
-  Layout.new(Hide.new(width, height), derby.built_in())
+// A table that's covered by grade A leather, with its stretch at 90°.
+pub fn grade_a_hide(width: Extent, height: Extent) -> Hide {
+  var hide = Hide.new(width, height)
+  for paint in [Paint.leather, :zone(:a), :stretch(90)] { hide.paint(hide.whole_table(), paint) }
+  hide
 }
 
-// A table that's covered by grade A leather, which suits any unturned piece.
-pub fn perfect_layout(width: Extent, height: Extent) -> Layout {
-  var layout = bare_layout(width, height)
-  layout.paint(layout.hide.whole_table(), :leather)
-  layout.paint(layout.hide.whole_table(), :zone(:a))
-  layout.paint(layout.hide.whole_table(), :stretch(90))
-  layout
+// The derby on grade A, which suits any of its pieces that isn't turned.
+pub fn derby_layout(width: Extent, height: Extent) -> Layout {
+  Layout.new(grade_a_hide(width, height), derby.built_in())
+}
+
+// The derby on a table that has no leather yet.
+pub fn bare_layout(width: Extent, height: Extent) -> Layout {
+  Layout.new(Hide.new(width, height), derby.built_in())
 }
 
 pub type DerbySize = Int where 35 <= it <= 46
@@ -60,14 +64,16 @@ pub fn shoe_json(parts: [(Str, Str, Str)]) -> Text {
   "{sandal_json.lines()[0]}{items.join(",")}]\}"
 }
 
-// 100 by 60 cm of the best leather, with the shoe that this file describes.
-pub fn plain_layout(shoe_file: Str = sandal_json) -> Layout {
-  Layout.new(perfect_layout(200, 120).hide, shoe.decode(shoe_file))
-}
+pub fn sandal() -> Shoe { shoe.decode(sandal_json) }
+
+// This shoe on 100 by 60 cm of grade A.
+pub fn layout_for(shoe: Shoe) -> Layout { Layout.new(grade_a_hide(200, 120), shoe) }
+
+pub fn sandal_layout() -> Layout { layout_for(sandal()) }
 
 // That layout once `f` and Enter have placed a pair of sandals.
 pub fn sandal_pair() -> Layout {
-  var layout = plain_layout(), turn: Turn = 0
+  var layout = sandal_layout(), turn: Turn = 0
   for _ in 0..6 {
     in_hand = Piece.new(tally.holding_back(layout.shoe, layout.pieces, 40), turn, 0, 0)
     found = nesting.find_room(layout, in_hand) else panic("there's room for a pair")

@@ -1,13 +1,13 @@
 import ./derby { DerbyKind }
 import ./grid { Point }
 import ./helpers {
-  DerbyPart, bare_layout, derby_part, left_piece, one_cell, perfect_layout, sandal_json,
+  DerbyPart, bare_layout, derby_layout, grade_a_hide, left_piece, one_cell, sandal_json,
   sandal_pair,
 }
 
 // Why a piece at (30, 30) is refused, once the cell at (x, 30) has been painted.
 fn refusal_over(kind: DerbyKind, x: Int, paint: Paint) -> Refusal? {
-  var layout = perfect_layout(60, 60)
+  var layout = derby_layout(60, 60)
   layout.paint(one_cell(x, 30), paint)
   layout.refusal(left_piece(kind, 30, 30))
 }
@@ -43,11 +43,11 @@ test "a hidden edge takes a scar, but not a hole" {
 
 test "a piece can't hang off the table" {
   (x, y) = each((2, 30), (57, 30), (30, 2), (30, 57))
-  expect perfect_layout(60, 60).refusal(left_piece(:tongue, x, y)) == :off_leather
+  expect derby_layout(60, 60).refusal(left_piece(:tongue, x, y)) == :off_leather
 }
 
 test "a piece may be turned as far as its tolerance, either way up" {
-  layout = perfect_layout(60, 60)
+  layout = derby_layout(60, 60)
   for turn in [0, 10, 170, 180, 190, 350] {
     expect layout.refusal(left_piece(:toe_cap, 30, 30, turn)) is none
   }
@@ -67,7 +67,7 @@ test "each part is refused one degree past its tolerance, whichever way the leat
     (:tongue, 45),
   )
 
-  var layout = perfect_layout(62, 62)
+  var layout = derby_layout(62, 62)
   for (axis, aligned) in [(90, 0), (0, 90), (35, 125), (179, 89)] {
     layout.paint(layout.hide.whole_table(), :stretch(u8(axis)))
     for (turn, sense) in [(aligned, 1), (aligned, -1), (aligned + 180, 1), (aligned + 180, -1)] {
@@ -90,7 +90,7 @@ test "leather with no stretch marked takes no piece" {
 }
 
 test "pieces may touch but not overlap, and lifting one frees its place" {
-  var layout = perfect_layout(90, 60)
+  var layout = derby_layout(90, 60)
   layout.place(left_piece(:tongue, 30, 30))
   expect layout.place(left_piece(:tongue, 51, 30)) fails :overlaps(Part { kind: 5, .. })
   layout.place(left_piece(:tongue, 52, 30))
@@ -101,18 +101,18 @@ test "pieces may touch but not overlap, and lifting one frees its place" {
 }
 
 test "the piece that's lifted is the one on that cell, and not the nearest or the last" {
-  var layout = perfect_layout(90, 60)
+  var layout = derby_layout(90, 60)
   (vamp, tongue) = (left_piece(:vamp, 50, 30), left_piece(:tongue, 31, 30))
   layout.place(vamp)
   layout.place(tongue)
 
   // The tongue lies between the vamp's wings. This cell is in a wing, nearer the tongue's middle.
   expect layout.lift(35, 44) == vamp
-  expect layout.pieces == [tongue] and layout.hide == perfect_layout(90, 60).hide
+  expect layout.pieces == [tongue] and layout.hide == grade_a_hide(90, 60)
 }
 
 test "a new scar lifts just the piece whose face is on it" {
-  var layout = perfect_layout(90, 60)
+  var layout = derby_layout(90, 60)
   layout.place(left_piece(:tongue, 30, 30))
   layout.place(left_piece(:tongue, 60, 30))
   layout.paint(one_cell(30, 30) + one_cell(70, 30), :scar)
@@ -120,7 +120,7 @@ test "a new scar lifts just the piece whose face is on it" {
 }
 
 test "no leather is ever cut twice" (tries: [(DerbyPart, u8, u8); 12]) {
-  var layout = perfect_layout(120, 120), cut = Set<Point>()
+  var layout = derby_layout(120, 120), cut = Set<Point>()
   for (drawn, x, y) in tries {
     piece = Piece.new(drawn.part(), 0, 30 + x % 60, 30 + y % 60)
     cells = piece.cells().map(((cell, _)) => cell)

@@ -1,17 +1,17 @@
 import ./derby { DerbyKind }
-import ./helpers { bare_layout, derby_part, left_piece, one_cell, perfect_layout }
+import ./helpers { bare_layout, derby_layout, derby_part, left_piece, one_cell, sandal_layout }
 import ./hide { Paint }
 
 // An unturned left tongue of size 40 covers 11 cells to the left of its middle, 10 to the right, 6
 // above and 7 below.
 test "a piece slides up to its neighbor, and doesn't jump over it" {
-  var layout = perfect_layout(140, 40)
+  var layout = derby_layout(140, 40)
   layout.place(left_piece(:tongue, 60, 20))
   expect slide(layout, left_piece(:tongue, 120, 20), :left) == left_piece(:tongue, 82, 20)
 }
 
 test "a piece slides up to the hide's edge" {
-  (layout, tongue) = (perfect_layout(60, 40), left_piece(:tongue, 30, 20))
+  (layout, tongue) = (derby_layout(60, 40), left_piece(:tongue, 30, 20))
   expect slide(layout, tongue, :left) == left_piece(:tongue, 11, 20)
   expect slide(layout, tongue, :right) == left_piece(:tongue, 49, 20)
   expect slide(layout, tongue, :up) == left_piece(:tongue, 30, 6)
@@ -19,20 +19,20 @@ test "a piece slides up to the hide's edge" {
 }
 
 test "a piece that's already against a pinhole stays there, though there's room beyond it" {
-  var layout = perfect_layout(90, 40)
+  var layout = derby_layout(90, 40)
   layout.paint(one_cell(41, 20), :hole)
   tongue = left_piece(:tongue, 30, 20)
   expect slide(layout, tongue, :right) == tongue
 }
 
 test "a hidden edge slides over a scar, and the face stops at it" {
-  var layout = perfect_layout(90, 60)
+  var layout = derby_layout(90, 60)
   layout.paint(one_cell(60, 30), :scar)
   expect slide(layout, left_piece(:toe_cap, 20, 30), :right) == left_piece(:toe_cap, 53, 30)
 }
 
 test "a piece that's on another slides just clear of it, if there's room" {
-  var layout = perfect_layout(140, 30)
+  var layout = derby_layout(140, 30)
   tongue = left_piece(:tongue, 60, 15)
   layout.place(tongue)
   expect slide(layout, tongue, :right) == left_piece(:tongue, 82, 15)
@@ -40,7 +40,7 @@ test "a piece that's on another slides just clear of it, if there's room" {
 }
 
 test "a piece is turned only as far as it takes to find room" {
-  var layout = perfect_layout(60, 60)
+  var layout = derby_layout(60, 60)
   expect find_room(layout, left_piece(:tongue, 30, 30)) == left_piece(:tongue, 11, 6)
   layout.paint(layout.hide.whole_table(), :stretch(30))
   expect find_room(layout, left_piece(:toe_cap, 30, 30))?.turn == 310
@@ -48,7 +48,7 @@ test "a piece is turned only as far as it takes to find room" {
 
 test "if turning either way finds room, the place that's further left is chosen" {
   (left_axis, right_axis, turn): (u8, u8, Int) = each((60, 120, 340), (120, 60, 20))
-  var layout = perfect_layout(100, 50)
+  var layout = derby_layout(100, 50)
   layout.paint(layout.hide.whole_table(), :stretch(right_axis))
   layout.paint(grid.within(grid.points([(0, 0), (49, 0), (49, 49), (0, 49)])), :stretch(left_axis))
   expect find_room(layout, left_piece(:toe_cap, 50, 25)) is some(found)
@@ -57,7 +57,7 @@ test "if turning either way finds room, the place that's further left is chosen"
 }
 
 test "the search finds what trying every place would" (flaws: [(u8, u8, Paint); 5]) {
-  var layout = perfect_layout(40, 36)
+  var layout = derby_layout(40, 36)
   layout.place(left_piece(:tongue, 11, 6))
   for (x, y, paint) in flaws {
     layout.paint(one_cell((Int(x) + 20) % 40, (Int(y) + 20) % 36), paint)
@@ -70,7 +70,7 @@ test "the search finds what trying every place would" (flaws: [(u8, u8, Paint); 
 }
 
 test "there's no room for a toe cap without grade A" {
-  var layout = perfect_layout(60, 60)
+  var layout = derby_layout(60, 60)
   layout.paint(layout.hide.whole_table(), :zone(:b))
   expect find_room(layout, left_piece(:toe_cap, 30, 30)) is none
 }
@@ -89,7 +89,7 @@ test "a scrap that's exactly a piece's shape has room for it, until it loses one
 }
 
 test "a turn is tried if any leather stretches its way, even just a scarred patch" {
-  var layout = helpers.plain_layout()
+  var layout = sandal_layout()
   patch = grid.within(grid.points([(100, 100), (199, 100), (199, 119), (100, 119)]))
   layout.paint(layout.hide.whole_table(), :hole)
   for paint in [Paint.leather, :scar, :stretch(30)] { layout.paint(patch, paint) }

@@ -1,4 +1,4 @@
-import ./helpers { left_piece, one_cell, perfect_layout, shoe_json }
+import ./helpers { derby_layout, grade_a_hide, left_piece, one_cell, shoe_json }
 import ./shoe { Foot, Part }
 
 fn in_letters(picture: Picture) -> Text {
@@ -8,7 +8,7 @@ fn in_letters(picture: Picture) -> Text {
 }
 
 test "zones, scars, holes and stretch are all drawn" {
-  var layout = perfect_layout(8, 4)
+  var layout = derby_layout(8, 4)
   layout.paint(one_cell(1, 0), :zone(:b))
   layout.paint(one_cell(2, 1), :zone(:c))
   layout.paint(one_cell(3, 2), :scar)
@@ -19,20 +19,20 @@ test "zones, scars, holes and stretch are all drawn" {
 }
 
 test "the smallest scar shows at every zoom" {
-  var layout = perfect_layout(40, 40)
+  var layout = derby_layout(40, 40)
   layout.paint(one_cell(each(0, 13, 39), 12), :scar)
   camera = Camera { scale: each(1, 2, 4, 32) }
   expect in_letters(Picture.new(layout, camera, 40, 20)).count("x") == 1
 }
 
 test "a piece shows its foot and its size" {
-  var layout = perfect_layout(40, 40)
+  var layout = derby_layout(40, 40)
   layout.place(left_piece(:tongue, 20, 20))
   expect in_letters(Picture.new(layout, Camera {}, 20, 10)).contains("<<40<<")
 }
 
 test "in color, a character shows two pixels" {
-  var layout = perfect_layout(1, 2), frame = Frame.new((1, 1))
+  var layout = derby_layout(1, 2), frame = Frame.new((1, 1))
   layout.paint(one_cell(0, 1), :scar)
   Picture.new(layout, Camera { scale: 1 }, 1, 1).draw(edit frame, :colors)
   style = Style { color: :numbered(Ink.grade_a.color), background: :numbered(Ink.scar.color) }
@@ -40,7 +40,7 @@ test "in color, a character shows two pixels" {
 }
 
 test "the piece in hand is marked just where it breaks a rule" {
-  var layout = perfect_layout(40, 40)
+  var layout = derby_layout(40, 40)
   layout.paint(one_cell(20, 20) + one_cell(30, 20), :scar)
   var picture = Picture.new(layout, Camera { scale: 1 }, 40, 20)
   picture.add_held(left_piece(:tongue, 20, 20), layout)
@@ -59,7 +59,7 @@ fn odd_pieces(tries: [Try]) -> Layout {
   ])
 
   odd_shoe = shoe.decode(parts.replace(`"tolerance": 10`, `"tolerance": 90`))
-  var layout = Layout.new(perfect_layout(70, 70).hide, odd_shoe)
+  var layout = Layout.new(grade_a_hide(70, 70), odd_shoe)
   layout.paint(one_cell(9, 60), :hole)
   layout.paint(one_cell(35, 35), :scar)
   for drawn in tries {

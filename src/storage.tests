@@ -8,7 +8,10 @@ import server/scenarios {
   HostProcess, becomes_true, power_loss, read_file, run_command, set_disk_fault, start_command,
   wait, write_file,
 }
-import ./helpers { perfect_layout, plain_layout, sandal_json, shoe_json }
+import ./helpers {
+  derby_layout, first_version_pair, grade_a_hide, layout_for, left_piece, sandal, sandal_json,
+  sandal_layout, sandal_pair, shoe_json,
+}
 import ./hide { Hide }
 import ./main as program
 import ./nesting
@@ -17,7 +20,7 @@ import ./tally
 
 fn with_hide(scene: fn()) {
   scenarios.run(program.main, autostart: false, () => {
-    write_file("hide.json", document.encode(perfect_layout(60, 60)))
+    write_file("hide.json", document.encode(derby_layout(60, 60)))
     write_file("sandal.json", sandal_json)
     scene()
   })
@@ -74,7 +77,7 @@ test "saving goes on during a question, which doesn't hold up Ctrl-C or a signal
     expect shows(app, "Quit and drop 1 pin?") and parts_in("hide.json") == ["left vamp"]
     if ending == "term" { app.signal(:term) } else { app.type_text(ending) }
     expect app.wait_for_exit(10s) == exit_code
-    expect layout_in("hide.json").hide == perfect_layout(60, 60).hide
+    expect layout_in("hide.json").hide == grade_a_hide(60, 60)
   })
 }
 
@@ -164,7 +167,7 @@ test "work that somebody else saves is kept, even just after one of our saves fa
     wait(1500ms)
     set_disk_fault(:ok)
 
-    theirs = document.encode(perfect_layout(50, 50))
+    theirs = document.encode(derby_layout(50, 50))
     write_file("hide.json", theirs)
     app.type_text("6f\r")
     expect shows(app, "Not saved: somebody else has changed the file")
@@ -179,7 +182,7 @@ test "work isn't lost if its file is replaced after the last change" with scenar
     app.type_text("\r")
     wait(1500ms)
 
-    theirs = document.encode(perfect_layout(50, 50))
+    theirs = document.encode(derby_layout(50, 50))
     write_file("hide.json", theirs)
     expect finish(app, "q") == 1 and read_file("hide.json") == theirs
     expect parts_in("rescued-1.json") == ["left vamp"]
@@ -275,7 +278,7 @@ test "a damaged file's control characters never reach the terminal" with scenari
   spot = each(`yield`, `0.0%`, `zone`, `a"`, `90`)
   controls = each("\x1b[2J\x07\r\u{9b}\u{202e}", `\u001b[2J\u0007\r\n\u009b\u202e`, "\x7f\u{9b}")
   with_hide(() => {
-    damaged = document.encode(perfect_layout(1, 1)).replace(spot, "{controls}{spot}")
+    damaged = document.encode(derby_layout(1, 1)).replace(spot, "{controls}{spot}")
     write_file("hide.json", damaged)
     outcome = run_command("hide.json --report")
 
@@ -308,7 +311,7 @@ fn add_link(at: Path, target: Path) {
 
 test "the trainer's hide can be read through a link to the class's folder" with scenarios {
   with_hide(() => {
-    write_file("/share/class/hide.json", document.encode(perfect_layout(60, 60)))
+    write_file("/share/class/hide.json", document.encode(derby_layout(60, 60)))
     add_link("class", "/share/class")
     outcome = run_command("class/hide.json --report")
     expect outcome.stderr == "" and outcome.stdout.starts_with("0 pairs from 9.0 dm²")
@@ -352,7 +355,7 @@ test "a new file starts with the practice hide, or with an empty table" with sce
 
 test "a layout keeps its shoe once the shoe file is gone, and passes it on" with scenarios {
   with_hide(() => {
-    write_file("plain.json", document.encode(perfect_layout(200, 120)))
+    write_file("plain.json", document.encode(derby_layout(200, 120)))
     expect finish(start("linh.json --hide plain.json --shoe sandal.json"), "f\r".repeat(6) + "q")
       == 0
     scenarios.remove_file("sandal.json")
@@ -366,7 +369,7 @@ test "a layout keeps its shoe once the shoe file is gone, and passes it on" with
 
     app = start("an.json --hide linh.json")
     expect shows(app, "left mũi, size 40") and finish(app, "q") == 0
-    expect layout_in("an.json") == plain_layout()
+    expect layout_in("an.json") == sandal_layout()
   })
 }
 
@@ -391,18 +394,17 @@ test "a rescued layout has its shoe" with scenarios {
     app = start("nowhere/linh.json --hide hide.json --shoe sandal.json")
     scenarios.remove_file("sandal.json")
     expect finish(app, "\rq") == 1 and parts_in("rescued-1.json") == ["left mũi"]
-    expect layout_in("rescued-1.json").shoe == plain_layout().shoe
+    expect layout_in("rescued-1.json").shoe == sandal()
   })
 }
 
 test "an older layout is left as it is, and its printed shoe cuts the same pair" with scenarios {
   with_hide(() => {
-    write_file("old.json", helpers.first_version_pair())
+    write_file("old.json", first_version_pair())
     report = run_command("old.json --report").stdout
     expect report.starts_with("1 pair from 55.9 dm²: yield 24.7%, used 24.7%\n")
       and report.ends_with("\nShoe: derby\n")
-    expect finish(start("old.json"), "q") == 0
-      and read_file("old.json") == helpers.first_version_pair()
+    expect finish(start("old.json"), "q") == 0 and read_file("old.json") == first_version_pair()
 
     write_file("derby.json", run_command("old.json --print-shoe").stdout)
     expect finish(start("new.json --sample --shoe derby.json"), "f\r".repeat(12) + "q") == 0
@@ -453,7 +455,7 @@ test "a shoe is refused if no turn would suit one of its parts" with scenarios {
 test "a shoe file is read just if its parts can be placed, and is told the least tolerance for that"
     with Fs, Disk, FileInfo, FileControl = FakeDisk.new() {
   run_as_written()  // A fault of the disk would refuse any shoe.
-  (stretch, leather) = (each(0..180), perfect_layout(8, 8).hide)
+  (stretch, leather) = (each(0..180), grade_a_hide(8, 8))
   tab = "[[-5,-5],[5,-5],[5,5],[-5,5]]"
   var design =
     copy shoe.decode(shoe_json([("first", tab, "[]"), ("second", tab, "[]")])).design.value
@@ -489,7 +491,7 @@ test "a part whose tolerance just reaches a turn can be placed" with scenarios {
 
 test "a layout that already has such a shoe can still be used, and corrected" with scenarios {
   with_hide(() => {
-    write_file("old.json", document.encode(plain_layout(sandal_with_toe(92, 1))))
+    write_file("old.json", document.encode(layout_for(shoe.decode(sandal_with_toe(92, 1)))))
     expect finish(start("old.json"), "2f\rq") == 0 and shows(start("old.json"), "used 1.3%")
     expect run_command("old.json --report").stdout
       .starts_with("0 pairs from 60.0 dm²: yield 0.0%, used 1.3%\n")
@@ -536,8 +538,8 @@ test "a wrong command line changes no file" with scenarios {
 // Adds plain.json, and linh.json with a pair of sandals on that hide.
 fn with_sandals(scene: fn()) {
   with_hide(() => {
-    write_file("plain.json", document.encode(perfect_layout(200, 120)))
-    write_file("linh.json", document.encode(helpers.sandal_pair()))
+    write_file("plain.json", document.encode(derby_layout(200, 120)))
+    write_file("linh.json", document.encode(sandal_pair()))
     scene()
   })
 }
@@ -589,7 +591,7 @@ test "the count stays until the first key, and there's nothing to undo" with sce
     expect becomes_true(3s, () => not screen(app).contains("Kept"))
     app.type_text("u")
     expect shows(app, "There's nothing to undo.") and finish(app, "f\rq") == 0
-    expect parts_in("an.json").size == 7 and layout_in("linh.json") == helpers.sandal_pair()
+    expect parts_in("an.json").size == 7 and layout_in("linh.json") == sandal_pair()
   })
 }
 
@@ -618,7 +620,7 @@ test "a narrower strap stays where it lay, and yields less" with scenarios {
 
 test "pieces go by their names, and not by their places in the shoe's list" with scenarios {
   with_sandals(() => {
-    var design = copy plain_layout().shoe.design.value
+    var design = copy sandal().design.value
     design.parts.reverse()
     carried = carry_over(json.encode(design))
     first = carried.layout.pieces[0]
@@ -679,7 +681,7 @@ test "a size that the new shoe lacks is left out, and work goes on in the last t
 
 test "an older layout's pieces are kept for the derby, and not for a sandal" with scenarios {
   with_hide(() => {
-    write_file("old.json", helpers.first_version_pair())
+    write_file("old.json", first_version_pair())
     carried = carry_over(none, "old.json")
     expect carried.status == "Kept 12 of 12 pieces."
     expect carried.report.starts_with("1 pair from 55.9 dm²: yield 24.7%, used 24.7%\n")
@@ -711,7 +713,7 @@ test "whatever befalls the file, a save that succeeds leaves our work there, and
   run_as_written()  // The disk's faults are among the happenings.
 
   // Our versions are one cell high and theirs are two, and each change makes ours wider.
-  original = perfect_layout(1, 1)
+  original = derby_layout(1, 1)
   Fs.files["hide.json"] = document.encode(original).into_bytes()
   var storage = open("hide.json").0, width = 1, has_worked = false
   var theirs: List<u8>? = none, moved: List<u8>? = none
@@ -720,7 +722,7 @@ test "whatever befalls the file, a save that succeeds leaves our work there, and
       :we_change => width += 1
       :we_undo => width = max(width - 1, 1)
       :they_write => {
-        contents = document.encode(perfect_layout(width, 2)).into_bytes()
+        contents = document.encode(derby_layout(width, 2)).into_bytes()
         (Fs.files["hide.json"], theirs) = (contents, contents)
       }
       :they_delete => {
@@ -736,7 +738,7 @@ test "whatever befalls the file, a save that succeeds leaves our work there, and
       :disk_fills => Fs.free_bytes = 0
       :disk_clears => Fs.free_bytes = 1_000_000
       :we_save => {
-        layout = perfect_layout(width, 1)
+        layout = derby_layout(width, 1)
         has_worked = has_worked or layout != original
         var is_saved = true
         storage.save("hide.json", layout) catch _ { is_saved = false }
@@ -811,7 +813,7 @@ test "once the folder is back, the warning goes and the rescued file is left" wi
 
 test "a rescued file that somebody else changes is left for the first free number" with scenarios {
   with_hide(() => {
-    theirs = document.encode(perfect_layout(50, 50))
+    theirs = document.encode(derby_layout(50, 50))
     write_file("rescued-1.json", theirs)
     app = start("linh.json --sample")
     place(app, 1)
@@ -921,18 +923,18 @@ test "a rescue that fails at any point is finished in the same file"
   Fs.failing_changes = [each(0..20)]
   var rescue = Rescue.new()
   for width in 1..=2 {
-    _ = rescue.save(perfect_layout(width, 1)) catch _ { "" }
+    _ = rescue.save(derby_layout(width, 1)) catch _ { "" }
   }
 
   Fs.failing_changes = []
-  expect rescue.save(perfect_layout(3, 1)) == "rescued-1.json"
-  expect open("rescued-1.json").1 == perfect_layout(3, 1)
+  expect rescue.save(derby_layout(3, 1)) == "rescued-1.json"
+  expect open("rescued-1.json").1 == derby_layout(3, 1)
 }
 
 test "a rescued file whose pieces are kept isn't taken for this run's own" with scenarios {
   trouble = each("full", "failing", "protected")
   with_hide(() => {
-    theirs = document.encode(helpers.sandal_pair())
+    theirs = document.encode(sandal_pair())
     write_file("rescued-1.json", theirs)
     match trouble {
       "full" => set_disk_fault(:full, optional: true)
@@ -952,8 +954,8 @@ test "a rescued file whose pieces are kept isn't taken for this run's own" with 
 
 test "whatever fails, the file that the pieces came from isn't changed" with scenarios {
   with_hide(() => {
-    var layout = perfect_layout(60, 60)
-    layout.place(helpers.left_piece(:tongue, 11, 6))
+    var layout = derby_layout(60, 60)
+    layout.place(left_piece(:tongue, 11, 6))
     theirs = document.encode(layout)
     write_file("rescued-1.json", theirs)
     app = start("nowhere/an.json --hide rescued-1.json --keep-pieces")
@@ -988,11 +990,11 @@ test "whatever befalls the files, the work is where the screen says, and nobody'
 ) with scenarios {
   set_time_limit(120s)
   with_hide(() => {
-    write_file(Target.own.path, document.encode(perfect_layout(120, 60)))
+    write_file(Target.own.path, document.encode(derby_layout(120, 60)))
     app = start(Target.own.path)
     place(app, 1)
 
-    theirs = document.encode(perfect_layout(50, 50))
+    theirs = document.encode(derby_layout(50, 50))
     var pieces = 1, taken = Set<Text>(), fault: scenarios.DiskFault = :ok
     for step in steps {
       match step {

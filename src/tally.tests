@@ -1,6 +1,6 @@
 import ./derby { DerbyKind }
 import ./design { Design, Pattern, PerFoot }
-import ./helpers { DerbyPart, bare_layout, derby_part, perfect_layout }
+import ./helpers { DerbyPart, bare_layout, derby_layout, derby_part, sandal }
 
 fn pieces_of(parts: [Part]) -> List<Piece> { parts.map(part => Piece.new(part, 0, 0, 0)) }
 
@@ -63,7 +63,7 @@ test "the count is what a stitcher would get" (extra: [DerbyPart; 8], lost: [u8;
 
 test "spare pieces use leather but add nothing to the yield" {
   shoe = derby.built_in()
-  var layout = perfect_layout(200, 200)
+  var layout = derby_layout(200, 200)
   for index, part in parts_of_pair(shoe, 40) + [derby_part(:heel, :left, 36)] {
     layout.place(Piece.new(part, 0, 25 + index % 4 * 50, 25 + index / 4 * 50))
   }
@@ -78,7 +78,7 @@ test "spare pieces use leather but add nothing to the yield" {
 test "the smallest and largest sizes add up, and a lone left shoe adds nothing" {
   shoe = derby.built_in()
   left_shoe = parts_of_pair(shoe, 40).filter(part => part.foot is :left)
-  var layout = perfect_layout(400, 350)
+  var layout = derby_layout(400, 350)
   for index, part in parts_of_pair(shoe, 46)
       + left_shoe
       + parts_of_pair(shoe, 35)
@@ -99,14 +99,14 @@ test "with any numbers per foot, a stitcher runs out where the count says" (
   per_foot: [PerFoot; 3],
   cut: [u8; 6],
 ) {
-  sandal = helpers.plain_layout().shoe.design.value
+  design = sandal().design.value
   patterns = List.filled_by(3, kind => Pattern {
-    ..sandal.parts[1],
+    ..design.parts[1],
     name: "strap {kind}",
     per_foot: per_foot[kind],
   })
 
-  shoe = Shoe.new(Design { ..sandal, parts: patterns })
+  shoe = Shoe.new(Design { ..design, parts: patterns })
   parts = parts_of_pair(shoe, 40)
   var heap = parts_of_pair(shoe, 41)
   for index, part in parts { heap.grow_by((Int(cut[index]) + 5) % 13, part) }

@@ -3,7 +3,10 @@ import ./derby
 import ./design { Face, PerFoot, Stretch, Tolerance }
 import ./document
 import ./grid { Point }
-import ./helpers { bare_layout, left_piece, perfect_layout, plain_layout, sandal_json, shoe_json }
+import ./helpers {
+  bare_layout, derby_layout, grade_a_hide, layout_for, left_piece, one_cell, sandal, sandal_json,
+  sandal_layout, shoe_json,
+}
 import ./hide { Leather }
 import ./layout { Layout }
 import ./outline { Millimeters, Outline }
@@ -25,7 +28,7 @@ fn User.press(edit self, keys: Str) -> Text {
 }
 
 test "a trainee slides a piece into a corner, and nestles another against it" {
-  var user = User.new(perfect_layout(100, 60))
+  var user = User.new(derby_layout(100, 60))
   expect user.press("6W{shift_left}\r").contains("Placed the left tongue.")
   expect user.press("6").contains("Not here: it overlaps a left tongue.")
   expect user.press("\r").contains("Refused: it overlaps a left tongue.")
@@ -43,19 +46,19 @@ test "each sliding key goes its own way" {
   )
 
   for key in keys {
-    var user = User.new(perfect_layout(60, 40))
+    var user = User.new(derby_layout(60, 40))
     _ = user.press("6{key}")
     expect user.app.in_hand() == left_piece(:tongue, x, y)
   }
 }
 
 test "the title bar tells the yield from the leather that's used" {
-  var user = User.new(perfect_layout(160, 100))
+  var user = User.new(derby_layout(160, 100))
   expect user.press("f\r".repeat(13)).contains("1 pair   yield 34.6%   used 39.9% of 40.0 dm²")
 }
 
 test "a piece that's turned too far is refused until it's turned back" {
-  var user = User.new(perfect_layout(60, 60))
+  var user = User.new(derby_layout(60, 60))
   expect user.press("2r\r").contains("Refused: it's 15° off the stretch, and may be 10°.")
   expect user.app.layout().pieces.is_empty()
   _ = user.press(".t\r")
@@ -63,7 +66,7 @@ test "a piece that's turned too far is refused until it's turned back" {
 }
 
 test "the screen names the piece that holds back a pair, in the size that's in hand" {
-  var user = User.new(perfect_layout(160, 100))
+  var user = User.new(derby_layout(160, 100))
   expect user.press("").contains("left vamp + 11 more")
 
   screen = user.press("f\r".repeat(11))
@@ -79,7 +82,7 @@ test "the screen names the piece that holds back a pair, in the size that's in h
 }
 
 test "a lifted piece comes back to the hand just as it lay" {
-  var user = User.new(perfect_layout(60, 60))
+  var user = User.new(derby_layout(60, 60))
   expect user.press("x").contains("No piece is under the cursor.")
   _ = user.press("5m[R\r")
   placed = user.app.layout().pieces[0]
@@ -88,21 +91,21 @@ test "a lifted piece comes back to the hand just as it lay" {
 }
 
 test "it says when there's no room, no way to slide and no such size" {
-  var user = User.new(perfect_layout(20, 20))
+  var user = User.new(derby_layout(20, 20))
   expect user.press("f").contains("There's no room left for a left vamp in size 40.")
   expect user.press("D").contains("It doesn't fit anywhere in that direction.")
   expect user.press("]]]]]]]").contains("Sizes run from 35 to 46.") and user.app.part.size == 46
 }
 
 test "the view follows the cursor to the table's corners" {
-  var user = User.new(perfect_layout(200, 200))
+  var user = User.new(derby_layout(200, 200))
   expect user.press("+" + "sd".repeat(13)).contains("@") and user.app.cursor.x == 199
   expect user.press("---wawawawa+++").starts_with(" Placing") and user.app.cursor.y == 0
   expect user.press("").lines()[1].starts_with("@")
 }
 
 test "a screen of any size can be drawn" (columns: u8, rows: u8) {
-  var user = User.new(perfect_layout(30, 30))
+  var user = User.new(derby_layout(30, 30))
   if each(false, true) {
     user.app.unsaved = Unsaved { reason: "the disk is full", rescued_as: none }
   }
@@ -130,7 +133,7 @@ test "a trainer traces and marks a hide, and a trainee cuts from it" {
 }
 
 test "an outline that goes on past its start still fills all that it went around" {
-  var user = User.new(perfect_layout(80, 80))
+  var user = User.new(derby_layout(80, 80))
 
   // Around the square from cell 24 to cell 56, and then along its first two sides again.
   _ = user.press("\t5wa dd ss aa ww dd ss\r")
@@ -185,13 +188,13 @@ test "Enter on the bare table keeps the outline for the tool that traces" {
 }
 
 test "Enter with a tool that would change nothing keeps the outline for another" {
-  var user = User.new(plain_layout())
+  var user = User.new(sandal_layout())
   expect user.press("\t{each(1, 2)} d s a\r").contains(no_change)
   expect user.press("q").contains("Quit and drop 3 pins?")
   _ = user.press("n3\r")
   cells = List.filled_by(200 * 120, index => user.leather_at(index % 200, index / 200))
   expect cells.count(cell => cell?.zone == :b) == 289
-  expect user.press("u").contains("Undone.") and user.app.layout() == plain_layout()
+  expect user.press("u").contains("Undone.") and user.app.layout() == sandal_layout()
   expect user.press("u").contains("There's nothing to undo.")
 }
 
@@ -257,7 +260,7 @@ test "whatever is typed, pins are dropped only by a y that answers a question" (
 }
 
 test "the brush leaves no gaps, and stops when it's lifted" {
-  var user = User.new(perfect_layout(80, 80))
+  var user = User.new(derby_layout(80, 80))
   lift = each("b", "2", "\t", " ", "\x1b")
   _ = user.press("\t5[bd{lift}d")
   for x in 0..80 {
@@ -267,7 +270,7 @@ test "the brush leaves no gaps, and stops when it's lifted" {
 }
 
 test "each tool paints what it says" {
-  var user = User.new(perfect_layout(8, 8))
+  var user = User.new(derby_layout(8, 8))
   _ = user.press("\t")
   steps = [("3", "grade B"), ("4", "grade C"), ("5", "a scar"), ("2", "a scar"), ("8", "grade A")]
   for (key, shown) in steps { expect user.press("{key}\r").contains("Here: {shown}") }
@@ -275,13 +278,13 @@ test "each tool paints what it says" {
 }
 
 test "the trainer is told when a new scar lifts a piece" {
-  var user = User.new(perfect_layout(60, 60))
+  var user = User.new(derby_layout(60, 60))
   expect user.press("\r\t5\r").contains("Lifted 1 piece that the leather no longer suits.")
   expect user.app.layout().pieces.is_empty()
 }
 
 test "undo takes away a scar and puts back the piece that it lifted" {
-  var user = User.new(perfect_layout(60, 60))
+  var user = User.new(derby_layout(60, 60))
   _ = user.press("\r")
   before = copy user.app.layout()
   expect user.press("\t5bdsabu").contains("Undone.") and user.app.layout() == before
@@ -291,13 +294,13 @@ test "undo takes away a scar and puts back the piece that it lifted" {
 }
 
 test "undo returns a piece to the hand" {
-  var user = User.new(perfect_layout(60, 60))
+  var user = User.new(derby_layout(60, 60))
   _ = user.press("5r\rdsu")
   expect user.app.in_hand() == left_piece(:heel, 30, 30, 15)
 }
 
 test "a stroke that begins by changing nothing is still a step of its own" {
-  var user = User.new(perfect_layout(60, 60))
+  var user = User.new(derby_layout(60, 60))
   _ = user.press("\t5\r")
   before = copy user.app.layout()
   _ = user.press("bdud")
@@ -307,7 +310,7 @@ test "a stroke that begins by changing nothing is still a step of its own" {
 const some_keys = "\r\r\r\t wasdWASD123456789pPhm[]nrR,.tfxbuU+-v\x7f"
 
 test "whatever is typed, only good leather is cut, and it can all be undone" (choices: [u8; 30]) {
-  start = perfect_layout(70, 60)
+  start = derby_layout(70, 60)
   var user = User.new(start), keys = "f\rf\r"
   for choice in choices { keys.push_char(Char(some_keys[choice % some_keys.size])) }
   _ = user.press(keys)
@@ -328,7 +331,7 @@ test "whatever is typed, only good leather is cut, and it can all be undone" (ch
 }
 
 test "the help lists each mode's keys, and takes every key while it's open" {
-  var user = User.new(perfect_layout(60, 60))
+  var user = User.new(derby_layout(60, 60))
   expect user.press("?\r").contains("slide it until it nestles")
   expect user.app.layout().pieces.is_empty()
   help = user.press("q\t?")
@@ -353,7 +356,7 @@ test "any letter outside ASCII warns and does nothing else, whatever is showing"
   letter = each("đ", "Đ", "ă", "â", "Ơ", "ế", "ỹ", "ý", "ê\u{301}", "ß", "字")
   for keys in ["", "\r", "\tb", "?", "\t?", "\t \x1b", "\t \tq"] {
     for typed in ["{letter}", "\x1b[200~{letter}\x1b[201~"] {
-      var user = User.new(perfect_layout(60, 60))
+      var user = User.new(derby_layout(60, 60))
       _ = user.press(keys)
       before = copy user.app
       expect user.press(typed).contains(typing_warning) and not user.session.has_quit()
@@ -371,7 +374,7 @@ fn User.report_after(edit self, pieces: Size) -> List<Text> {
 }
 
 test "a pair of sandals takes two straps for each foot" {
-  var user = User.new(plain_layout())
+  var user = User.new(sandal_layout())
   expect user.report_after(3) == [
     "0 pairs from 60.0 dm²: yield 0.0%, used 4.5%",
     "Size 40: 0 pairs. The next needs: left strap, right strap ×2",
@@ -393,7 +396,7 @@ test "a right piece's stretch is the left's mirrored" {
   (keys, fitting, found) =
     each(("2", [55, 60, 65, 235, 240, 245], 55), ("2m", [115, 120, 125, 295, 300, 305], 305))
 
-  var user = User.new(plain_layout())
+  var user = User.new(sandal_layout())
   _ = user.press(keys)
   for turn in 5..=360 by 5 {
     expect user.press(",").contains("It fits here.") == fitting.has(turn)
@@ -404,9 +407,9 @@ test "a right piece's stretch is the left's mirrored" {
 }
 
 test "each face needs its own grade, and the best where they meet, in either order" {
-  var design = copy plain_layout().shoe.design.value
+  var design = copy sandal().design.value
   if each(false, true) { design.parts[0].faces.reverse() }
-  var layout = Layout.new(plain_layout().hide, shoe.Shoe.new(design))
+  var layout = layout_for(shoe.Shoe.new(design))
   layout.paint(grid.within(grid.points([(0, 0), (99, 0), (99, 119), (0, 119)])), :zone(:b))
 
   var user = User.new(layout)
@@ -415,21 +418,21 @@ test "each face needs its own grade, and the best where they meet, in either ord
   _ = user.press("tA")
   expect user.app.cursor == Point { x: 98, y: 60 }
   for (x, status) in [(111, "It fits here."), (110, "it needs grade A but lies on a scar.")] {
-    layout.paint(helpers.one_cell(x, 60), :scar)
+    layout.paint(one_cell(x, 60), :scar)
     user = User.new(layout)
     expect user.press("").contains(status)
   }
 }
 
 test "a face that's drawn across a hollow neither takes it nor needs its grade there" {
-  layout = plain_layout(shoe_json([
+  layout = layout_for(shoe.decode(shoe_json([
     (
       "U",
       "[[-20,-100],[200,-100],[200,-80],[20,-80],[20,80],[200,80],[200,100],[-20,100]]",
       `[{"grade": "A", "outline": [[-10,-90],[190,-90],[190,90],[-10,90]]}]`,
     ),
     ("tab", "[[-10,-10],[10,-10],[10,10],[-10,10]]", "[]"),
-  ]))
+  ])))
 
   var user = User.new(layout)
   expect user.press("\r2d\r").contains("Placed the right tab.")
@@ -444,18 +447,18 @@ test "a face that's drawn across a hollow neither takes it nor needs its grade t
 }
 
 test "a shoe has its own sizes, and work starts in the one that it's drawn in" {
-  var user = User.new(plain_layout())
+  var user = User.new(sandal_layout())
   expect not user.press("[".repeat(10)).contains("Sizes run")
   expect user.press("[").contains("Sizes run from 30 to 44.")
   expect user.report_after(6)[0] == "1 pair from 60.0 dm²: yield 4.8%, used 4.8%"
 
-  user = User.new(plain_layout(sandal_json.replace(`"size": 40`, `"size": 30`)))
+  user = User.new(layout_for(shoe.decode(sandal_json.replace(`"size": 40`, `"size": 30`))))
   expect user.press("").contains("left mũi, size 30")
   expect user.report_after(6)[0] == "1 pair from 60.0 dm²: yield 8.5%, used 8.5%"
 }
 
 test "the screen names the shoe, and says what the part in hand needs" {
-  var user = User.new(plain_layout())
+  var user = User.new(sandal_layout())
   for (keys, lines) in [
     ("", ["left mũi, size 40", "1 per foot", "Its faces need grade A, B"]),
     ("p", ["left strap, size 40", "2 per foot", "It's all hidden edge"]),
@@ -481,7 +484,7 @@ test "with the most parts and the longest names, what a trainee needs shows whol
   })
 
   design = Design { name: letter.repeat(20), size: 16, smallest: 16, largest: 50, parts: patterns }
-  var user = User.new(Layout.new(perfect_layout(60, 60).hide, shoe.Shoe.new(design)))
+  var user = User.new(Layout.new(grade_a_hide(60, 60), shoe.Shoe.new(design)))
   expect user.press("P").contains("left {names[15]}, size 16")
 
   // A piece in every size, and a warning, leave the least room.
@@ -500,14 +503,14 @@ test "with the most parts and the longest names, what a trainee needs shows whol
 }
 
 test "all the derby's parts show, even with every size begun and a warning" {
-  var user = User.new(perfect_layout(120, 80))
+  var user = User.new(derby_layout(120, 80))
   user.app.unsaved = Unsaved { reason: "the disk is full", rescued_as: none }
   screen = user.press("[[[[[" + "6f\r]".repeat(12))
   expect ["1 vamp", "6 tongue", "Its face needs grade A", "46×0"].all(line => screen.contains(line))
 }
 
 test "h shows the piece that was just placed, and names what's under the cursor" {
-  var user = User.new(plain_layout())
+  var user = User.new(sandal_layout())
   expect user.press("f\r").contains("!@!")
   hidden = user.press("h")
   expect hidden.contains("<@<") and not hidden.contains("!!")
@@ -540,8 +543,9 @@ fn User.pieces_drawn(edit self) -> List<Text> {
 }
 
 test "thin strips show at the opening zoom, and further out" {
-  var user =
-    User.new(plain_layout(shoe_json([("piping", "[[-150,-2],[150,-2],[150,2],[-150,2]]", "[]")])))
+  var user = User.new(layout_for(shoe.decode(shoe_json([
+    ("piping", "[[-150,-2],[150,-2],[150,2],[-150,2]]", "[]"),
+  ]))))
   _ = user.press("{each("", "v")}\rw\rw\rh")
   (half, strip) = ("o".repeat(15), "o".repeat(31))
   expect user.pieces_drawn() == ["{half}@{half}", strip, strip]
@@ -550,7 +554,7 @@ test "thin strips show at the opening zoom, and further out" {
 }
 
 test "the sandal's straps show when a whole side is in view" {
-  var layout = Layout.new(perfect_layout(480, 280).hide, plain_layout().shoe)
+  var layout = Layout.new(grade_a_hide(480, 280), sandal())
   layout.paint(layout.hide.whole_table(), :stretch(30))
   var user = User.new(layout)
   _ = user.press("{each("", "v")}2\r{"2s\r".repeat(5)}h---")
@@ -561,7 +565,7 @@ test "only moving and zooming keep the piece hidden, and every key acts as usual
   keeping = ["w", "a", "s", "d", "+", "=", "-", "\x1b[A", "\x1b[B", right, "\x1b[D"]
   showing = "19pPm[]nrR,.tfxuUvWASD?z \t\r\x1b\x7fđ".char_list().map(key => "{key}") + [shift_left]
   for key in keeping.map(key => "{key}") + showing {
-    var user = User.new(perfect_layout(60, 60)), usual = User.new(perfect_layout(60, 60))
+    var user = User.new(derby_layout(60, 60)), usual = User.new(derby_layout(60, 60))
     screen = user.press("6\rh{key}")
     expect (screen == usual.press("6\r{key}")) == not keeping.has(key)
     expect screen.contains("Under the cursor:") == keeping.has(key)
@@ -572,7 +576,7 @@ test "only moving and zooming keep the piece hidden, and every key acts as usual
 }
 
 test "h does nothing while the hide is being marked" {
-  var user = User.new(plain_layout())
+  var user = User.new(sandal_layout())
   expect user.press("\th\t").contains("It fits here.")
 }
 
@@ -613,7 +617,7 @@ test "with any shoe and any keys, no leather is cut twice or overcounted, and it
 ) {
   parts = List.filled_by(2, kind => stars[kind].pattern("sao {kind}"))
   starry = shoe.Shoe.new(Design { name: "sao", size: 40, smallest: 39, largest: 41, parts })
-  var layout = Layout.new(perfect_layout(50, 40).hide, starry)
+  var layout = Layout.new(grade_a_hide(50, 40), starry)
   layout.paint(layout.hide.whole_table(), :stretch(u8(stars[0].stretch)))
   var user = User.new(layout)
   _ = user.press("f\r".repeat(4))
