@@ -1,13 +1,11 @@
-import ./helpers { sandal_json }
+import ./helpers { edited, sandal, sandal_with }
 import ./shoe
 
 const strap = "[[-200,-10],[200,-10],[200,10],[-200,10]]"
 const first_face = "[[10,-30],[50,-30],[50,30],[10,30]]"
 
-// What's wrong with the sandal once this change is made to its file.
-fn problem_after(from: Str, to: Str) -> Text? {
-  expect sandal_json.contains(from)
-  _ = shoe.decode(sandal_json.replace(from, to)) catch e { return e.reason }
+fn problem_in(shoe_file: Str) -> Text? {
+  _ = shoe.decode(shoe_file) catch e { return e.reason }
   none
 }
 
@@ -37,13 +35,13 @@ test "each fault in a shape is named, with its place" {
       `"parts[0].faces[0].outline": crosses or touches itself, on the sides from corners 1 and 2`,
     ),
   ] {
-    expect problem_after(from, to) == problem
+    expect problem_in(sandal_with(from, to)) == problem
   }
 }
 
 test "a shape may go right up to its limits" {
-  expect problem_after("200", "363") is none
-  expect problem_after(first_face, "[[10,-30],[61,-30],[61,30],[10,30]]") is none
+  expect problem_in(sandal_with("200", "363")) is none
+  expect problem_in(sandal_with(first_face, "[[10,-30],[61,-30],[61,30],[10,30]]")) is none
 }
 
 test "each field is needed, and has to be whole and in its range" {
@@ -73,40 +71,42 @@ test "each field is needed, and has to be whole and in its range" {
     (`"smallest": 30`, `"smallest": 45`, `"smallest": can't be more than "largest"`),
     (`"largest": 44`, `"largest": 39`, `"size": must be 30 to 39`),
   ] {
-    expect problem_after(from, to) == problem
+    expect problem_in(sandal_with(from, to)) == problem
   }
 }
 
 test "a name is 1 to 20 printable characters, however its accents are written" {
   letter = each("x", "ế", "e\u{302}\u{301}", "靴")
-  expect problem_after("strap", letter.repeat(20)) is none
+  expect problem_in(sandal_with("strap", letter.repeat(20))) is none
   for name in [letter.repeat(21), "", `a\u001b`, `a\n`, `a\u007f`, `a\u009b`, `a\u202e`] {
-    expect problem_after("strap", name) == `"parts[1].name": must be 1 to 20 printable characters`
-    expect problem_after("Dép quai", name) == `"name": must be 1 to 20 printable characters`
+    expect problem_in(sandal_with("strap", name))
+      == `"parts[1].name": must be 1 to 20 printable characters`
+    expect problem_in(sandal_with("Dép quai", name))
+      == `"name": must be 1 to 20 printable characters`
   }
 }
 
 test "no two parts share a name, however its accents are written" {
-  expect problem_after("mũi", "strap") == `"parts[1].name": parts[0] is named strap too`
-  expect problem_after("strap", "mu\u{303}i")
+  expect problem_in(sandal_with("mũi", "strap")) == `"parts[1].name": parts[0] is named strap too`
+  expect problem_in(sandal_with("strap", "mu\u{303}i"))
     == "\"parts[1].name\": parts[0] is named mu\u{303}i too"
-  expect problem_after("strap", "Mũi") is none
+  expect problem_in(sandal_with("strap", "Mũi")) is none
 }
 
 fn reads(design: Design, list_start: Str, item: Str, copies: Size) -> Bool {
-  text = json.encode(design).replace(list_start, list_start + "{item},".repeat(copies))
+  text = edited(json.encode(design), list_start, list_start + "{item},".repeat(copies))
   json.try_decode<Design>(text) is not none
 }
 
 test "there may be 16 parts, 4 faces and 100 corners, and no more" {
-  sandal = json.decode<Design>(sandal_json)
-  toe = sandal.parts[0]
-  just_toe = Design { ..sandal, parts: [toe] }
+  design = sandal().design.value
+  toe = design.parts[0]
+  just_toe = Design { ..design, parts: [toe] }
   extra = each(0, 1)
   expect reads(
     just_toe,
     `"parts":[`,
-    json.parse(json.encode(sandal)).at("parts").item(0).json(),
+    json.parse(json.encode(design)).at("parts").item(0).json(),
     15 + extra,
   ) == (extra == 0)
   expect reads(just_toe, `"faces":[`, `{"grade":"C","outline":[[0,0],[1,0],[0,1]]}`, 2 + extra)

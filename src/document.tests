@@ -1,5 +1,5 @@
 import ./grid { Point }
-import ./helpers { DerbyPart, derby_layout, first_pair, first_version_pair, left_piece }
+import ./helpers { DerbyPart, derby_layout, edited, first_pair, first_version_pair, left_piece }
 import ./hide { Paint }
 
 fn two_tongues() -> Text {
@@ -26,7 +26,7 @@ test "the file begins with its version and the yield" {
 }
 
 test "an edited yield isn't believed" {
-  expect encode(decode(two_tongues().replace(`"pairs":0`, `"pairs":9`))) == two_tongues()
+  expect encode(decode(edited(two_tongues(), `"pairs":0`, `"pairs":9`))) == two_tongues()
 }
 
 fn objection_to(contents: Str) -> Text? {
@@ -58,7 +58,7 @@ test "an edited file can't break a rule" {
     ),
     (`"width":60`, `"width":61`, "row 1 isn't as wide as the table"),
   )
-  expect objection_to(two_tongues().replace(from, to)) == reason
+  expect objection_to(edited(two_tongues(), from, to)) == reason
 }
 
 // The round trip would still hold if writing and reading both changed, so this one is spelled out.
@@ -74,8 +74,8 @@ test "a file from the first version still means the same" {
   expect (hide.width, hide.height) == (3, 2)
   expect [0, 1, 2].map(x => hide.at(x, 0)) == [none, scarred, scarred]
   expect [0, 1, 2].map(x => hide.at(x, 1)) == [Leather { zone: :c, stretch: none }, none, none]
-  with_shoe = contents.replace(`"pieces":`, `"shoe":` + json.encode(derby.drawing) + `,"pieces":`)
-  expect encode(decode(contents)) == with_shoe.replace(`"yield"`, `"stet_version":2,"yield"`) + "\n"
+  with_shoe = edited(contents, `"pieces":`, `"shoe":` + json.encode(derby.drawing) + `,"pieces":`)
+  expect encode(decode(contents)) == edited(with_shoe, `"yield"`, `"stet_version":2,"yield"`) + "\n"
 }
 
 test "a pair that the first version saved opens with the same pieces and numbers" {
@@ -91,7 +91,7 @@ test "a pair that the first version saved opens with the same pieces and numbers
 }
 
 test "a file from the first version still can't have a size that the derby lacks" {
-  expect objection_to(first_version_pair().replace(`"size":40`, `"size":47`))
+  expect objection_to(edited(first_version_pair(), `"size":40`, `"size":47`))
     == `"tally.sizes[0].size": must be 35 to 46, so it can't be upgraded from its old version`
 }
 

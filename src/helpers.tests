@@ -42,15 +42,18 @@ pub fn left_piece(kind: DerbyKind, x: Position, y: Position, turn: Turn = 0) -> 
 
 pub fn one_cell(x: Int, y: Int) -> List<Span> { [Span { y, first: x, last: x }] }
 
-pub const sandal_json: Text = [
-  `{"name": "Dép quai", "size": 40, "smallest": 30, "largest": 44, "parts": [`,
-  `  {"name": "mũi", "per_foot": 1, "stretch": 90, "tolerance": 10,`,
-  `   "outline": [[-60,-40],[60,-40],[60,40],[-60,40]],`,
-  `   "faces": [{"grade": "A", "outline": [[10,-30],[50,-30],[50,30],[10,30]]},`,
-  `             {"grade": "B", "outline": [[-50,-30],[50,-30],[50,30],[-50,30]]}]},`,
-  `  {"name": "strap", "per_foot": 2, "stretch": 30, "tolerance": 5,`,
-  `   "outline": [[-200,-10],[200,-10],[200,10],[-200,10]], "faces": []}]}`,
-].join("\n")
+// The text with each `from` changed to `to`. The test fails if there's none to change.
+pub fn edited(text: Str, from: Str, to: Str) -> Text {
+  expect text.contains(from)
+  text.replace(from, to)
+}
+
+pub const sandal_json: Str = embed "../examples/sandal.json"
+
+pub fn sandal() -> Shoe { shoe.decode(sandal_json) }
+
+// The sandal's shoe file, with one edit.
+pub fn sandal_with(from: Str, to: Str) -> Text { edited(sandal_json, from, to) }
 
 // A shoe file with the sandal's other fields. Each part is its name, its outline and its faces.
 pub fn shoe_json(parts: [(Str, Str, Str)]) -> Text {
@@ -63,8 +66,6 @@ pub fn shoe_json(parts: [(Str, Str, Str)]) -> Text {
 
   "{sandal_json.lines()[0]}{items.join(",")}]\}"
 }
-
-pub fn sandal() -> Shoe { shoe.decode(sandal_json) }
 
 // This shoe on 100 by 60 cm of grade A.
 pub fn layout_for(shoe: Shoe) -> Layout { Layout.new(grade_a_hide(200, 120), shoe) }

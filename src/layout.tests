@@ -1,8 +1,8 @@
 import ./derby { DerbyKind }
 import ./grid { Point }
 import ./helpers {
-  DerbyPart, bare_layout, derby_layout, grade_a_hide, left_piece, one_cell, sandal_json,
-  sandal_pair,
+  DerbyPart, bare_layout, derby_layout, grade_a_hide, left_piece, one_cell, sandal_pair,
+  sandal_with,
 }
 
 // Why a piece at (30, 30) is refused, once the cell at (x, 30) has been painted.
@@ -133,11 +133,6 @@ test "no leather is ever cut twice" (tries: [(DerbyPart, u8, u8); 12]) {
   }
 }
 
-fn sandal_with(from: Str, to: Str) -> Shoe {
-  expect sandal_json.contains(from)
-  shoe.decode(sandal_json.replace(from, to))
-}
-
 fn places(pieces: [Piece]) -> List<Text> {
   pieces.map(
     piece => "{piece.part.title()} {piece.part.size}, {piece.turn}° at {piece.x},{piece.y}"
@@ -150,7 +145,8 @@ test "a layout that's carried over to its own shoe is the same" {
 }
 
 test "a piece that's carried over has the new shoe's shape, in its old place" {
-  (layout, narrower) = (sandal_pair(), sandal_with("[-200,-10],[200,-10]", "[-200,-2],[200,-2]"))
+  layout = sandal_pair()
+  narrower = shoe.decode(sandal_with("[-200,-10],[200,-10]", "[-200,-2],[200,-2]"))
   carried = layout.carried_over(narrower)
   expect carried.shoe == narrower and carried.hide == layout.hide
   expect places(carried.pieces) == places(layout.pieces)
@@ -159,7 +155,7 @@ test "a piece that's carried over has the new shoe's shape, in its old place" {
 
 test "names match however their accents are written, but not in other capitals" {
   (name, kept) = each((`mu\u0303i`, 6), ("Mũi", 4), ("mui", 4), ("mũi ", 4))
-  carried = sandal_pair().carried_over(sandal_with("mũi", name))
+  carried = sandal_pair().carried_over(shoe.decode(sandal_with("mũi", name)))
   expect carried.pieces.size == kept
   expect carried.carried_over(sandal_pair().shoe).pieces == sandal_pair().pieces.last_items(kept)
 }
@@ -179,7 +175,7 @@ test "a piece is left out if its corrected part would break a rule where it lies
 
   var layout = sandal_pair()
   layout.paint(one_cell(6, 8), :zone(:b))
-  expect places(layout.carried_over(sandal_with(from, to)).pieces)
+  expect places(layout.carried_over(shoe.decode(sandal_with(from, to))).pieces)
     == places(kept.map(index => layout.pieces[index]))
 }
 
@@ -191,5 +187,5 @@ test "a piece that's left out doesn't keep a later one out" {
     "[-60,-40],[60,-40],[60,40],[-60,40]",
     "[-60,-45],[-50,-40],[60,-40],[60,45],[-60,45]",
   )
-  expect places(layout.carried_over(taller).pieces) == places(layout.pieces[1..])
+  expect places(layout.carried_over(shoe.decode(taller)).pieces) == places(layout.pieces[1..])
 }

@@ -1,13 +1,12 @@
 import ./derby { DerbyKind }
-import ./helpers { derby_part, sandal_json }
+import ./helpers { derby_part, sandal, sandal_json, sandal_with }
 
 test "a printed shoe has the values that its file had" {
-  sandal = decode(sandal_json)
-  expect json.normalize(encode(sandal)) == json.normalize(sandal_json) and reads_back(sandal)
+  expect json.normalize(encode(sandal())) == json.normalize(sandal_json) and reads_back(sandal())
 }
 
 test "a shoe with a bad field or a bad shape is refused" {
-  expect decode(sandal_json.replace("200", each("2.5", "364"))) fails BadShoe { .. }
+  expect decode(sandal_with("200", each("2.5", "364"))) fails BadShoe { .. }
 }
 
 test "a damaged shoe file is read or refused, and never panics" (position: u16, byte: u8?) {
@@ -35,6 +34,6 @@ test "a part's area is its outline's, and grows with the square of its size" {
 
 test "a speck that's scaled down has no area to count" {
   strap = "[[-200,-10],[200,-10],[200,10],[-200,10]]"
-  sandal = decode(sandal_json.replace(strap, "[[-1,-1],[1,0],[0,1]]"))
-  expect (sandal.area_of(1, 40), sandal.area_of(1, 30)) == (1, 0)
+  shoe = decode(sandal_with(strap, "[[-1,-1],[1,0],[0,1]]"))
+  expect (shoe.area_of(1, 40), shoe.area_of(1, 30)) == (1, 0)
 }

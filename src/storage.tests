@@ -9,8 +9,8 @@ import server/scenarios {
   wait, write_file,
 }
 import ./helpers {
-  derby_layout, first_version_pair, grade_a_hide, layout_for, left_piece, sandal, sandal_json,
-  sandal_layout, sandal_pair, shoe_json,
+  derby_layout, edited, first_version_pair, grade_a_hide, layout_for, left_piece, sandal,
+  sandal_json, sandal_layout, sandal_pair, sandal_with, shoe_json,
 }
 import ./hide { Hide }
 import ./main as program
@@ -264,8 +264,8 @@ test "a file that isn't a layout is left alone" with scenarios {
 test "a damaged file's message names the place and the problem" with scenarios {
   with_hide(() => {
     expect finish(start("linh.json --sample"), "f\rq") == 0
-    damaged =
-      (read_file("linh.json") else panic("it wasn't saved")).replace(`"size":40`, `"size":47`)
+    saved = read_file("linh.json") else panic("it wasn't saved")
+    damaged = edited(saved, `"size":40`, `"size":47`)
     write_file("linh.json", damaged)
     outcome = run_command("linh.json --report")
     expect outcome.exit_code == 1 and read_file("linh.json") == damaged
@@ -278,7 +278,7 @@ test "a damaged file's control characters never reach the terminal" with scenari
   spot = each(`yield`, `0.0%`, `zone`, `a"`, `90`)
   controls = each("\x1b[2J\x07\r\u{9b}\u{202e}", `\u001b[2J\u0007\r\n\u009b\u202e`, "\x7f\u{9b}")
   with_hide(() => {
-    damaged = document.encode(derby_layout(1, 1)).replace(spot, "{controls}{spot}")
+    damaged = edited(document.encode(derby_layout(1, 1)), spot, "{controls}{spot}")
     write_file("hide.json", damaged)
     outcome = run_command("hide.json --report")
 
@@ -423,25 +423,25 @@ test "a bad shoe file makes no file, and its message names the place and the pro
   )
 
   with_hide(() => {
-    write_file("bad.json", sandal_json.replace(from, to))
+    write_file("bad.json", sandal_with(from, to))
     outcome = run_command("new.json --sample --shoe bad.json")
     expect outcome.exit_code == 1 and read_file("new.json") is none
     expect outcome.stderr.ends_with("isn't a valid shoe: {reason}\n")
   })
 }
 
-fn sandal_with_toe(stretch: Int, tolerance: Int) -> Text {
-  sandal_json.replace(
-    `"stretch": 90, "tolerance": 10`,
-    "\"stretch\": {stretch}, \"tolerance\": {tolerance}",
-  )
+// As the sandal's file gives them for its mũi.
+const toe_angles = `"stretch": 90, "tolerance": 10`
+
+fn angles(stretch: Int, tolerance: Int) -> Text {
+  "\"stretch\": {stretch}, \"tolerance\": {tolerance}"
 }
 
 test "a shoe is refused if no turn would suit one of its parts" with scenarios {
   (stretch, tolerance, least) =
     each((92, 1, 2), (93, 1, 2), (32, 1, 2), (178, 1, 2), (91, 0, 1), (179, 0, 1))
   with_sandals(() => {
-    write_file("bad.json", sandal_with_toe(stretch, tolerance))
+    write_file("bad.json", sandal_with(toe_angles, angles(stretch, tolerance)))
     for hide in ["", "--hide plain.json", "--hide linh.json --keep-pieces"] {
       outcome = run_command("new.json {hide} --shoe bad.json")
       expect outcome.exit_code == 1 and read_file("new.json") is none
@@ -483,20 +483,20 @@ test "a shoe file is read just if its parts can be placed, and is told the least
 test "a part whose tolerance just reaches a turn can be placed" with scenarios {
   (stretch, tolerance) = each((92, 2), (91, 1), (90, 0), (179, 1))
   with_sandals(() => {
-    write_file("tight.json", sandal_with_toe(stretch, tolerance))
+    write_file("tight.json", sandal_with(toe_angles, angles(stretch, tolerance)))
     expect finish(start("new.json --hide plain.json --shoe tight.json"), "f\rq") == 0
     expect parts_in("new.json") == ["left mũi"]
   })
 }
 
 test "a layout that already has such a shoe can still be used, and corrected" with scenarios {
+  too_tight = sandal_with(toe_angles, angles(92, 1))
   with_hide(() => {
-    write_file("old.json", document.encode(layout_for(shoe.decode(sandal_with_toe(92, 1)))))
+    write_file("old.json", document.encode(layout_for(shoe.decode(too_tight))))
     expect finish(start("old.json"), "2f\rq") == 0 and shows(start("old.json"), "used 1.3%")
     expect run_command("old.json --report").stdout
       .starts_with("0 pairs from 60.0 dm²: yield 0.0%, used 1.3%\n")
-    expect json.normalize(run_command("old.json --print-shoe").stdout)
-      == json.normalize(sandal_with_toe(92, 1))
+    expect json.normalize(run_command("old.json --print-shoe").stdout) == json.normalize(too_tight)
     expect finish(start("a.json --hide old.json"), "q") == 0
     expect carry_over(sandal_json, "old.json").status == "Kept 1 of 1 piece."
   })
@@ -605,10 +605,8 @@ test "without the option no piece is kept, and nothing is said of it" with scena
 
 test "a narrower strap stays where it lay, and yields less" with scenarios {
   with_sandals(() => {
-    narrower = sandal_json.replace(
-      "[-200,-10],[200,-10],[200,10],[-200,10]",
-      "[-200,-8],[200,-8],[200,8],[-200,8]",
-    )
+    narrower =
+      sandal_with("[-200,-10],[200,-10],[200,10],[-200,10]", "[-200,-8],[200,-8],[200,8],[-200,8]")
     carried = carry_over(narrower)
     strap = carried.layout.pieces[2]
     expect carried.status == "Kept 6 of 6 pieces."
@@ -637,7 +635,7 @@ test "pieces go by their names, and not by their places in the shoe's list" with
 
 test "the pieces of a part that's renamed are left out" with scenarios {
   with_sandals(() => {
-    renamed = sandal_json.replace("strap", "quai")
+    renamed = sandal_with("strap", "quai")
     carried = carry_over(renamed)
     expect carried.status == "Kept 2 of 6 pieces." and carried.screen.contains("left quai, size 40")
     expect carried.report.lines() == [
@@ -645,8 +643,8 @@ test "the pieces of a part that's renamed are left out" with scenarios {
       "Size 40: 0 pairs. The next needs: left quai ×2, right quai ×2",
       "Shoe: Dép quai",
     ]
-    expect carry_over(renamed.replace("mũi", `mu\u0303i`)).status == "Kept 2 of 6 pieces."
-    expect carry_over(renamed.replace("mũi", "Mũi")).status == "Kept 0 of 6 pieces."
+    expect carry_over(edited(renamed, "mũi", `mu\u0303i`)).status == "Kept 2 of 6 pieces."
+    expect carry_over(edited(renamed, "mũi", "Mũi")).status == "Kept 0 of 6 pieces."
   })
 }
 
@@ -657,7 +655,7 @@ test "kept pieces are counted by the new shoe's numbers per foot" with scenarios
   )
 
   with_sandals(() => {
-    carried = carry_over(sandal_json.replace(`"per_foot": 2`, "\"per_foot\": {per_foot}"))
+    carried = carry_over(sandal_with(`"per_foot": 2`, "\"per_foot\": {per_foot}"))
     expect carried.status == "Kept 6 of 6 pieces." and carried.report.lines()[0] == totals
     expect carried.report.lines()[1].ends_with("The next needs: {needs}")
   })
@@ -669,7 +667,7 @@ test "a size that the new shoe lacks is left out, and work goes on in the last t
     write_file("copy.json", document.encode(layout_in("linh.json")))
     expect finish(start("copy.json"), "[".repeat(10) + "f\rf\rq") == 0
 
-    fewer = carry_over(sandal_json.replace(`"smallest": 30`, `"smallest": 35`), "copy.json")
+    fewer = carry_over(sandal_with(`"smallest": 30`, `"smallest": 35`), "copy.json")
     expect fewer.status == "Kept 6 of 8 pieces." and fewer.screen.contains("left mũi, size 40")
     expect fewer.report == run_command("linh.json --report").stdout
 
@@ -691,7 +689,7 @@ test "an older layout's pieces are kept for the derby, and not for a sandal" wit
 
 test "pieces that no longer fit aren't counted as kept, and the new file opens" with scenarios {
   with_sandals(() => {
-    carried = carry_over(sandal_json.replace(`"tolerance": 5`, `"tolerance": 4`))
+    carried = carry_over(sandal_with(`"tolerance": 5`, `"tolerance": 4`))
     expect carried.status == "Kept 2 of 6 pieces."
     expect parts_in("an.json") == ["left mũi", "right mũi"]
   })

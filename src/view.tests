@@ -4,8 +4,8 @@ import ./design { Face, PerFoot, Stretch, Tolerance }
 import ./document
 import ./grid { Point }
 import ./helpers {
-  bare_layout, derby_layout, grade_a_hide, layout_for, left_piece, one_cell, sandal, sandal_json,
-  sandal_layout, shoe_json,
+  bare_layout, derby_layout, grade_a_hide, layout_for, left_piece, one_cell, sandal, sandal_layout,
+  sandal_with, shoe_json,
 }
 import ./hide { Leather }
 import ./layout { Layout }
@@ -452,7 +452,7 @@ test "a shoe has its own sizes, and work starts in the one that it's drawn in" {
   expect user.press("[").contains("Sizes run from 30 to 44.")
   expect user.report_after(6)[0] == "1 pair from 60.0 dm²: yield 4.8%, used 4.8%"
 
-  user = User.new(layout_for(shoe.decode(sandal_json.replace(`"size": 40`, `"size": 30`))))
+  user = User.new(layout_for(shoe.decode(sandal_with(`"size": 40`, `"size": 30`))))
   expect user.press("").contains("left mũi, size 30")
   expect user.report_after(6)[0] == "1 pair from 60.0 dm²: yield 8.5%, used 8.5%"
 }

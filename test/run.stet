@@ -113,32 +113,14 @@ fn largest_shoe() -> Shoe {
   Shoe.new(Design { name: "discs", size: 50, smallest: 16, largest: 50, parts })
 }
 
-// The largest table in grade C, with README.md's sandal. Its mũi may lie at any turn here, so a
+const sandal_json: Str = embed "../examples/sandal.json"
+
+// The largest table in grade C, with the sandal. Its mũi may lie at any turn here, so a
 // search tries them all before it finds that there's no grade A.
 fn slow_to_search() -> Layout {
-  toe = Pattern {
-    name: "mũi",
-    per_foot: 1,
-    stretch: 90,
-    tolerance: 90,
-    outline: [(-60, -40), (60, -40), (60, 40), (-60, 40)],
-    faces: [
-      Face { grade: :a, outline: [(10, -30), (50, -30), (50, 30), (10, 30)] },
-      Face { grade: :b, outline: [(-50, -30), (50, -30), (50, 30), (-50, 30)] },
-    ],
-  }
-
-  strap = Pattern {
-    name: "strap",
-    per_foot: 2,
-    stretch: 30,
-    tolerance: 5,
-    outline: [(-200, -10), (200, -10), (200, 10), (-200, 10)],
-    faces: [],
-  }
-
-  sandal = Design { name: "Dép quai", size: 40, smallest: 30, largest: 44, parts: [toe, strap] }
-  var layout = Layout.new(Hide.new(max_extent, max_extent), Shoe.new(sandal))
+  var design = copy shoe.decode(sandal_json).design.value
+  design.parts[0].tolerance = 90
+  var layout = Layout.new(Hide.new(max_extent, max_extent), Shoe.new(design))
   for paint in [Paint.leather, :stretch(90)] { layout.paint(layout.hide.whole_table(), paint) }
   layout
 }
