@@ -1,10 +1,12 @@
 import json
 import ./derby { DerbyKind }
+import ./design { Design, Pattern, Patterns }
 import ./document
 import ./grid { Span }
 import ./hide { Extent, Hide, Paint }
 import ./layout { Layout }
 import ./nesting
+import ./outline { Outline }
 import ./piece { Piece, Position, Turn }
 import ./sample
 import ./shoe { Foot, Part, Shoe }
@@ -55,17 +57,13 @@ pub fn sandal() -> Shoe { shoe.decode(sandal_json) }
 // The sandal's shoe file, with one edit.
 pub fn sandal_with(from: Str, to: Str) -> Text { edited(sandal_json, from, to) }
 
-// A shoe file with the sandal's other fields. Each part is its name, its outline and its faces.
-pub fn shoe_json(parts: [(Str, Str, Str)]) -> Text {
-  items = parts.map(((name, outline, faces)) => {
-    `{"name": "NAME", "per_foot": 1, "stretch": 90, "tolerance": 10, "outline": OUTLINE, "faces": FACES}`
-      .replace("NAME", name)
-      .replace("OUTLINE", outline)
-      .replace("FACES", faces)
-  })
-
-  "{sandal_json.lines()[0]}{items.join(",")}]\}"
+// One for each foot, which suits `grade_a_hide` when it isn't turned, and is all hidden edge.
+pub fn plain_pattern(name: Str, outline: Outline) -> Pattern {
+  Pattern { name, per_foot: 1, stretch: 90, tolerance: 10, outline, faces: [] }
 }
+
+// A shoe with these parts, and with the sandal's name and sizes.
+pub fn shoe_of(parts: Patterns) -> Shoe { Shoe.new(Design { ..sandal().design.value, parts }) }
 
 // This shoe on 100 by 60 cm of grade A.
 pub fn layout_for(shoe: Shoe) -> Layout { Layout.new(grade_a_hide(200, 120), shoe) }

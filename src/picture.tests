@@ -1,4 +1,5 @@
-import ./helpers { derby_layout, grade_a_hide, left_piece, one_cell, shoe_json }
+import ./design { Pattern }
+import ./helpers { derby_layout, grade_a_hide, left_piece, one_cell, plain_pattern, shoe_of }
 import ./shoe { Foot, Part }
 
 fn in_letters(picture: Picture) -> Text {
@@ -51,14 +52,23 @@ data Try { kind: u8, foot: Foot, turn: piece.Turn, x: u8, y: u8 }
 
 // Thin, tiny, broad and hollow pieces, wherever they fit on leather that has a hole and a scar.
 fn odd_pieces(tries: [Try]) -> Layout {
-  parts = shoe_json([
-    ("piping", "[[-90,-2],[90,-2],[90,2],[-90,2]]", "[]"),
-    ("speck", "[[-1,-1],[1,0],[0,1]]", "[]"),
-    ("tab", "[[-30,-20],[30,-20],[30,20],[-30,20]]", "[]"),
-    ("U", "[[-5,-40],[70,-40],[70,-35],[5,-35],[5,35],[70,35],[70,40],[-5,40]]", "[]"),
-  ])
+  parts = [
+    plain_pattern("piping", [(-90, -2), (90, -2), (90, 2), (-90, 2)]),
+    plain_pattern("speck", [(-1, -1), (1, 0), (0, 1)]),
+    plain_pattern("tab", [(-30, -20), (30, -20), (30, 20), (-30, 20)]),
+    plain_pattern("U", [
+      (-5, -40),
+      (70, -40),
+      (70, -35),
+      (5, -35),
+      (5, 35),
+      (70, 35),
+      (70, 40),
+      (-5, 40),
+    ]),
+  ]
 
-  odd_shoe = shoe.decode(parts.replace(`"tolerance": 10`, `"tolerance": 90`))
+  odd_shoe = shoe_of(parts.map(part => Pattern { ..part, tolerance: 90 }))
   var layout = Layout.new(grade_a_hide(70, 70), odd_shoe)
   layout.paint(one_cell(9, 60), :hole)
   layout.paint(one_cell(35, 35), :scar)

@@ -9,12 +9,13 @@ import server/scenarios {
   wait, write_file,
 }
 import ./helpers {
-  derby_layout, edited, first_version_pair, grade_a_hide, layout_for, left_piece, sandal,
-  sandal_json, sandal_layout, sandal_pair, sandal_with, shoe_json,
+  derby_layout, edited, first_version_pair, grade_a_hide, layout_for, left_piece, plain_pattern,
+  sandal, sandal_json, sandal_layout, sandal_pair, sandal_with, shoe_of,
 }
 import ./hide { Hide }
 import ./main as program
 import ./nesting
+import ./outline { Outline }
 import ./piece
 import ./tally
 
@@ -456,9 +457,9 @@ test "a shoe file is read just if its parts can be placed, and is told the least
     with Fs, Disk, FileInfo, FileControl = FakeDisk.new() {
   run_as_written()  // A fault of the disk would refuse any shoe.
   (stretch, leather) = (each(0..180), grade_a_hide(8, 8))
-  tab = "[[-5,-5],[5,-5],[5,5],[-5,5]]"
+  tab: Outline = [(-5, -5), (5, -5), (5, 5), (-5, 5)]
   var design =
-    copy shoe.decode(shoe_json([("first", tab, "[]"), ("second", tab, "[]")])).design.value
+    copy shoe_of([plain_pattern("first", tab), plain_pattern("second", tab)]).design.value
   var least = 3
   for tolerance in reverse 0..=3 {
     (design.parts[1].stretch, design.parts[1].tolerance) = (stretch, tolerance)

@@ -1,6 +1,6 @@
 import ./derby { DerbyKind }
-import ./design { Design, Pattern, PerFoot }
-import ./helpers { DerbyPart, bare_layout, derby_layout, derby_part, sandal }
+import ./design { Pattern, PerFoot }
+import ./helpers { DerbyPart, bare_layout, derby_layout, derby_part, sandal, shoe_of }
 
 fn pieces_of(parts: [Part]) -> List<Piece> { parts.map(part => Piece.new(part, 0, 0, 0)) }
 
@@ -99,14 +99,13 @@ test "with any numbers per foot, a stitcher runs out where the count says" (
   per_foot: [PerFoot; 3],
   cut: [u8; 6],
 ) {
-  design = sandal().design.value
   patterns = List.filled_by(3, kind => Pattern {
-    ..design.parts[1],
+    ..sandal().design.parts[1],
     name: "strap {kind}",
     per_foot: per_foot[kind],
   })
 
-  shoe = Shoe.new(Design { ..design, parts: patterns })
+  shoe = shoe_of(patterns)
   parts = parts_of_pair(shoe, 40)
   var heap = parts_of_pair(shoe, 41)
   for index, part in parts { heap.grow_by((Int(cut[index]) + 5) % 13, part) }

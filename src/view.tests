@@ -1,16 +1,17 @@
 // A Session runs the view with no terminal.
 import ./derby
-import ./design { Face, PerFoot, Stretch, Tolerance }
+import ./design { Face, Faces, PerFoot, Stretch, Tolerance }
 import ./document
 import ./grid { Point }
 import ./helpers {
-  bare_layout, derby_layout, grade_a_hide, layout_for, left_piece, one_cell, sandal, sandal_layout,
-  sandal_with, shoe_json,
+  bare_layout, derby_layout, grade_a_hide, layout_for, left_piece, one_cell, plain_pattern, sandal,
+  sandal_layout, sandal_with, shoe_of,
 }
 import ./hide { Leather }
 import ./layout { Layout }
 import ./outline { Millimeters, Outline }
 import ./sample
+import ./shoe { Shoe }
 
 const shift_left = "\x1b[1;2D"
 const right = "\x1b[C"
@@ -409,7 +410,7 @@ test "a right piece's stretch is the left's mirrored" {
 test "each face needs its own grade, and the best where they meet, in either order" {
   var design = copy sandal().design.value
   if each(false, true) { design.parts[0].faces.reverse() }
-  var layout = layout_for(shoe.Shoe.new(design))
+  var layout = layout_for(Shoe.new(design))
   layout.paint(grid.within(grid.points([(0, 0), (99, 0), (99, 119), (0, 119)])), :zone(:b))
 
   var user = User.new(layout)
@@ -424,16 +425,26 @@ test "each face needs its own grade, and the best where they meet, in either ord
   }
 }
 
-test "a face that's drawn across a hollow neither takes it nor needs its grade there" {
-  layout = layout_for(shoe.decode(shoe_json([
-    (
-      "U",
-      "[[-20,-100],[200,-100],[200,-80],[20,-80],[20,80],[200,80],[200,100],[-20,100]]",
-      `[{"grade": "A", "outline": [[-10,-90],[190,-90],[190,90],[-10,90]]}]`,
-    ),
-    ("tab", "[[-10,-10],[10,-10],[10,10],[-10,10]]", "[]"),
-  ])))
+// A U that's open to the right, and a tab that fits in its hollow.
+fn u_and_tab(faces_of_u: Faces) -> Shoe {
+  u = plain_pattern("U", [
+    (-20, -100),
+    (200, -100),
+    (200, -80),
+    (20, -80),
+    (20, 80),
+    (200, 80),
+    (200, 100),
+    (-20, 100),
+  ])
 
+  tab = plain_pattern("tab", [(-10, -10), (10, -10), (10, 10), (-10, 10)])
+  shoe_of([Pattern { ..u, faces: faces_of_u }, tab])
+}
+
+test "a face that's drawn across a hollow neither takes it nor needs its grade there" {
+  across = Face { grade: :a, outline: [(-10, -90), (190, -90), (190, 90), (-10, 90)] }
+  layout = layout_for(u_and_tab([across]))
   var user = User.new(layout)
   expect user.press("\r2d\r").contains("Placed the right tab.")
   expect user.report_after(0)[0] == "0 pairs from 60.0 dm²: yield 0.0%, used 2.6%"
@@ -484,7 +495,7 @@ test "with the most parts and the longest names, what a trainee needs shows whol
   })
 
   design = Design { name: letter.repeat(20), size: 16, smallest: 16, largest: 50, parts: patterns }
-  var user = User.new(Layout.new(grade_a_hide(60, 60), shoe.Shoe.new(design)))
+  var user = User.new(Layout.new(grade_a_hide(60, 60), Shoe.new(design)))
   expect user.press("P").contains("left {names[15]}, size 16")
 
   // A piece in every size, and a warning, leave the least room.
@@ -543,9 +554,8 @@ fn User.pieces_drawn(edit self) -> List<Text> {
 }
 
 test "thin strips show at the opening zoom, and further out" {
-  var user = User.new(layout_for(shoe.decode(shoe_json([
-    ("piping", "[[-150,-2],[150,-2],[150,2],[-150,2]]", "[]"),
-  ]))))
+  piping = plain_pattern("piping", [(-150, -2), (150, -2), (150, 2), (-150, 2)])
+  var user = User.new(layout_for(shoe_of([piping])))
   _ = user.press("{each("", "v")}\rw\rw\rh")
   (half, strip) = ("o".repeat(15), "o".repeat(31))
   expect user.pieces_drawn() == ["{half}@{half}", strip, strip]
@@ -616,7 +626,7 @@ test "with any shoe and any keys, no leather is cut twice or overcounted, and it
   choices: [u8; 12],
 ) {
   parts = List.filled_by(2, kind => stars[kind].pattern("sao {kind}"))
-  starry = shoe.Shoe.new(Design { name: "sao", size: 40, smallest: 39, largest: 41, parts })
+  starry = Shoe.new(Design { name: "sao", size: 40, smallest: 39, largest: 41, parts })
   var layout = Layout.new(grade_a_hide(50, 40), starry)
   layout.paint(layout.hide.whole_table(), :stretch(u8(stars[0].stretch)))
   var user = User.new(layout)
