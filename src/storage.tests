@@ -1,9 +1,7 @@
 // These tests use a simulated machine, and most of them run the real program on it.
-import file_details
 import json
 import system { FakeDisk }
 import unix
-import extra/tui
 import server/scenarios {
   HostProcess, becomes_true, power_loss, read_file, run_command, set_disk_fault, start_command,
   wait, write_file,
@@ -13,44 +11,14 @@ import ./helpers {
   sandal, sandal_json, sandal_layout, sandal_pair, sandal_with, shoe_of,
 }
 import ./hide { Hide }
-import ./main as program
+import ./machine {
+  add_link, finish, layout_in, parts_in, place, rename, rescued_files, screen, set_mode, shows,
+  start, wait_for_save, with_hide, with_sandals,
+}
 import ./nesting
 import ./outline { Outline }
 import ./piece
 import ./tally
-
-fn with_hide(scene: fn()) {
-  scenarios.run(program.main, autostart: false, () => {
-    write_file("hide.json", document.encode(derby_layout(60, 60)))
-    write_file("sandal.json", sandal_json)
-    scene()
-  })
-}
-
-fn screen(app: HostProcess) -> Text {
-  var pane = tui.Pane.new(80, 24, 0)
-  _ = pane.push(app.terminal_output().bytes)
-  pane.frame(0).text()
-}
-
-fn shows(app: HostProcess, text: Str) -> Bool { becomes_true(3s, () => screen(app).contains(text)) }
-
-fn start(arguments: Str = "hide.json") -> HostProcess {
-  app = start_command(arguments, has_terminal: true)
-  expect shows(app, "q quit")
-  app
-}
-
-fn finish(app: HostProcess, keys: Str) -> Int? {
-  app.type_text(keys)
-  app.wait_for_exit(10s)
-}
-
-fn layout_in(name: Str) -> Layout {
-  document.decode(read_file(name) else panic("there's no {name}"))
-}
-
-fn parts_in(name: Str) -> List<Text> { layout_in(name).pieces.map(piece => piece.part.title()) }
 
 test "the work is saved however the program ends" with scenarios {
   ending = each("q", "\x03", "term", "hup")
@@ -74,7 +42,7 @@ test "saving goes on during a question, which doesn't hold up Ctrl-C or a signal
   with_hide(() => {
     app = start()
     app.type_text("\r\t7 \tq")
-    wait(1500ms)
+    wait_for_save()
     expect shows(app, "Quit and drop 1 pin?") and parts_in("hide.json") == ["left vamp"]
     if ending == "term" { app.signal(:term) } else { app.type_text(ending) }
     expect app.wait_for_exit(10s) == exit_code
@@ -118,7 +86,7 @@ test "no signal loses the work, whenever it comes as the program ends" (percent_
 test "a change survives a power cut a moment later" with scenarios {
   with_hide(() => {
     start().type_text("\r?")
-    wait(1500ms)
+    wait_for_save()
     power_loss()
     expect parts_in("hide.json") == ["left vamp"]
   })
@@ -165,7 +133,7 @@ test "work that somebody else saves is kept, even just after one of our saves fa
     app = start()
     set_disk_fault(fault)
     app.type_text("5f\r")
-    wait(1500ms)
+    wait_for_save()
     set_disk_fault(:ok)
 
     theirs = document.encode(derby_layout(50, 50))
@@ -181,7 +149,7 @@ test "work isn't lost if its file is replaced after the last change" with scenar
   with_hide(() => {
     app = start()
     app.type_text("\r")
-    wait(1500ms)
+    wait_for_save()
 
     theirs = document.encode(derby_layout(50, 50))
     write_file("hide.json", theirs)
@@ -194,7 +162,7 @@ test "work isn't lost if its file is deleted after the last change" with scenari
   with_hide(() => {
     app = start()
     app.type_text("\r")
-    wait(1500ms)
+    wait_for_save()
     scenarios.remove_file("hide.json")
     expect finish(app, "q") == 0 and read_file("hide.json") is not none
     expect parts_in("hide.json") == ["left vamp"]
@@ -301,12 +269,6 @@ test "a trainee starts afresh on the trainer's hide" with scenarios {
     expect layout_in("linh.json").hide == layout_in("hide.json").hide
     expect run_command("linh.json --report").stdout
       .starts_with("0 pairs from 9.0 dm²: yield 0.0%, used 6.2%\nSize 40: 0 pairs.")
-  })
-}
-
-fn add_link(at: Path, target: Path) {
-  scenarios.main_host().run_function(() => {
-    file_details.make_symlink(target, at) catch e { panic("{e}") }
   })
 }
 
@@ -536,15 +498,6 @@ test "a wrong command line changes no file" with scenarios {
   })
 }
 
-// Adds plain.json, and linh.json with a pair of sandals on that hide.
-fn with_sandals(scene: fn()) {
-  with_hide(() => {
-    write_file("plain.json", document.encode(derby_layout(200, 120)))
-    write_file("linh.json", document.encode(sandal_pair()))
-    scene()
-  })
-}
-
 fn status(app: HostProcess) -> Text { screen(app).lines()[22].trim() }
 
 // What a new file's first screen showed, and what the file held after quitting at once.
@@ -752,24 +705,6 @@ test "whatever befalls the file, a save that succeeds leaves our work there, and
   }
 }
 
-fn rename(from: Path, to: Path) {
-  scenarios.main_host().run_function(() => {
-    io.rename(from, to) catch e { panic("{e}") }
-  })
-}
-
-fn set_mode(path: Path, mode: u16) {
-  scenarios.main_host().run_function(() => {
-    file_details.chmod(path, mode) catch e { panic("{e}") }
-  })
-}
-
-// Places pieces wherever there's room, and leaves time for a save.
-fn place(app: HostProcess, pieces: Size) {
-  app.type_text("f\r".repeat(pieces))
-  wait(1500ms)
-}
-
 fn start_and_lose_folder() -> HostProcess {
   write_file("class/notes.txt", "buy thread")
   app = start("class/linh.json --sample")
@@ -799,7 +734,7 @@ test "once the folder is back, the warning goes and the rescued file is left" wi
     place(app, 1)
     expect shows(app, "Kept in rescued-1.json")
     rename("away", "class")
-    wait(1500ms)
+    wait_for_save()
     expect not screen(app).contains("Not saved") and not screen(app).contains("Kept in")
     place(app, 10)
     expect finish(app, "q") == 0
@@ -847,7 +782,7 @@ test "neither a long path nor the help hides why the work isn't saved, or where 
   with_hide(() => {
     app = start("{"nowhere/".repeat(30)}linh.json --width 10")
     app.type_text(keys)
-    wait(1500ms)
+    wait_for_save()
     for words in ["Not saved: ", "no such file or folder", "Kept in rescued-1.json"] {
       expect screen(app).contains(words)
     }
@@ -893,7 +828,7 @@ test "trainees who lose their folder at once each keep to a rescued file of thei
     // Their layouts are all the same when they're first rescued.
     expect apps.all(app => shows(app, "Kept in"))
     for index, app in apps { app.type_text("{index + 4}\r") }
-    wait(1500ms)
+    wait_for_save()
     screens = apps.map(app => screen(app))
     power_loss()
     expect rescued_files().size == 3
@@ -972,17 +907,6 @@ table Target | path: Str {
 
 type Step = place | undo | overwrite(Target) | delete(Target) | fill_disk | fail_syncs | mend_disk
 type Steps = List<Step> where it.size <= 16
-
-// Others write only the first two names, so there should never be a fourth.
-fn rescued_files() -> Map<Text, Text> {
-  var files = Map<Text, Text>()
-  for number in 1..=4 {
-    name = "rescued-{number}.json"
-    if read_file(name) is some(contents) { files[name] = contents }
-  }
-
-  files
-}
 
 test "whatever befalls the files, the work is where the screen says, and nobody's is destroyed" (
   steps: Steps,
