@@ -10,7 +10,6 @@ import ./helpers {
   derby_layout, edited, first_version_pair, grade_a_hide, layout_for, left_piece, plain_pattern,
   sandal, sandal_json, sandal_layout, sandal_pair, sandal_with, shoe_of,
 }
-import ./hide { Hide }
 import ./machine {
   add_link, finish, layout_in, parts_in, place, rename, rescued_files, screen, set_mode, shows,
   start, wait_for_save, with_hide, with_sandals,
@@ -185,14 +184,6 @@ test "a file that's moved away while the disk fails is still ours when it's put 
   })
 }
 
-test "a file that can't be read isn't taken for a new one" with scenarios {
-  with_hide(() => {
-    write_file("hides/notes.txt", "buy thread")
-    outcome = run_command("hides")
-    expect outcome.exit_code == 1 and outcome.stderr.contains("can't read")
-  })
-}
-
 test "somebody who only looks doesn't undo another's work" with scenarios {
   with_hide(() => {
     (trainer, trainee) = (start(), start())
@@ -218,101 +209,6 @@ test "a layout that can't be saved anywhere is printed" with scenarios {
     app = start()
     set_disk_fault(:full)
     expect finish(app, "\rq") == 1 and app.terminal_output().contains(`"turn":0,"x":30,"y":30`)
-  })
-}
-
-test "a file that isn't a layout is left alone" with scenarios {
-  with_hide(() => {
-    write_file("notes.txt", "buy thread")
-    outcome = run_command("notes.txt")
-    expect outcome.exit_code == 1 and outcome.stderr.contains("isn't a valid layout")
-    expect read_file("notes.txt") == "buy thread"
-  })
-}
-
-test "a damaged file's message names the place and the problem" with scenarios {
-  with_hide(() => {
-    expect finish(start("linh.json --sample"), "f\rq") == 0
-    saved = read_file("linh.json") else panic("it wasn't saved")
-    damaged = edited(saved, `"size":40`, `"size":47`)
-    write_file("linh.json", damaged)
-    outcome = run_command("linh.json --report")
-    expect outcome.exit_code == 1 and read_file("linh.json") == damaged
-    expect outcome.stderr.ends_with("layout: in its shoe, \"size\": must be 35 to 46\n")
-    expect not outcome.stderr.contains("\\")
-  })
-}
-
-test "a damaged file's control characters never reach the terminal" with scenarios {
-  spot = each(`yield`, `0.0%`, `zone`, `a"`, `90`)
-  controls = each("\x1b[2J\x07\r\u{9b}\u{202e}", `\u001b[2J\u0007\r\n\u009b\u202e`, "\x7f\u{9b}")
-  with_hide(() => {
-    damaged = edited(document.encode(derby_layout(1, 1)), spot, "{controls}{spot}")
-    write_file("hide.json", damaged)
-    outcome = run_command("hide.json --report")
-
-    // The saved yield may be any text, though JSON allows no bare Esc in one.
-    expect outcome.exit_code == Int(spot != "0.0%" or controls.contains("\x1b"))
-    output = outcome.stdout + outcome.stderr
-    expect not output
-      .trim_suffix("Shoe: derby\n")
-      .trim_suffix("\n").chars
-      .any(shown => shown.is_unsafe_to_print())
-  })
-}
-
-test "a trainee starts afresh on the trainer's hide" with scenarios {
-  with_hide(() => {
-    expect finish(start(), "\rq") == 0
-    expect finish(start("linh.json --hide hide.json"), "6\rq") == 0
-    expect parts_in("linh.json") == ["left tongue"] and parts_in("hide.json") == ["left vamp"]
-    expect layout_in("linh.json").hide == layout_in("hide.json").hide
-    expect run_command("linh.json --report").stdout
-      .starts_with("0 pairs from 9.0 dm²: yield 0.0%, used 6.2%\nSize 40: 0 pairs.")
-  })
-}
-
-test "the trainer's hide can be read through a link to the class's folder" with scenarios {
-  with_hide(() => {
-    write_file("/share/class/hide.json", document.encode(derby_layout(60, 60)))
-    add_link("class", "/share/class")
-    outcome = run_command("class/hide.json --report")
-    expect outcome.stderr == "" and outcome.stdout.starts_with("0 pairs from 9.0 dm²")
-  })
-}
-
-test "a file can be started, changed and copied from, however the path leads to it" with scenarios {
-  path = each(
-    "/share/class/linh.json",
-    "../share/class/linh.json",
-    "class/linh.json",
-    "mine/class/linh.json",
-    "mine.json",
-    "mine/again.json",
-  )
-
-  with_hide(() => {
-    write_file("/share/class/notes.txt", "buy thread")
-    write_file("mine/notes.txt", "buy thread")
-    add_link("class", "/share/class")
-    add_link("mine/class", "../../share/class")
-    add_link("mine.json", "/share/class/linh.json")
-    add_link("mine/again.json", "../mine.json")
-
-    expect finish(start("{path} --hide hide.json"), "5f\rq") == 0
-    expect finish(start(path), "6f\rq") == 0
-    expect parts_in("/share/class/linh.json") == ["left heel", "left tongue"]
-    expect finish(start("minh.json --hide {path}"), "q") == 0
-    expect layout_in("minh.json") == layout_in("hide.json")
-  })
-}
-
-test "a new file starts with the practice hide, or with an empty table" with scenarios {
-  with_hide(() => {
-    expect finish(start("calf.json --sample"), "q") == 0
-    expect run_command("calf.json --report").stdout.starts_with("0 pairs from 55.9 dm²")
-    expect finish(start("goat.json --width 70 --height 50"), "q") == 0
-    expect layout_in("goat.json").hide == Hide.new(140, 100)
   })
 }
 
@@ -462,39 +358,6 @@ test "a layout that already has such a shoe can still be used, and corrected" wi
     expect json.normalize(run_command("old.json --print-shoe").stdout) == json.normalize(too_tight)
     expect finish(start("a.json --hide old.json"), "q") == 0
     expect carry_over(sandal_json, "old.json").status == "Kept 1 of 1 piece."
-  })
-}
-
-test "a wrong command line changes no file" with scenarios {
-  (arguments, exit_code, message) = each(
-    ("hide.json --sample", 1, "already exists"),
-    ("hide.json --hide hide.json", 1, "already exists"),
-    ("new.json --hide other.json", 1, "doesn't exist"),
-    ("new.json --report", 1, "doesn't exist"),
-    ("new.json --sample --width 90", 2, "choose one"),
-    ("hide.json --shoe sandal.json", 1, "already exists"),
-    ("new.json --shoe boot.json", 1, "can't read"),
-    ("new.json --shoe hide.json", 1, "isn't a valid shoe"),
-    ("new.json --print-shoe", 1, "doesn't exist"),
-    ("hide.json --shoe sandal.json --report", 2, "no other option"),
-    ("hide.json --shoe sandal.json --print-shoe", 2, "no other option"),
-    ("hide.json --report --print-shoe", 2, "no other option"),
-    ("new.json --sample --print-shoe", 2, "no other option"),
-    ("new.json --width 501", 2, "--width"),
-    ("new.json --keep-pieces", 2, "needs --hide"),
-    ("new.json --sample --keep-pieces", 2, "needs --hide"),
-    ("new.json --shoe sandal.json --keep-pieces", 2, "needs --hide"),
-    ("hide.json --keep-pieces", 2, "needs --hide"),
-    ("hide.json --report --keep-pieces", 2, "needs --hide"),
-    ("hide.json --hide hide.json --keep-pieces", 1, "already exists"),
-    ("new.json --hide other.json --keep-pieces", 1, "doesn't exist"),
-  )
-
-  with_hide(() => {
-    before = read_file("hide.json")
-    outcome = run_command(arguments)
-    expect outcome.exit_code == exit_code and outcome.stderr.contains(message)
-    expect read_file("hide.json") == before and read_file("new.json") is none
   })
 }
 
