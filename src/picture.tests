@@ -1,12 +1,17 @@
 import ./design { Pattern }
-import ./helpers { derby_layout, grade_a_hide, left_piece, one_cell, plain_pattern, shoe_of }
+import ./helpers {
+  derby_layout, grade_a_hide, layout_for, left_piece, one_cell, plain_pattern, sandal, shoe_of,
+}
+import ./keyboard { User }
 import ./shoe { Foot, Part }
 
-fn in_letters(picture: Picture) -> Text {
+fn frame_of(picture: Picture, look: Look) -> Frame {
   var frame = Frame.new((picture.width, picture.height / 2))
-  picture.draw(edit frame, :letters)
-  frame.text()
+  picture.draw(edit frame, look)
+  frame
 }
+
+fn in_letters(picture: Picture) -> Text { frame_of(picture, :letters).text() }
 
 test "zones, scars, holes and stretch are all drawn" {
   var layout = derby_layout(8, 4)
@@ -93,9 +98,7 @@ fn pieces_by_pixel(layout: Layout, camera: Camera) -> Map<Point, Set<Int>> {
 }
 
 // Each character's text and style, row by row.
-fn characters(picture: Picture, look: Look) -> List<List<tui.Run>> {
-  var frame = Frame.new((picture.width, picture.height / 2))
-  picture.draw(edit frame, look)
+fn characters(frame: Frame) -> List<List<tui.Run>> {
   frame.runs().map(runs => {
     runs.flat_map(run => run.text.chars.map(letter => tui.Run {
       text: "{letter}",
@@ -116,7 +119,8 @@ test "a spot shows a piece just if it holds any cell of one, unless it holds the
   // Pieces may run off any side of the view.
   camera = Camera { scale, left: left % 32 / scale - 1, top: top % 32 / scale - 1 }
   picture = Picture.new(layout, camera, 30, 15)
-  (letters, colors) = (characters(picture, :letters), characters(picture, :colors))
+  letters = characters(frame_of(picture, :letters))
+  colors = characters(frame_of(picture, :colors))
   (taken, hole) = (pieces_by_pixel(layout, camera), camera.pixel_of(Point { x: 9, y: 60 }))
   for row in 0..15 {
     for x in 0..30 {
@@ -146,4 +150,55 @@ test "a rim lies between any two pieces, across and down, however they touch" (t
       expect taken.get(next) is some(there) and there.has_all(pieces)
     }
   }
+}
+
+test "the view follows the cursor to the table's corners" {
+  var user = User.new(derby_layout(200, 200))
+  expect user.press("+" + "sd".repeat(13)).contains("@") and user.app.cursor.x == 199
+  expect user.press("---wawawawa+++").starts_with(" Placing") and user.app.cursor.y == 0
+  expect user.press("").lines()[1].starts_with("@")
+}
+
+// The rows of the user's picture that have the cursor or any piece in them, with a piece as o and
+// anything else as a space.
+fn pieces_drawn(edit user: User) -> List<Text> {
+  frame = user.frame_after("")
+
+  // The title bar is above the picture, and the status and the hint are below it. The side panel
+  // begins with "Shoe", and the picture never has an S.
+  lines = characters(frame)[1..frame.rows - 2]
+  width = lines[0].find_where(drawn => drawn.text == "S") else panic("there's no side panel")
+  var rows = List<Text>()
+  for line in lines {
+    row = line.first_items(width).map(mark_for).join("")
+    if not row.is_blank() { rows.push(row.trim()) }
+  }
+
+  rows
+}
+
+fn mark_for(drawn: tui.Run) -> Text {
+  colors = [drawn.style.color, drawn.style.background]
+  if drawn.text == "@" or colors.has(:numbered(Ink.cursor.color)) { return "@" }
+
+  is_piece = piece_inks.any(ink => drawn.text == ink.letter or colors.has(:numbered(ink.color)))
+  if is_piece { "o" } else { " " }
+}
+
+test "thin strips show at the opening zoom, and further out" {
+  piping = plain_pattern("piping", [(-150, -2), (150, -2), (150, 2), (-150, 2)])
+  var user = User.new(layout_for(shoe_of([piping])))
+  _ = user.press("{each("", "v")}\rw\rw\rh")
+  (half, strip) = ("o".repeat(15), "o".repeat(31))
+  expect pieces_drawn(edit user) == ["{half}@{half}", strip, strip]
+  _ = user.press("-")
+  expect pieces_drawn(edit user).map(row => row.size) == [16, 16, 16]
+}
+
+test "the sandal's straps show when a whole side is in view" {
+  var layout = Layout.new(grade_a_hide(480, 280), sandal())
+  layout.paint(layout.hide.whole_table(), :stretch(30))
+  var user = User.new(layout)
+  _ = user.press("{each("", "v")}2\r{"2s\r".repeat(5)}h---")
+  expect pieces_drawn(edit user) == ["oooooo", "oooooo", "ooo@oo"]
 }

@@ -7,33 +7,18 @@ import ./helpers {
   bare_layout, derby_layout, grade_a_hide, layout_for, left_piece, one_cell, plain_pattern, sandal,
   sandal_layout, sandal_with, shoe_of,
 }
-import ./hide { Leather }
+import ./keyboard { User, right_arrow, shift_left, some_keys }
 import ./layout { Layout }
 import ./outline { Millimeters, Outline }
 import ./sample
 import ./shoe { Shoe }
-
-const shift_left = "\x1b[1;2D"
-const right = "\x1b[C"
-
-type User { app: App, session: ui.Session }
-
-fn User.new(layout: Layout) -> User {
-  User { app: App.new(layout, :letters), session: ui.Session.new((80, 24)) }
-}
-
-// Returns the text on the screen after these keys are typed.
-fn User.press(edit self, keys: Str) -> Text {
-  @session.send_keys(keys, uses_alt: false)
-  @session.render((edit provider) => with ui.View = edit provider { show(edit @app) }).text()
-}
 
 test "a trainee slides a piece into a corner, and nestles another against it" {
   var user = User.new(derby_layout(100, 60))
   expect user.press("6W{shift_left}\r").contains("Placed the left tongue.")
   expect user.press("6").contains("Not here: it overlaps a left tongue.")
   expect user.press("\r").contains("Refused: it overlaps a left tongue.")
-  expect user.press("dd{right}A").contains("It fits here.")
+  expect user.press("dd{right_arrow}A").contains("It fits here.")
   _ = user.press("\r")
   expect user.app.layout().pieces == [left_piece(:tongue, 11, 6), left_piece(:tongue, 33, 6)]
 }
@@ -87,7 +72,7 @@ test "a lifted piece comes back to the hand just as it lay" {
   expect user.press("x").contains("No piece is under the cursor.")
   _ = user.press("5m[R\r")
   placed = user.app.layout().pieces[0]
-  expect user.press("]rr{right}x").contains("Picked up the right heel.")
+  expect user.press("]rr{right_arrow}x").contains("Picked up the right heel.")
   expect user.app.in_hand() == placed and user.app.layout().pieces.is_empty()
 }
 
@@ -96,13 +81,6 @@ test "it says when there's no room, no way to slide and no such size" {
   expect user.press("f").contains("There's no room left for a left vamp in size 40.")
   expect user.press("D").contains("It doesn't fit anywhere in that direction.")
   expect user.press("]]]]]]]").contains("Sizes run from 35 to 46.") and user.app.part.size == 46
-}
-
-test "the view follows the cursor to the table's corners" {
-  var user = User.new(derby_layout(200, 200))
-  expect user.press("+" + "sd".repeat(13)).contains("@") and user.app.cursor.x == 199
-  expect user.press("---wawawawa+++").starts_with(" Placing") and user.app.cursor.y == 0
-  expect user.press("").lines()[1].starts_with("@")
 }
 
 test "a screen of any size can be drawn" (columns: u8, rows: u8) {
@@ -114,8 +92,6 @@ test "a screen of any size can be drawn" (columns: u8, rows: u8) {
   user.session.resize((columns, rows))
   _ = user.press("")
 }
-
-fn User.leather_at(self, x: Int, y: Int) -> Leather? { @app.layout().hide.at(x, y) }
 
 test "a trainer traces and marks a hide, and a trainee cuts from it" {
   var user = User.new(bare_layout(80, 80))
@@ -308,8 +284,6 @@ test "a stroke that begins by changing nothing is still a step of its own" {
   expect user.app.layout() == before
 }
 
-const some_keys = "\r\r\r\t wasdWASD123456789pPhm[]nrR,.tfxbuU+-v\x7f"
-
 test "whatever is typed, only good leather is cut, and it can all be undone" (choices: [u8; 30]) {
   start = derby_layout(70, 60)
   var user = User.new(start), keys = "f\rf\r"
@@ -347,7 +321,7 @@ test "a Vietnamese letter gives a warning in either job, until the next key" {
   before = copy user.app
   expect user.press("ư").contains(typing_warning)
   expect user.app.layout() == before.layout() and user.app.in_hand() == before.in_hand()
-  expect not user.press(right).contains(typing_warning)
+  expect not user.press(right_arrow).contains(typing_warning)
 
   // This is what Telex sends for dd.
   expect user.press("\t s d\x7fđ").contains(typing_warning) and user.app.marker.pins.size == 1
@@ -366,12 +340,6 @@ test "any letter outside ASCII warns and does nothing else, whatever is showing"
       expect not user.press("€").contains(typing_warning)
     }
   }
-}
-
-fn User.report_after(edit self, pieces: Size) -> List<Text> {
-  _ = @press("f\r".repeat(pieces))
-  report = tally.report(@app.layout())
-  report.lines().map(line => "{line}")
 }
 
 test "a pair of sandals takes two straps for each foot" {
@@ -531,48 +499,8 @@ test "h shows the piece that was just placed, and names what's under the cursor"
   expect user.app.part.title() == "right mũi" and user.app.turn == 15
 }
 
-// The picture's rows that have any piece in them, with a piece as o and anything else as a space.
-fn User.pieces_drawn(edit self) -> List<Text> {
-  inks = [picture.Ink.left_piece, :right_piece, :left_rim, :right_rim]
-  frame = @session.render((edit provider) => with ui.View = edit provider { show(edit @app) })
-  var rows = List<Text>()
-  for runs in frame.runs()[1..22] {
-    var row = ""
-    for run in runs {
-      colors = [run.style.color, run.style.background]
-      for letter in run.text.chars {
-        is_cursor = letter == '@' or colors.has(:numbered(picture.Ink.cursor.color))
-        is_piece = letter is '<' | '>' | 'o' or inks.any(ink => colors.has(:numbered(ink.color)))
-        row.push(if is_cursor { '@' } else if is_piece { 'o' } else { ' ' })
-      }
-    }
-
-    if not row.first_bytes(50).is_blank() { rows.push(row.first_bytes(50).trim()) }
-  }
-
-  rows
-}
-
-test "thin strips show at the opening zoom, and further out" {
-  piping = plain_pattern("piping", [(-150, -2), (150, -2), (150, 2), (-150, 2)])
-  var user = User.new(layout_for(shoe_of([piping])))
-  _ = user.press("{each("", "v")}\rw\rw\rh")
-  (half, strip) = ("o".repeat(15), "o".repeat(31))
-  expect user.pieces_drawn() == ["{half}@{half}", strip, strip]
-  _ = user.press("-")
-  expect user.pieces_drawn().map(row => row.size) == [16, 16, 16]
-}
-
-test "the sandal's straps show when a whole side is in view" {
-  var layout = Layout.new(grade_a_hide(480, 280), sandal())
-  layout.paint(layout.hide.whole_table(), :stretch(30))
-  var user = User.new(layout)
-  _ = user.press("{each("", "v")}2\r{"2s\r".repeat(5)}h---")
-  expect user.pieces_drawn() == ["oooooo", "oooooo", "ooo@oo"]
-}
-
 test "only moving and zooming keep the piece hidden, and every key acts as usual" {
-  keeping = ["w", "a", "s", "d", "+", "=", "-", "\x1b[A", "\x1b[B", right, "\x1b[D"]
+  keeping = ["w", "a", "s", "d", "+", "=", "-", "\x1b[A", "\x1b[B", right_arrow, "\x1b[D"]
   showing = "19pPm[]nrR,.tfxuUvWASD?z \t\r\x1b\x7fđ".char_list().map(key => "{key}") + [shift_left]
   for key in keeping.map(key => "{key}") + showing {
     var user = User.new(derby_layout(60, 60)), usual = User.new(derby_layout(60, 60))
