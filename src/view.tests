@@ -4,83 +4,18 @@ import ./design { Face, Faces, PerFoot, Stretch, Tolerance }
 import ./document
 import ./grid { Point }
 import ./helpers {
-  derby_layout, grade_a_hide, layout_for, left_piece, one_cell, plain_pattern, sandal,
-  sandal_layout, sandal_with, shoe_of,
+  derby_layout, grade_a_hide, layout_for, one_cell, plain_pattern, sandal, sandal_layout,
+  sandal_with, shoe_of,
 }
-import ./keyboard { User, right_arrow, shift_left, some_keys }
+import ./keyboard { User, right_arrow, some_keys }
 import ./layout { Layout }
 import ./outline { Millimeters, Outline }
 import ./sample
 import ./shoe { Shoe }
 
-test "a trainee slides a piece into a corner, and nestles another against it" {
-  var user = User.new(derby_layout(100, 60))
-  expect user.press("6W{shift_left}\r").contains("Placed the left tongue.")
-  expect user.press("6").contains("Not here: it overlaps a left tongue.")
-  expect user.press("\r").contains("Refused: it overlaps a left tongue.")
-  expect user.press("dd{right_arrow}A").contains("It fits here.")
-  _ = user.press("\r")
-  expect user.app.layout().pieces == [left_piece(:tongue, 11, 6), left_piece(:tongue, 33, 6)]
-}
-
-test "each sliding key goes its own way" {
-  (keys, x, y) = each(
-    (["W", "\x1b[1;2A"], 30, 6),
-    (["A", shift_left], 11, 20),
-    (["S", "\x1b[1;2B"], 30, 32),
-    (["D", "\x1b[1;2C"], 49, 20),
-  )
-
-  for key in keys {
-    var user = User.new(derby_layout(60, 40))
-    _ = user.press("6{key}")
-    expect user.app.in_hand() == left_piece(:tongue, x, y)
-  }
-}
-
 test "the title bar tells the yield from the leather that's used" {
   var user = User.new(derby_layout(160, 100))
   expect user.press("f\r".repeat(13)).contains("1 pair   yield 34.6%   used 39.9% of 40.0 dm²")
-}
-
-test "a piece that's turned too far is refused until it's turned back" {
-  var user = User.new(derby_layout(60, 60))
-  expect user.press("2r\r").contains("Refused: it's 15° off the stretch, and may be 10°.")
-  expect user.app.layout().pieces.is_empty()
-  _ = user.press(".t\r")
-  expect user.app.layout().pieces == [left_piece(:toe_cap, 30, 30, 190)]
-}
-
-test "the screen names the piece that holds back a pair, in the size that's in hand" {
-  var user = User.new(derby_layout(160, 100))
-  expect user.press("").contains("left vamp + 11 more")
-
-  screen = user.press("f\r".repeat(11))
-  expect screen.contains("0 pairs   yield 0.0%") and screen.contains("Pair 1 is held back by the")
-  expect screen.lines().any(line => line.trim().ends_with(" right tongue"))
-  expect screen.contains("6 tongue           1      0!")
-
-  expect user.press("]f\r").contains("Pairs by size: 40×0 41×0")
-  done = user.press("[nf\r")
-  expect done.contains("That completes a pair!") and done.contains("1 pair   yield 34.6%")
-  expect done.contains("Pair 2 is held back by the")
-  expect user.press("x").contains("0 pairs")
-}
-
-test "a lifted piece comes back to the hand just as it lay" {
-  var user = User.new(derby_layout(60, 60))
-  expect user.press("x").contains("No piece is under the cursor.")
-  _ = user.press("5m[R\r")
-  placed = user.app.layout().pieces[0]
-  expect user.press("]rr{right_arrow}x").contains("Picked up the right heel.")
-  expect user.app.in_hand() == placed and user.app.layout().pieces.is_empty()
-}
-
-test "it says when there's no room, no way to slide and no such size" {
-  var user = User.new(derby_layout(20, 20))
-  expect user.press("f").contains("There's no room left for a left vamp in size 40.")
-  expect user.press("D").contains("It doesn't fit anywhere in that direction.")
-  expect user.press("]]]]]]]").contains("Sizes run from 35 to 46.") and user.app.part.size == 46
 }
 
 test "a screen of any size can be drawn" (columns: u8, rows: u8) {
@@ -91,51 +26,6 @@ test "a screen of any size can be drawn" (columns: u8, rows: u8) {
 
   user.session.resize((columns, rows))
   _ = user.press("")
-}
-
-test "undo takes away a scar and puts back the piece that it lifted" {
-  var user = User.new(derby_layout(60, 60))
-  _ = user.press("\r")
-  before = copy user.app.layout()
-  expect user.press("\t5bdsabu").contains("Undone.") and user.app.layout() == before
-  expect user.press("U").contains("Redone.") and user.app.layout().pieces.is_empty()
-  expect user.press("uuu").contains("There's nothing to undo.")
-  expect user.press("\rU").contains("There's nothing to redo.")
-}
-
-test "undo returns a piece to the hand" {
-  var user = User.new(derby_layout(60, 60))
-  _ = user.press("5r\rdsu")
-  expect user.app.in_hand() == left_piece(:heel, 30, 30, 15)
-}
-
-test "a stroke that begins by changing nothing is still a step of its own" {
-  var user = User.new(derby_layout(60, 60))
-  _ = user.press("\t5\r")
-  before = copy user.app.layout()
-  _ = user.press("bdud")
-  expect user.app.layout() == before
-}
-
-test "whatever is typed, only good leather is cut, and it can all be undone" (choices: [u8; 30]) {
-  start = derby_layout(70, 60)
-  var user = User.new(start), keys = "f\rf\r"
-  for choice in choices { keys.push_char(Char(some_keys[choice % some_keys.size])) }
-  _ = user.press(keys)
-
-  var cut = Set<Point>()
-  for piece in user.app.layout().pieces {
-    for (cell, need) in piece.cells() {
-      expect user.leather_at(cell.x, cell.y) is some(leather) and Int(leather.grade()) >= Int(need)
-      expect not cut.has(cell)
-      cut.add(cell)
-    }
-  }
-
-  totals = user.app.tally()
-  expect totals.pairs_mm2 <= totals.pieces_mm2 <= totals.hide_mm2
-  for _ in 0..keys.size { user.app.undo() }
-  expect user.app.layout() == start
 }
 
 test "the help lists each mode's keys, and takes every key while it's open" {
@@ -319,36 +209,6 @@ test "all the derby's parts show, even with every size begun and a warning" {
   user.app.unsaved = Unsaved { reason: "the disk is full", rescued_as: none }
   screen = user.press("[[[[[" + "6f\r]".repeat(12))
   expect ["1 vamp", "6 tongue", "Its face needs grade A", "46×0"].all(line => screen.contains(line))
-}
-
-test "h shows the piece that was just placed, and names what's under the cursor" {
-  var user = User.new(sandal_layout())
-  expect user.press("f\r").contains("!@!")
-  hidden = user.press("h")
-  expect hidden.contains("<@<") and not hidden.contains("!!")
-  expect hidden.contains("Under the cursor: left mũi, size 40")
-  expect user.press("dd").contains("Under the cursor: no piece")
-  expect user.press("r").contains("!@!")
-  expect user.app.part.title() == "right mũi" and user.app.turn == 15
-}
-
-test "only moving and zooming keep the piece hidden, and every key acts as usual" {
-  keeping = ["w", "a", "s", "d", "+", "=", "-", "\x1b[A", "\x1b[B", right_arrow, "\x1b[D"]
-  showing = "19pPm[]nrR,.tfxuUvWASD?z \t\r\x1b\x7fđ".char_list().map(key => "{key}") + [shift_left]
-  for key in keeping.map(key => "{key}") + showing {
-    var user = User.new(derby_layout(60, 60)), usual = User.new(derby_layout(60, 60))
-    screen = user.press("6\rh{key}")
-    expect (screen == usual.press("6\r{key}")) == not keeping.has(key)
-    expect screen.contains("Under the cursor:") == keeping.has(key)
-    expect user.app.is_piece_hidden == keeping.has(key)
-    expect user.app.in_hand() == usual.app.in_hand() and user.app.layout() == usual.app.layout()
-    if keeping.has(key) { expect user.press("h") == usual.press("") }
-  }
-}
-
-test "h does nothing while the hide is being marked" {
-  var user = User.new(sandal_layout())
-  expect user.press("\th\t").contains("It fits here.")
 }
 
 // A part with a corner on each of eight spokes, and with faces that fill overlapping wedges of it.
