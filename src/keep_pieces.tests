@@ -1,10 +1,13 @@
 // `--keep-pieces`. Which pieces still fit a corrected shoe is tested in layout.tests.
 import json
+import extra/tui { Style }
 import server/scenarios { HostProcess, becomes_true, read_file, run_command, wait, write_file }
 import ./document
 import ./helpers { edited, first_version_pair, sandal, sandal_json, sandal_pair, sandal_with }
 import ./layout { Layout }
-import ./machine { finish, layout_in, parts_in, screen, shows, start, with_hide, with_sandals }
+import ./machine {
+  finish, frame, layout_in, parts_in, screen, shows, start, with_hide, with_sandals,
+}
 
 // The status line is the last but one of 24.
 const status_row = 22
@@ -58,6 +61,20 @@ test "the count stays until the first key, and there's nothing to undo" with sce
     app.type_text("u")
     expect shows(app, "There's nothing to undo.") and finish(app, "f\rq") == 0
     expect parts_in("an.json").size == 7 and layout_in("linh.json") == sandal_pair()
+  })
+}
+
+test "the count is green if every piece is kept, and otherwise bold red" with scenarios {
+  (option, count, style) = each(
+    ("", "Kept 6 of 6 pieces.", Style { color: :green }),
+    ("--shoe quai.json", "Kept 2 of 6 pieces.", Style { color: :red, bold: true }),
+  )
+
+  with_sandals(() => {
+    write_file("quai.json", sandal_with("strap", "quai"))
+    app = start("TERM=xterm-256color a.json --hide linh.json --keep-pieces {option}")
+    drawn = frame(app).runs()[status_row][0]
+    expect drawn.text.trim() == count and drawn.style == style
   })
 }
 

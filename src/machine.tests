@@ -41,11 +41,13 @@ pub fn finish(app: HostProcess, keys: Str) -> Int? {
   app.wait_for_exit(10s)
 }
 
-pub fn screen(app: HostProcess) -> Text {
+pub fn frame(app: HostProcess) -> tui.Frame {
   var pane = tui.Pane.new(80, 24, 0)
   _ = pane.push(app.terminal_output().bytes)
-  pane.frame(0).text()
+  pane.frame(0)
 }
+
+pub fn screen(app: HostProcess) -> Text { frame(app).text() }
 
 pub fn shows(app: HostProcess, text: Str) -> Bool {
   becomes_true(3s, () => screen(app).contains(text))

@@ -1,6 +1,6 @@
 // Command lines that are refused.
-import server/scenarios { read_file, run_command }
-import ./machine { with_hide }
+import server/scenarios { read_file, run_command, write_file }
+import ./machine { with_hide, with_sandals }
 
 test "a wrong command line changes no file" with scenarios {
   (arguments, exit_code, message) = each(
@@ -32,5 +32,42 @@ test "a wrong command line changes no file" with scenarios {
     outcome = run_command(arguments)
     expect outcome.exit_code == exit_code and outcome.stderr.contains(message)
     expect read_file("hide.json") == before and read_file("new.json") is none
+  })
+}
+
+test "of several wrong options, just one is reported" with scenarios {
+  choose_one = "choose one of --sample, --hide, --report and a table size"
+  (options, message) = each(
+    ("--report --sample", choose_one),
+    ("--report --print-shoe --sample", choose_one),
+    ("--sample --width 9 --keep-pieces", choose_one),
+    ("--report --print-shoe --keep-pieces", "--report and --print-shoe take no other option"),
+    ("--print-shoe --keep-pieces", "--keep-pieces needs --hide"),
+  )
+
+  with_hide(() => {
+    outcome = run_command("new.json {options}")
+    expect outcome.exit_code == 2 and read_file("new.json") is none
+    expect outcome.stderr == "hidecut: {message} (see --help)\n"
+  })
+}
+
+test "FILE's problem is reported before the shoe file's, and that before OTHER's" with scenarios {
+  (arguments, message) = each(
+    (
+      "plain.json --shoe bad.json",
+      `"plain.json" already exists. Open it with no options, or name a new file`,
+    ),
+    (
+      "new.json --hide none.json --shoe bad.json",
+      `"bad.json" isn't a valid shoe: "name": is needed`,
+    ),
+  )
+
+  with_sandals(() => {
+    write_file("bad.json", `{}`)
+    outcome = run_command(arguments)
+    expect outcome.exit_code == 1 and outcome.stderr == "hidecut: {message}\n"
+    expect read_file("new.json") is none
   })
 }

@@ -4,7 +4,7 @@ import system { FakeDisk }
 import server/scenarios { read_file, run_command, write_file }
 import ./document
 import ./helpers {
-  derby_layout, first_version_pair, grade_a_hide, layout_for, plain_pattern, sandal_json,
+  derby_layout, edited, first_version_pair, grade_a_hide, layout_for, plain_pattern, sandal_json,
   sandal_layout, sandal_with, shoe_of,
 }
 import ./keep_pieces { carry_over }
@@ -104,6 +104,21 @@ test "a shoe is refused if no turn would suit one of its parts" with scenarios {
         "\"parts[0].tolerance\": must be at least {least} for a stretch of {stretch}, since pieces turn in steps of 5°\n"
       )
     }
+  })
+}
+
+test "a tolerance that's too small is reported after any other fault, and the first part's first"
+    with scenarios {
+  (from, to, problem) = each(
+    ("strap", "mũi", `"parts[1].name": parts[0] is named mũi too`),
+    (angles(30, 5), angles(31, 0), `"parts[0].tolerance": must be at least 2`),
+  )
+
+  with_hide(() => {
+    write_file("bad.json", edited(sandal_with(toe_angles, angles(92, 1)), from, to))
+    outcome = run_command("new.json --shoe bad.json")
+    expect outcome.exit_code == 1 and outcome.stderr.lines().size == 1
+    expect outcome.stderr.contains("isn't a valid shoe: {problem}")
   })
 }
 

@@ -3,7 +3,7 @@ import server/scenarios { read_file, run_command, write_file }
 import ./document
 import ./helpers { derby_layout, edited }
 import ./hide { Hide }
-import ./machine { add_link, finish, layout_in, parts_in, start, with_hide }
+import ./machine { add_link, finish, layout_in, parts_in, shows, start, with_hide }
 
 test "a new file starts with the practice hide, or with an empty table" with scenarios {
   with_hide(() => {
@@ -11,6 +11,32 @@ test "a new file starts with the practice hide, or with an empty table" with sce
     expect run_command("calf.json --report").stdout.starts_with("0 pairs from 55.9 dm²")
     expect finish(start("goat.json --width 70 --height 50"), "q") == 0
     expect layout_in("goat.json").hide == Hide.new(140, 100)
+  })
+}
+
+test "a side of the table that isn't given has its usual length" with scenarios {
+  with_hide(() => {
+    app = start("w.json --width 70")
+    expect shows(app, "At 35, 70 cm") and finish(app, "q") == 0
+    expect layout_in("w.json").hide == Hide.new(140, 280)
+  })
+}
+
+test "it starts in colors only on a terminal that has enough, and v switches" with scenarios {
+  in_colors = "Left pieces are blue and right ones green. Red breaks a rule."
+  in_letters = "Left pieces are < and right ones >. A ! breaks a rule."
+  (variables, first, second) = each(
+    ("TERM=xterm-256color", in_colors, in_letters),
+    ("TERM=xterm-256color NO_COLOR=1", in_letters, in_colors),
+    ("TERM=xterm", in_letters, in_colors),
+  )
+
+  with_hide(() => {
+    app = start("{variables} hide.json")
+    app.type_text("?")
+    expect shows(app, first)
+    app.type_text("?v?")
+    expect shows(app, second)
   })
 }
 
