@@ -1,6 +1,6 @@
 // What a trainer does at the keyboard: outlines, the brush and the tools.
 import ./helpers { bare_layout, derby_layout, sandal_layout }
-import ./keyboard { User }
+import ./keyboard { User, right_arrow }
 
 test "a trainer traces and marks a hide, and a trainee cuts from it" {
   var user = User.new(bare_layout(80, 80))
@@ -24,6 +24,48 @@ test "each tool paints what it says" {
   steps = [("3", "grade B"), ("4", "grade C"), ("5", "a scar"), ("2", "a scar"), ("8", "grade A")]
   for (key, shown) in steps { expect user.press("{key}\r").contains("Here: {shown}") }
   expect user.press("7\r").contains("Here: no leather")
+}
+
+test "the panel gives the brush's size, the stretch and the cursor's place" {
+  var user = User.new(bare_layout(140, 280))
+  for (keys, lines) in [
+    ("", ["Brush 1.5 cm", "At 35, 70 cm"]),
+    ("[[", ["Brush 0.5 cm", "At 35, 70 cm"]),
+    ("]".repeat(25), ["Brush 20.5 cm", "6 stretch 90° |"]),
+    ("R".repeat(7), ["Brush 20.5 cm", "6 stretch 165° -"]),
+    (right_arrow, ["At 36, 70 cm", "6 stretch 165° -"]),
+    ("+{right_arrow}", ["At 36.5, 70 cm", "6 stretch 165° -"]),
+  ] {
+    screen = user.press(keys)
+    for line in lines { expect screen.contains(line) }
+  }
+
+  expect user.app.marker.tool is :stretch
+}
+
+test "f won't make a hole of the whole hide, and a dab or an f that changes nothing is silent" {
+  var user = User.new(bare_layout(480, 280))
+  expect user.press("7f").contains("Outline that with Space and Enter.")
+  for keys in ["2\r", "f"] {
+    expect user.press(keys)
+      .contains("Go around an area, pinning each corner with Space, and then press Enter.")
+    expect user.app.layout() == bare_layout(480, 280)
+  }
+}
+
+test "the brush is lifted by a tool, a pin, Esc, Tab, undo and redo, and by no other key" {
+  lifting = "b12345678rR,. \x1b\tuU"
+  for key in "{lifting}wasd+=-v?q[]f\r\x7fhxy".chars {
+    var user = User.new(derby_layout(40, 40))
+    _ = user.press("\t5b{key}")
+    expect user.app.marker.is_brush_down == not lifting.contains("{key}")
+  }
+}
+
+test "while there are pins, Esc lifts the brush only if they're dropped" {
+  var user = User.new(derby_layout(40, 40))
+  expect user.press("\t5 b\x1bn").contains("The brush is down.")
+  expect user.press("\x1by").contains("Go around an area")
 }
 
 test "the brush leaves no gaps, and stops when it's lifted" {

@@ -78,6 +78,14 @@ fn u_and_tab(faces_of_u: Faces) -> Shoe {
   shoe_of([Pattern { ..u, faces: faces_of_u }, tab])
 }
 
+test "f finds room in a placed piece's hollow" {
+  var user = User.new(Layout.new(grade_a_hide(45, 41), u_and_tab([])))
+  _ = user.press("f\r2f\r")
+  expect user.app.layout().pieces.map(piece => (piece.part.title(), piece.x, piece.y, piece.turn))
+    == [("left U", 4, 20, 0), ("right tab", 11, 7, 0)]
+  expect user.press("1f").contains("There's no room left for a right U in size 40.")
+}
+
 test "a face that's drawn across a hollow neither takes it nor needs its grade there" {
   across = Face { grade: :a, outline: [(-10, -90), (190, -90), (190, 90), (-10, 90)] }
   layout = layout_for(u_and_tab([across]))

@@ -13,6 +13,18 @@ test "undo takes away a scar and puts back the piece that it lifted" {
   expect user.press("\rU").contains("There's nothing to redo.")
 }
 
+test "one undo takes away a whole outline of scars, and puts back both pieces that it lifted" {
+  var user = User.new(derby_layout(200, 120))
+  _ = user.press("6f\rf\r")
+  before = copy user.app.layout()
+  expect before.pieces == [left_piece(:tongue, 11, 6), left_piece(:vamp, 17, 33)]
+
+  expect user.press("\t5 a wwww dd\r").contains("Lifted 2 pieces that the leather no longer suits.")
+  cells = List.filled_by(200 * 120, index => user.leather_at(index % 200, index / 200))
+  expect cells.count(cell => cell?.is_scarred == true) == 858
+  expect user.press("u").contains("Undone.") and user.app.layout() == before
+}
+
 test "undo returns a piece to the hand" {
   var user = User.new(derby_layout(60, 60))
   _ = user.press("5r\rdsu")
