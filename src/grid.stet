@@ -16,33 +16,12 @@ pub table Direction | dx: Int | dy: Int {
 // Cells that are side by side in one row, including both ends. The spans of a shape may overlap.
 pub data Span { y: Int, first: Int, last: Int }
 
-pub spec fn includes(spans: [Span], x: Int, y: Int) -> Bool {
-  any span in spans { span.y == y and span.first <= x <= span.last }
+pub fn Span.moved_by(self, dx: Int, dy: Int) -> Span {
+  Span { y: @y + dy, first: @first + dx, last: @last + dx }
 }
 
-// Just these cells. One that's next to the right of the one before shares its span.
-pub fn spans_of(cells: [Point]) -> List<Span> {
-  claim every y: Int {
-    every x: Int { includes(result, x, y) == cells.has(Point { x, y }) }
-  }
-
-  var spans = List<Span>()
-  for done, cell in cells {
-    invariant every span in spans { span.first <= span.last }
-
-    // Whether a span grows or a new one starts, just this cell is added.
-    invariant every y: Int {
-      every x: Int { includes(spans, x, y) == cells[..done].has(Point { x, y }) }
-    }
-
-    if edit spans.last() is some(span) and span.y == cell.y and span.last == cell.x - 1 {
-      span.last = cell.x
-    } else {
-      spans.push(Span { y: cell.y, first: cell.x, last: cell.x })
-    }
-  }
-
-  spans
+pub spec fn includes(spans: [Span], x: Int, y: Int) -> Bool {
+  any span in spans { span.y == y and span.first <= x <= span.last }
 }
 
 // The same cells, with the spans that overlap or touch joined into one.

@@ -71,17 +71,6 @@ test "any outline fills just its own trail and all that it goes around" (corners
   }
 }
 
-test "cells that are side by side share a span, and no cell is gained or lost" (
-  drawn: List<(u8, u8)>,
-) {
-  expect spans_of(points([(1, 0), (2, 0), (4, 0), (5, 1)])).map(span => (span.first, span.last))
-    == [(1, 2), (4, 4), (5, 5)]
-
-  cells = drawn.map(((x, y)) => Point { x: x % 4, y: y % 2 })
-  expect picture(spans_of(cells), 5, 3)
-    == picture(cells.map(cell => Span { y: cell.y, first: cell.x, last: cell.x }), 5, 3)
-}
-
 test "spans that overlap or touch are joined, and those with a gap aren't" {
   spans = [(1, 0, 1), (0, 6, 6), (0, 0, 3), (0, 1, 2), (0, 4, 4)].map(((y, first, last)) => Span {
     y,
@@ -91,4 +80,9 @@ test "spans that overlap or touch are joined, and those with a gap aren't" {
 
   expect joined(spans).map(span => (span.y, span.first, span.last))
     == [(0, 0, 4), (0, 6, 6), (1, 0, 1)]
+}
+
+test "joining spans gains and loses no cell" (drawn: List<(u8, u8, u8)>) {
+  spans = drawn.map(((x, y, more)) => Span { y: y % 2, first: x % 4, last: x % 4 + more % 3 })
+  expect picture(joined(spans), 7, 3) == picture(spans, 7, 3)
 }

@@ -108,8 +108,7 @@ fn offcut(layout: Layout) -> Hide {
   for done, piece in layout.pieces {
     invariant is_cut_from(hide, layout.hide, layout.pieces[..done])
 
-    // Painting copies a row for each span, so there should be few.
-    cut = grid.spans_of(piece.cells().map(((cell, _)) => cell))
+    cut = piece.spans_from_middle().map(span => span.moved_by(piece.x, piece.y))
     prove every y: Int {
       every x: Int { grid.includes(cut, x, y) == piece.covers(x, y) }
     }
