@@ -2,8 +2,11 @@
 import ./grid { Span }
 import ./hide { Grade }
 
-// Cells that need this grade or better, if the piece takes them.
-pub data Layer { grade: Grade, spans: List<Span> }
+// What a piece needs where it has no face. It's the worst grade, so any leather will do.
+pub const hidden_edge = Grade.scarred
+
+// The cells that a face touches. They need its grade or better, if the piece takes them.
+pub data FaceCells { grade: Grade, spans: List<Span> }
 
 // In cells. It's enough for a part's 400 mm, in the largest size.
 pub type Reach = Int where 0 <= it <= 81
@@ -29,7 +32,7 @@ spec fn is_square(rows: [List<Grade?>], reach: Int) -> Bool {
 
 // Whether the need is none outside the outline, and inside it the best grade of the faces that have
 // this cell. Where none has, even a scar will do.
-pub spec fn is_need_at(outline: [Span], faces: [Layer], x: Int, y: Int, need: Grade?) -> Bool {
+pub spec fn is_need_at(outline: [Span], faces: [FaceCells], x: Int, y: Int, need: Grade?) -> Bool {
   grade = need else return not grid.includes(outline, x, y)
   grid.includes(outline, x, y)
     and (grade is :scarred
@@ -39,13 +42,15 @@ pub spec fn is_need_at(outline: [Span], faces: [Layer], x: Int, y: Int, need: Gr
     }
 }
 
-pub fn Footprint.new(outline: [Span], faces: [Layer]) -> Footprint {
+pub fn Footprint.new(outline: [Span], faces: [FaceCells]) -> Footprint {
   claim every y: Int {
     every x: Int { is_need_at(outline, faces, x, y, result.need_at(x, y)) }
   }
 
   reach = reach_of(outline)
-  var rows = hidden_edge(outline, reach)
+  nothing: Grade? = none
+  var rows = List.filled(2 * reach + 1, List.filled(2 * reach + 1, nothing))
+  draw(edit rows, reach, outline, :outline)
   for done, face in faces {
     invariant every y: Int {
       every x: Int {
@@ -53,7 +58,7 @@ pub fn Footprint.new(outline: [Span], faces: [Layer]) -> Footprint {
       }
     }
 
-    mark(edit rows, reach, face)
+    draw(edit rows, reach, face.spans, :face(face.grade))
   }
 
   Footprint { reach, spans: Frozen.of(grid.joined(outline)), rows: Frozen.of(rows) }
@@ -65,6 +70,8 @@ pub fn Footprint.need_at(self, x: Int, y: Int) -> Grade? {
 }
 
 fn reach_of(spans: [Span]) -> Reach {
+  claim every span in spans { max(span.y.abs(), max(-span.first, span.last)) <= result }
+
   var reach = 0
   for span in spans {
     reach = max(max(reach, span.y.abs()), max(-span.first, span.last))
@@ -78,55 +85,27 @@ spec fn need_in(rows: [List<Grade?>], reach: Int, x: Int, y: Int) -> Grade? {
   if 0 <= row < rows.size and 0 <= column < rows[row].size { rows[row][column] } else { none }
 }
 
-spec fn is_all_hidden_edge(rows: [List<Grade?>], reach: Int, spans: [Span]) -> Bool {
-  is_square(rows, reach) and every y: Int {
-    every x: Int {
-      need_in(rows, reach, x, y)
-        == if grid.includes(spans, x, y) { some(Grade.scarred) } else { none }
-    }
-  }
-}
+type Shape = outline | face(Grade)
 
-// The rows for a piece that has no faces.
-fn hidden_edge(outline: [Span], reach: Reach) -> List<List<Grade?>> {
-  claim is_all_hidden_edge(result, reach, outline)
-
-  nothing: Grade? = none
-  var rows = List.filled(2 * reach + 1, List.filled(2 * reach + 1, nothing))
-  for span in outline {
-    take_all(edit rows[span.y + reach], span.first + reach, span.last + reach)
-  }
-
-  rows
-}
-
-fn take_all(edit row: List<Grade?>, first: Int, last: Int) {
-  claim row.size == old row.size and (first > last or 0 <= first <= last < row.size)
-  claim every column, need in old row {
-    row[column] == if first <= column <= last { some(Grade.scarred) } else { need }
-  }
-
-  for column in first..=last { row[column] = :scarred }
-}
-
-// A cell that the piece doesn't take stays free.
-fn raised(need: Grade?, grade: Grade) -> Grade? {
+// The outline takes a cell, and a face only raises the need of one that's taken.
+fn need_under(shape: Shape, need: Grade?) -> Grade? {
+  :face(grade) = shape else return hidden_edge
   other = try need
   if Int(other) > Int(grade) { other } else { grade }
 }
 
-spec fn is_marked(
+spec fn is_drawn(
   rows: [List<Grade?>],
   before: [List<Grade?>],
   reach: Int,
   spans: [Span],
-  grade: Grade,
+  shape: Shape,
 ) -> Bool {
-  is_square(rows, reach) and every y: Int {
-    every x: Int {
+  is_square(rows, reach) and every y in -reach..=reach {
+    every x in -reach..=reach {
       need_in(rows, reach, x, y)
         == if grid.includes(spans, x, y) {
-          raised(need_in(before, reach, x, y), grade)
+          need_under(shape, need_in(before, reach, x, y))
         } else {
           need_in(before, reach, x, y)
         }
@@ -135,22 +114,24 @@ spec fn is_marked(
 }
 
 // A face may run outside the square.
-fn mark(edit rows: List<List<Grade?>>, reach: Reach, layer: Layer) {
+fn draw(edit rows: List<List<Grade?>>, reach: Reach, spans: [Span], shape: Shape) {
   proved require is_square(rows, reach)
 
-  claim is_marked(rows, old rows, reach, layer.spans, layer.grade)
+  claim is_drawn(rows, old rows, reach, spans, shape)
 
-  for span in layer.spans {
+  for span in spans {
     if not (-reach <= span.y <= reach) { continue }
-    raise_all(edit rows[span.y + reach], span.first + reach, span.last + reach, layer.grade)
+    draw_in_row(edit rows[span.y + reach], span.first + reach, span.last + reach, shape)
   }
 }
 
-fn raise_all(edit row: List<Grade?>, first: Int, last: Int, grade: Grade) {
+fn draw_in_row(edit row: List<Grade?>, first: Int, last: Int, shape: Shape) {
   claim row.size == old row.size
   claim every column, need in old row {
-    row[column] == if first <= column <= last { raised(need, grade) } else { need }
+    row[column] == if first <= column <= last { need_under(shape, need) } else { need }
   }
 
-  for column in max(first, 0)..=min(last, row.size - 1) { row[column] = raised(row[column], grade) }
+  for column in max(first, 0)..=min(last, row.size - 1) {
+    row[column] = need_under(shape, row[column])
+  }
 }

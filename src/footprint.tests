@@ -1,5 +1,5 @@
-fn stripe(grade: Grade, first: Int, last: Int) -> Layer {
-  Layer { grade, spans: [Span { y: 0, first, last }] }
+fn stripe(grade: Grade, first: Int, last: Int) -> FaceCells {
+  FaceCells { grade, spans: [Span { y: 0, first, last }] }
 }
 
 test "the best grade applies where faces meet, whatever their order" {
@@ -14,7 +14,7 @@ test "the best grade applies where faces meet, whatever their order" {
 
 test "a face adds no cell to the outline, however far it runs" {
   outline = [Span { y: 0, first: -2, last: -1 }, Span { y: 0, first: 1, last: 1 }]
-  face = Layer { grade: :a, spans: grid.disc(grid.Point { x: 0, y: 0 }, 90) }
+  face = FaceCells { grade: :a, spans: grid.disc(grid.Point { x: 0, y: 0 }, 90) }
   footprint = Footprint.new(outline, [face])
   expect footprint.reach == 2 and footprint.need_at(1, 1) is none
   expect [-3, -2, -1, 0, 1, 2].map(x => footprint.need_at(x, 0)) == [none, :a, :a, none, :a, none]
@@ -23,6 +23,6 @@ test "a face adds no cell to the outline, however far it runs" {
 test "it reaches as far as its furthest cell, in any direction" {
   (x, y) = each((81, 3), (-81, 3), (3, 81), (3, -81))
   spans = [Span { y, first: x, last: x }]
-  footprint = Footprint.new(spans, [Layer { grade: :c, spans }])
+  footprint = Footprint.new(spans, [FaceCells { grade: :c, spans }])
   expect footprint.reach == 81 and footprint.need_at(x, y) == :c
 }

@@ -1,4 +1,5 @@
 // Moving a piece that's in hand: sliding it up to its neighbors, and looking for room for it.
+import ./footprint { hidden_edge }
 import ./grid { Direction, Point, Span }
 import ./hide { Grade, Hide, Leather }
 import ./layout { Layout, cell_refusal }

@@ -1,6 +1,7 @@
 // Draws the table: the leather, its stretch and the pieces on it.
 import extra/tui { Frame, Style }
 import ./camera { Camera }
+import ./footprint { hidden_edge }
 import ./grid { Point, Span }
 import ./hide { Axis, Grade, Hide }
 import ./layout { Layout, cell_refusal }
@@ -179,7 +180,7 @@ pub fn Picture.add_held(edit self, piece: Piece, layout: Layout) {
       or layout.pieces.any(other => other.covers(cell.x, cell.y))
     @add_cell(
       cell,
-      if is_faulty { :fault } else if need is :scarred { :held_edge } else { :held_face },
+      if is_faulty { :fault } else if need == hidden_edge { :held_edge } else { :held_face },
     )
   }
 }

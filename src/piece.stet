@@ -1,6 +1,6 @@
 // A part of a shoe that's turned and set somewhere on the table, and the cells that it covers.
 import ./design { Tolerance }
-import ./footprint { Footprint, Layer, Reach }
+import ./footprint { Footprint, FaceCells, Reach }
 import ./grid { Point, Span }
 import ./hide { Axis, Grade }
 import ./outline { Outline }
@@ -35,19 +35,19 @@ fn spans_of(corners: Outline, part: Part, turn: Turn) -> List<Span> {
   grid.polygon(turned, units_per_cell)
 }
 
-fn faces_of(part: Part, turn: Turn) -> List<Layer> {
+fn faces_of(part: Part, turn: Turn) -> List<FaceCells> {
   claim result.size == part.pattern().faces.size
   claim every index, face in part.pattern().faces {
     result[index].grade == face.grade.need
       and result[index].spans == spans_of(face.outline, part, turn)
   }
 
-  var layers = List<Layer>()
+  var faces = List<FaceCells>()
   for face in part.pattern().faces {
-    layers.push(Layer { grade: face.grade.need, spans: spans_of(face.outline, part, turn) })
+    faces.push(FaceCells { grade: face.grade.need, spans: spans_of(face.outline, part, turn) })
   }
 
-  layers
+  faces
 }
 
 // To a proof, this is none if `spans_of` doesn't return. So a spec function may call it.

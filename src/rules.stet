@@ -31,6 +31,7 @@ pub proof fn needs_follow_the_pattern(piece: Piece, x: Int, y: Int) {
     }
 }
 
+// A hidden edge's need is `:scarred`, since even a scar will do for it.
 pub spec fn is_good_enough(leather: Leather, need: Grade) -> Bool {
   match need {
     :a => not leather.is_scarred and leather.zone is :a

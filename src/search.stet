@@ -77,7 +77,10 @@ fn place_at_turn(hide: Hide, leathers: Set<Leather>, part: Part, turn: Turn) -> 
   }
 
   template = Piece.new(part, turn, 0, 0)
-  if not leathers.any(leather => cell_refusal(leather, :scarred, template) is none) { return none }
+  if not leathers.any(leather => cell_refusal(leather, hidden_edge, template) is none) {
+    return none
+  }
+
   leftmost_place(hide, template)
 }
 
@@ -172,7 +175,9 @@ fn leftmost_place(hide: Hide, template: Piece) -> Piece? {
   // it's tried first. The lowest such cell does so for longest. Faces come before the hidden edge,
   // since a large piece may be refused everywhere for one small face.
   fussiest_first = template.cells().sorted_by(((_, need)) => Int(need)).reversed()
-  var obstacle = Obstacle { cell: Point { x: -1, y: -1 }, need: :scarred }
+
+  // To begin with it's a cell off the table, which refuses even a hidden edge.
+  var obstacle = Obstacle { cell: Point { x: -1, y: -1 }, need: hidden_edge }
   var obstacles_by_row = List.filled(hide.height, obstacle)
   for x in 0..hide.width {
     invariant is_obstacle(obstacle, hide, template)
