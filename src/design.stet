@@ -1,6 +1,7 @@
 // What a shoe file holds, and what can be wrong with one.
 import json { Json }
 import unicode
+import ./grid { Point }
 import ./hide { Grade }
 import ./nesting { turn_step }
 import ./outline { Outline, max_overhang_mm, max_radius_mm }
@@ -79,9 +80,10 @@ pub fn Design.problem(self) -> Text? {
       return "\"{place}.name\": parts[{earlier}] is named {pattern.name} too"
     }
 
-    if @outline_problem(pattern.outline, "{place}.outline") is some(problem) { return problem }
+    corners = outline.corners_of(pattern.outline)
+    if @outline_problem(corners, "{place}.outline") is some(problem) { return problem }
     for number, face in pattern.faces {
-      if face_problem(face.outline, pattern.outline, "{place}.faces[{number}].outline")
+      if face_problem(outline.corners_of(face.outline), corners, "{place}.faces[{number}].outline")
           is some(problem) {
         return problem
       }
@@ -119,27 +121,29 @@ fn name_problem(name: Str, place: Str) -> Text? {
   "\"{place}\": must be 1 to 20 printable characters"
 }
 
-fn Design.outline_problem(self, corners: Outline, place: Str) -> Text? {
+fn Design.outline_problem(self, corners: [Point], place: Str) -> Text? {
   if crossing_problem(corners, place) is some(problem) { return problem }
-  if not outline.is_strictly_inside(corners, (0, 0)) {
+
+  middle = Point { x: 0, y: 0 }
+  if not outline.is_strictly_inside(corners, middle) {
     return "\"{place}\": must have [0,0] strictly inside"
   }
 
   too_far = try corners.find_where(corner => {
-    outline.squared_distance(corner, (0, 0)) * @largest.pow(2) > (max_radius_mm * @size).pow(2)
+    outline.squared_distance(corner, middle) * @largest.pow(2) > (max_radius_mm * @size).pow(2)
   })
 
   "\"{place}[{too_far}]\": is over {max_radius_mm} mm from [0,0] in size {@largest}"
 }
 
-fn face_problem(face: Outline, part: Outline, place: Str) -> Text? {
+fn face_problem(face: [Point], part: [Point], place: Str) -> Text? {
   if crossing_problem(face, place) is some(problem) { return problem }
 
   outside = try face.find_where(corner => outline.overhangs(part, corner))
   "\"{place}[{outside}]\": is over {max_overhang_mm} mm outside its part"
 }
 
-fn crossing_problem(corners: Outline, place: Str) -> Text? {
+fn crossing_problem(corners: [Point], place: Str) -> Text? {
   (first, second) = try outline.meeting_sides(corners)
   "\"{place}\": crosses or touches itself, on the sides from corners {first} and {second}"
 }

@@ -6,6 +6,13 @@ pub const cells_per_cm = 10 / cell_mm
 // x grows to the right, and y grows downward.
 pub data Point { x: Int, y: Int }
 
+pub data Side { from: Point, to: Point }
+
+// A polygon's sides. Each has the position of the corner that it starts from.
+pub fn sides_of(corners: [Point]) -> List<Side> {
+  List.filled_by(corners.size, i => Side { from: corners[i], to: corners[(i + 1) % corners.size] })
+}
+
 pub table Direction | dx: Int | dy: Int {
   left              | -1      | 0
   right             | 1       | 0
@@ -49,8 +56,9 @@ pub fn joined(spans: [Span]) -> List<Span> {
   wholes
 }
 
-// Where the line through a and b, which isn't level, is at this height. It's rounded down.
-fn crossing(a: Point, b: Point, y: Int) -> Int {
+// Where a side that isn't level is at this height. It's rounded down.
+fn crossing(side: Side, y: Int) -> Int {
+  (a, b) = (side.from, side.to)
   a.x + ((b.x - a.x) * (y - a.y)).floor_div(b.y - a.y)
 }
 
@@ -59,22 +67,19 @@ fn span_between(y: Int, a: Int, b: Int, scale: Int) -> Span {
 }
 
 // The cells that a straight line passes through. A cell is `scale` of the points' units wide.
-fn line(a: Point, b: Point, scale: Int) -> List<Span> {
+fn line(side: Side, scale: Int) -> List<Span> {
+  (a, b) = (side.from, side.to)
   if a.y == b.y { return [span_between(a.y.floor_div(scale), a.x, b.x, scale)] }
 
   (top, bottom) = (min(a.y, b.y), max(a.y, b.y))
   var spans = List<Span>()
   for y in top.floor_div(scale)..=bottom.floor_div(scale) {
-    enters = crossing(a, b, max(top, y * scale))
-    leaves = crossing(a, b, min(bottom, (y + 1) * scale))
+    enters = crossing(side, max(top, y * scale))
+    leaves = crossing(side, min(bottom, (y + 1) * scale))
     spans.push(span_between(y, enters, leaves, scale))
   }
 
   spans
-}
-
-fn edges(corners: [Point]) -> List<(Point, Point)> {
-  List.filled_by(corners.size, i => (corners[i], corners[(i + 1) % corners.size]))
 }
 
 // Every cell that any part of a polygon touches, however slightly. Its sides may cross, and what
@@ -82,14 +87,15 @@ fn edges(corners: [Point]) -> List<(Point, Point)> {
 pub fn polygon(corners: [Point], scale: Int) -> List<Span> {
   heights = corners.map(corner => corner.y.floor_div(scale))
   (some(top), some(bottom)) = (heights.min(), heights.max()) else return []
-  sides = edges(corners)
-  var spans = sides.flat_map(((a, b)) => line(a, b, scale))
+  sides = sides_of(corners)
+  var spans = sides.flat_map(side => line(side, scale))
 
   // A cell that no side passes through is wholly inside or outside, so its middle decides.
   for y in top..=bottom {
     middle = y * scale + scale / 2
-    crossed = sides.filter(((a, b)) => (a.y <= middle) != (b.y <= middle))
-    crossings = crossed.map(((a, b)) => (crossing(a, b, middle), (b.y - a.y).sign())).sorted()
+    crossed = sides.filter(side => (side.from.y <= middle) != (side.to.y <= middle))
+    crossings =
+      crossed.map(side => (crossing(side, middle), (side.to.y - side.from.y).sign())).sorted()
 
     // How many times the sides go around what's between one crossing and the next.
     var laps = 0, previous = 0
@@ -110,12 +116,12 @@ pub fn within(cells: [Point]) -> List<Span> { polygon(cells.map(middle_of), 2) }
 
 // The cells on a loop through these cells.
 pub fn around(cells: [Point]) -> List<Span> {
-  edges(cells.map(middle_of)).flat_map(((a, b)) => line(a, b, 2))
+  sides_of(cells.map(middle_of)).flat_map(side => line(side, 2))
 }
 
 // The area of a polygon whose sides don't cross, in its own units and rounded down.
 pub fn area(corners: [Point]) -> Int {
-  edges(corners).sum(((a, b)) => a.x * b.y - b.x * a.y).abs() / 2
+  sides_of(corners).sum(side => side.from.x * side.to.y - side.to.x * side.from.y).abs() / 2
 }
 
 // A round patch of cells. With a radius of 0 it's the one cell.
@@ -126,5 +132,3 @@ pub fn disc(center: Point, radius: Size) -> List<Span> {
     Span { y: center.y + dy, first: center.x - reach, last: center.x + reach }
   })
 }
-
-pub fn points(pairs: [(Int, Int)]) -> List<Point> { pairs.map(((x, y)) => Point { x, y }) }

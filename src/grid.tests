@@ -1,4 +1,5 @@
 import math
+import ./helpers { points }
 
 fn has_cell(spans: [Span], x: Int, y: Int) -> Bool {
   spans.any(span => span.y == y and span.first <= x <= span.last)
@@ -52,7 +53,8 @@ test "every point of a triangle is in one of its cells" (
 
 // How many times a loop goes around a cell that it doesn't pass through, in either direction.
 fn laps_around(cell: Point, pins: [Point]) -> F64 {
-  angle = edges(pins).sum(((from, to)) => {
+  angle = sides_of(pins).sum(side => {
+    (from, to) = (side.from, side.to)
     (ax, ay, bx, by) = (from.x - cell.x, from.y - cell.y, to.x - cell.x, to.y - cell.y)
     F64(ax * by - ay * bx).atan2(F64(ax * bx + ay * by))
   })

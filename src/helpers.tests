@@ -2,7 +2,7 @@ import json
 import ./derby { DerbyKind }
 import ./design { Design, Pattern, Patterns }
 import ./document
-import ./grid { Span }
+import ./grid { Point, Span }
 import ./hide { Extent, Hide, Paint }
 import ./layout { Layout }
 import ./nesting
@@ -41,6 +41,8 @@ pub fn derby_part(kind: DerbyKind, foot: Foot, size: DerbySize = 40) -> Part {
 pub fn left_piece(kind: DerbyKind, x: Position, y: Position, turn: Turn = 0) -> Piece {
   Piece.new(derby_part(kind, :left), turn, x, y)
 }
+
+pub fn points(pairs: [(Int, Int)]) -> List<Point> { pairs.map(((x, y)) => Point { x, y }) }
 
 pub fn one_cell(x: Int, y: Int) -> List<Span> { [Span { y, first: x, last: x }] }
 

@@ -1,5 +1,7 @@
 import ./derby { DerbyKind }
-import ./helpers { bare_layout, derby_layout, derby_part, left_piece, one_cell, sandal_layout }
+import ./helpers {
+  bare_layout, derby_layout, derby_part, left_piece, one_cell, points, sandal_layout,
+}
 import ./hide { Paint }
 
 // An unturned left tongue of size 40 covers 11 cells to the left of its middle, 10 to the right, 6
@@ -50,7 +52,7 @@ test "if turning either way finds room, the place that's further left is chosen"
   (left_axis, right_axis, turn): (u8, u8, Int) = each((60, 120, 340), (120, 60, 20))
   var layout = derby_layout(100, 50)
   layout.paint(layout.hide.whole_table(), :stretch(right_axis))
-  layout.paint(grid.within(grid.points([(0, 0), (49, 0), (49, 49), (0, 49)])), :stretch(left_axis))
+  layout.paint(grid.within(points([(0, 0), (49, 0), (49, 49), (0, 49)])), :stretch(left_axis))
   expect find_room(layout, left_piece(:toe_cap, 50, 25)) is some(found)
     and found.turn == turn
     and found.x < 25
@@ -90,7 +92,7 @@ test "a scrap that's exactly a piece's shape has room for it, until it loses one
 
 test "a turn is tried if any leather stretches its way, even just a scarred patch" {
   var layout = sandal_layout()
-  patch = grid.within(grid.points([(100, 100), (199, 100), (199, 119), (100, 119)]))
+  patch = grid.within(points([(100, 100), (199, 100), (199, 119), (100, 119)]))
   layout.paint(layout.hide.whole_table(), :hole)
   for paint in [Paint.leather, :scar, :stretch(30)] { layout.paint(patch, paint) }
   for paint in [Paint.leather, :stretch(90)] { layout.paint(one_cell(0, 0), paint) }

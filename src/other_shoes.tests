@@ -3,7 +3,8 @@ import ./design { Design, Face, FaceGrade, Faces, Pattern, PerFoot, Stretch, Tol
 import ./document
 import ./grid { Point }
 import ./helpers {
-  grade_a_hide, layout_for, one_cell, plain_pattern, sandal, sandal_layout, sandal_with, shoe_of,
+  grade_a_hide, layout_for, one_cell, plain_pattern, points, sandal, sandal_layout, sandal_with,
+  shoe_of,
 }
 import ./keyboard { User, some_keys }
 import ./layout { Layout }
@@ -47,7 +48,7 @@ test "each face needs its own grade, and the best where they meet, in either ord
   var design = copy sandal().design.value
   if each(false, true) { design.parts[0].faces.reverse() }
   var layout = layout_for(Shoe.new(design))
-  layout.paint(grid.within(grid.points([(0, 0), (99, 0), (99, 119), (0, 119)])), :zone(:b))
+  layout.paint(grid.within(points([(0, 0), (99, 0), (99, 119), (0, 119)])), :zone(:b))
 
   var user = User.new(layout)
   expect user.press("").contains("It fits here.")

@@ -1,7 +1,8 @@
 // The shoe that's being cut, and its parts.
 import json
 import ./design { Design, Pattern, ShoeSize }
-import ./grid { Point }
+import ./grid
+import ./outline
 
 // A design that has nothing wrong with it. Its copies share their patterns.
 pub type Shoe { pub readonly design: Frozen<Design>, areas: Frozen<List<u32>> }
@@ -11,7 +12,7 @@ pub type Shoe { pub readonly design: Frozen<Design>, areas: Frozen<List<u32>> }
   claim @areas.value == drawn_areas(@design.value)
 
 fn drawn_areas(design: Design) -> List<u32> {
-  design.parts.map(pattern => u32(grid.area(pattern.outline.map(((x, y)) => Point { x, y }))))
+  design.parts.map(pattern => u32(grid.area(outline.corners_of(pattern.outline))))
 }
 
 pub data BadShoe { reason: Text }
