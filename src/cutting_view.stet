@@ -39,8 +39,8 @@ fn leaves_piece_hidden(event: tui.Event) -> Bool {
 fn typed_turn() -> Int? {
   if is_typed("r") { return coarse_turn }
   if is_typed("R") { return -coarse_turn }
-  if is_typed(",") { return nesting.turn_step }
-  if is_typed(".") { return -nesting.turn_step }
+  if is_typed(",") { return turn_step }
+  if is_typed(".") { return -turn_step }
   none
 }
 

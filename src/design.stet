@@ -2,12 +2,13 @@
 import json { Json }
 import unicode
 import ./grid { Point }
-import ./hide { Grade }
-import ./nesting { turn_step }
+import ./hide { Grade, turn_step }
 import ./outline { Outline, max_overhang_mm, max_radius_mm }
 
 // EU sizes, which are proportional to length.
-pub type ShoeSize = Int where 16 <= it <= 50
+pub const min_size = 16
+pub const max_size = 50
+pub type ShoeSize = Int where min_size <= it <= max_size
 
 pub type PerFoot = Int where 1 <= it <= 4
 pub type Stretch = Int where 0 <= it <= 179
@@ -38,7 +39,8 @@ pub data Pattern {
   faces: Faces,
 }
 
-pub type Patterns = List<Pattern> where 1 <= it.size <= 16, "must have 1 to 16 parts"
+pub const max_parts = 16
+pub type Patterns = List<Pattern> where 1 <= it.size <= max_parts, "must have 1 to 16 parts"
 
 // `size` is the one that the patterns are drawn in.
 pub data Design {

@@ -1,6 +1,7 @@
 // The grade that a piece needs in each cell around its middle, which is cell (0, 0).
 import ./grid { Span }
 import ./hide { Grade }
+import ./outline { max_radius_mm }
 
 // What a piece needs where it has no face. It's the worst grade, so any leather will do.
 pub const hidden_edge = Grade.scarred
@@ -8,8 +9,9 @@ pub const hidden_edge = Grade.scarred
 // The cells that a face touches. They need its grade or better, if the piece takes them.
 pub data FaceCells { grade: Grade, spans: List<Span> }
 
-// In cells. It's enough for a part's 400 mm, in the largest size.
-pub type Reach = Int where 0 <= it <= 81
+// In cells. It's enough for a part's furthest corner in the largest size, with one to spare for
+// rounding.
+pub type Reach = Int where 0 <= it <= max_radius_mm / grid.cell_mm + 1
 
 // A square. The rules look at all of it, so it's no larger than its piece needs.
 pub type Footprint {

@@ -19,6 +19,9 @@ pub table Zone | grade: Grade {
 // it, so 180 would be the same as 0.
 pub type Axis = u8 where it < 180
 
+// The finest turn that a key gives a piece or the leather's stretch, in degrees.
+pub const turn_step = 5
+
 // One cell of leather. A scar is kept apart from the zone, so that painting a zone can't hide it.
 pub data Leather { zone: Zone = :c, is_scarred: Bool = false, stretch: Axis? = none }
 

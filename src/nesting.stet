@@ -1,16 +1,13 @@
 // Moving a piece that's in hand: sliding it up to its neighbors, and looking for room for it.
 import ./footprint { hidden_edge }
 import ./grid { Direction, Point, Span }
-import ./hide { Grade, Hide, Leather }
+import ./hide { Grade, Hide, Leather, turn_step }
 import ./layout { Layout, cell_refusal }
 import ./piece { Piece, Turn }
 import ./rules
 import ./shoe { Part }
 
 part search
-
-// The finest turn that a key makes, in degrees.
-pub const turn_step = 5
 
 // Whether the piece would fit with its middle on this cell of the table.
 spec fn fits_at(layout: Layout, piece: Piece, x: Int, y: Int) -> Bool {

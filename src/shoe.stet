@@ -1,6 +1,6 @@
 // The shoe that's being cut, and its parts.
 import json
-import ./design { Design, Pattern, ShoeSize }
+import ./design { Design, Pattern, ShoeSize, max_parts }
 import ./grid
 import ./outline
 
@@ -64,7 +64,7 @@ pub fn reads_back(shoe: Shoe) -> Bool {
 }
 
 // A part's place in its shoe's list.
-pub type Kind = Int where 0 <= it < 16
+pub type Kind = Int where 0 <= it < max_parts
 
 pub type Foot = left | right
 

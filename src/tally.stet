@@ -1,5 +1,5 @@
 // What a layout yields: its complete pairs, what the next pair lacks, and the leather that's used.
-import ./design { ShoeSize }
+import ./design { ShoeSize, max_size, min_size }
 import ./layout { Layout }
 import ./piece { Piece }
 import ./shoe { Foot, Kind, Part, Shoe }
@@ -174,7 +174,8 @@ fn area_of_pair(shoe: Shoe, size: ShoeSize) -> Int {
 }
 
 // Those that any shoe may have.
-const all_sizes: List<ShoeSize> = List.filled_by(35, index => ShoeSize(16 + index))
+const all_sizes: List<ShoeSize> =
+  List.filled_by(max_size - min_size + 1, index => ShoeSize(min_size + index))
 
 claim every size: ShoeSize { all_sizes.count(other => other == size) == 1 }
 

@@ -6,8 +6,7 @@ import unicode/wrapping
 import ./app { App, Mode, Question, Tool, Unsaved }
 import ./design { Design, FaceGrade, Pattern }
 import ./grid { Direction }
-import ./hide { Grade }
-import ./nesting
+import ./hide { Grade, turn_step }
 import ./picture { Picture }
 import ./shoe { Foot, Part }
 import ./tally { Need }
@@ -15,7 +14,7 @@ import ./tally { Need }
 part cutting_view, help_view, marking_view
 
 const stride_pixels = 8
-const coarse_turn = 3 * nesting.turn_step
+const coarse_turn = 3 * turn_step
 
 const heading = Style { bold: true }
 const muted = Style { dim: true }
