@@ -120,6 +120,16 @@ pub fn Hide.paint(edit self, spans: [Span], paint: Paint) {
   }
 }
 
+pub fn Hide.is_changed_by(self, spans: [Span], paint: Paint) -> Bool {
+  claim result == not @is_painted_from(self, spans, paint)
+
+  spans.any(span => {
+    0 <= span.y < @height and any x in max(span.first, 0)..=min(span.last, @width - 1) {
+      painted(@at(x, span.y), paint) != @at(x, span.y)
+    }
+  })
+}
+
 pub fn Hide.whole_table(self) -> List<Span> {
   List.filled_by(@height, y => Span { y, first: 0, last: @width - 1 })
 }

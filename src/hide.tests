@@ -34,6 +34,15 @@ test "paint changes just the cells of its span" (y: i8, first: i8, last: i8) {
   }
 }
 
+test "a hide knows whether paint would change it" (strokes: List<(i8, i8, i8, Paint)>) {
+  var hide = Hide.new(6, 4)
+  for (y, first, last, paint) in strokes {
+    (before, spans) = (copy hide, [Span { y: y % 6, first: first % 8, last: last % 8 }])
+    hide.paint(spans, paint)
+    expect before.is_changed_by(spans, paint) == (hide != before)
+  }
+}
+
 test "painting a copy leaves the original alone, though they share their rows" {
   bare = Hide.new(3, 3)
   var traced = copy bare

@@ -81,37 +81,30 @@ pub fn App.answer(edit self, is_yes: Bool) -> Bool {
   is_yes and question == :quit
 }
 
-// Paints inside the pins, with the cursor as the last corner. With no pins, it dabs the brush.
+// Paints inside the pins, with the cursor as the last corner.
 pub fn App.fill_outline(edit self) {
   spec before = old @layout().hide
 
-  claim if not (old @marker.pins).is_empty() {
-    @layout().hide
-      .is_painted_from(before, grid.within(old @marker.pins + [old @cursor]), old @marker.paint())
-  }
+  claim @layout().hide
+    .is_painted_from(before, grid.within(old @marker.pins + [old @cursor]), old @marker.paint())
 
   // The pins are used up just when the hide changes. Otherwise there's a warning and nothing else.
   claim if @layout().hide != before { @marker.pins.is_empty() }
-  claim if @layout().hide == before and not (old @marker.pins).is_empty() {
+  claim if @layout().hide == before {
     @marker == old @marker and @history == old @history and @notice is some(:warning(_))
   }
 
-  if @marker.pins.is_empty() {
-    @history.begin_step()
-    return @brush_from(@cursor)
-  }
-
   spans = grid.within(@marker.pins + [@cursor])
-  var filled = copy @layout().hide
-  filled.paint(spans, @marker.paint())
-  if filled == @layout().hide { return @warn(why_unchanged(filled, spans)) }
+  if not @layout().hide.is_changed_by(spans, @marker.paint()) {
+    return @warn(why_unchanged(@layout().hide, spans))
+  }
 
   @history.begin_step()
   @paint(spans)
   @marker.pins.clear()
 }
 
-fn why_unchanged(hide: Hide, spans: [Span]) -> Str {
+fn why_unchanged(hide: Hide, spans: [Span]) -> Text {
   has_leather = spans.any(span => {
     any x in span.first..=span.last { hide.at(x, span.y) is not none }
   })
@@ -127,6 +120,11 @@ pub fn App.fill_hide(edit self) {
   @history.begin_step()
   if @marker.tool is :trace | :hole { return @warn("Outline that with Space and Enter.") }
   @paint(@layout().hide.whole_table())
+}
+
+pub fn App.dab_brush(edit self) {
+  @history.begin_step()
+  @brush_from(@cursor)
 }
 
 pub fn App.switch_brush(edit self) {

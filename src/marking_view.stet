@@ -10,7 +10,10 @@ fn marking_keys(edit app: App) {
   if is_typed(" ") { app.add_pin() }
   if ui.is_pressed(:backspace) { app.remove_pin() }
   if ui.is_pressed(:escape) { app.cancel_marking() }
-  if ui.is_pressed(:enter) { app.fill_outline() }
+  if ui.is_pressed(:enter) {
+    if app.marker.pins.is_empty() { app.dab_brush() } else { app.fill_outline() }
+  }
+
   if is_typed("f") { app.fill_hide() }
   if is_typed("b") { app.switch_brush() }
   if is_typed("[") { app.resize_brush(-1) }
