@@ -71,11 +71,11 @@ pub fn App.move(edit self, direction: Direction, pixels: Size) {
 
 pub fn App.switch_mode(edit self) {
   @mode = if @mode is :marking { :cutting } else { :marking }
-  @marker.is_brush_down = false
+  @marker.lift_brush()
 }
 
 pub fn App.undo(edit self) {
-  @marker.is_brush_down = false
+  @marker.lift_brush()
   placed = copy @layout().pieces
   prove every piece in placed { @layout().hide.is_on_table(piece.x, piece.y) }
 
@@ -87,7 +87,7 @@ pub fn App.undo(edit self) {
 }
 
 pub fn App.redo(edit self) {
-  @marker.is_brush_down = false
+  @marker.lift_brush()
   if @history.redo() { @say("Redone.") } else { @warn("There's nothing to redo.") }
 }
 

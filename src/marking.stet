@@ -37,8 +37,12 @@ fn Marker.paint(self) -> Paint {
   }
 }
 
+// This ends a stroke. Whatever turns to other work calls it, so that the next move doesn't paint.
+fn Marker.lift_brush(edit self) { @is_brush_down = false }
+
 pub fn App.choose_tool(edit self, tool: Tool) {
-  (@marker.tool, @marker.is_brush_down) = (tool, false)
+  @marker.lift_brush()
+  @marker.tool = tool
 }
 
 pub fn App.turn_stretch(edit self, degrees: Int) {
@@ -51,7 +55,7 @@ pub fn App.resize_brush(edit self, change: Int) {
 }
 
 pub fn App.add_pin(edit self) {
-  @marker.is_brush_down = false
+  @marker.lift_brush()
   if @marker.pins.last() != @cursor { @marker.pins.push(@cursor) }
 }
 
@@ -60,7 +64,7 @@ pub fn App.remove_pin(edit self) { _ = @marker.pins.pop() }
 pub fn App.cancel_marking(edit self) {
   claim @marker.pins == old @marker.pins
 
-  if @marker.pins.is_empty() { @marker.is_brush_down = false } else { @question = :drop_pins }
+  if @marker.pins.is_empty() { @marker.lift_brush() } else { @question = :drop_pins }
 }
 
 // Returns whether the program should end now.
@@ -77,7 +81,11 @@ pub fn App.answer(edit self, is_yes: Bool) -> Bool {
   claim is_yes or (@marker == old @marker and not result)
 
   question = @question.take()
-  if is_yes and question == :drop_pins { (@marker.pins, @marker.is_brush_down) = ([], false) }
+  if is_yes and question == :drop_pins {
+    @marker.lift_brush()
+    @marker.pins.clear()
+  }
+
   is_yes and question == :quit
 }
 
@@ -129,8 +137,10 @@ pub fn App.dab_brush(edit self) {
 
 pub fn App.switch_brush(edit self) {
   @history.begin_step()
-  @marker.is_brush_down = not @marker.is_brush_down
-  if @marker.is_brush_down { @brush_from(@cursor) }
+  if @marker.is_brush_down { return @marker.lift_brush() }
+
+  @marker.is_brush_down = true
+  @brush_from(@cursor)
 }
 
 // Paints all the way from `start` to the cursor, which is in the same row or column.
