@@ -24,24 +24,7 @@ fn cutting_keys(edit app: App) {
   if is_typed("f") { app.find_room() }
   if ui.is_pressed(:enter) or is_typed(" ") { app.place() }
   if is_typed("x") { app.lift() }
-  if is_typed("h") { app.is_piece_hidden = not app.is_piece_hidden }
-}
-
-// These keys move or zoom, apart from `h`, whose own handler shows the piece.
-fn leaves_piece_hidden(event: tui.Event) -> Bool {
-  :key(key, :plain) = event else return false
-  key is :char('+' | '=' | '-' | 'h') or Direction.all.any(direction => {
-    (arrow, letter) = keys_for(direction)
-    key == arrow or key == :char(letter)
-  })
-}
-
-fn typed_turn() -> Int? {
-  if is_typed("r") { return coarse_turn }
-  if is_typed("R") { return -coarse_turn }
-  if is_typed(",") { return turn_step }
-  if is_typed(".") { return -turn_step }
-  none
+  if ui.is_pressed(hiding_key) { app.is_piece_hidden = not app.is_piece_hidden }
 }
 
 fn title_with_size(part: Part) -> Text { "{part.title()}, size {part.size}" }

@@ -11,10 +11,7 @@ import ./picture { Picture }
 import ./shoe { Foot, Part }
 import ./tally { Need }
 
-part cutting_view, help_view, marking_view
-
-const stride_pixels = 8
-const coarse_turn = 3 * turn_step
+part cutting_view, help_view, keys, marking_view
 
 const heading = Style { bold: true }
 const muted = Style { dim: true }
@@ -24,16 +21,7 @@ const wanted = Style { color: :yellow, bold: true }
 
 // This runs again after every key or timer, so the state changes only inside handlers.
 pub fn show(edit app: App) {
-  ui.intercept_keys(event => {
-    app.notice = none
-    if not leaves_piece_hidden(event) { app.is_piece_hidden = false }
-    if has_letter_outside_ascii(event) {
-      app.notice = :warning("Turn off Vietnamese typing (Telex or VNI) to use the keys.")
-    }
-
-    takes_as_answer(edit app, event)
-  })
-
+  ui.intercept_keys(event => intercept(edit app, event))
   design = app.part.shoe.design.value
   shoe_line = "Shoe: {design.name}"
   side_columns = max(name_columns(design) + 2 * count_columns, unicode.display_width(shoe_line))
@@ -56,12 +44,7 @@ pub fn show(edit app: App) {
 
   // The help covers all but the last two rows, so the hint then makes way for the warning.
   if not (app.shows_help and app.unsaved is not none) { ui.label(hint(app.mode), style: muted) }
-  match app.mode {
-    :marking => marking_keys(edit app)
-    :cutting => cutting_keys(edit app)
-  }
-
-  common_keys(edit app)
+  handle_keys(edit app)
   if app.shows_help { help_dialog(edit app) }
 }
 
@@ -73,54 +56,6 @@ table title(mode: Mode) -> Str {
 table hint(mode: Mode) -> Str {
   :marking => "? keys  wasd move  Space pin  Enter fill  b brush  f all  Tab pieces  q quit"
   :cutting => "? keys  wasd move  WASD slide  r R turn  Enter place  x lift  Tab hide  q quit"
-}
-
-table keys_for(direction: Direction) -> (tui.Key, Char) {
-  :left  => (:left, 'a')
-  :right => (:right, 'd')
-  :up    => (:up, 'w')
-  :down  => (:down, 's')
-}
-
-fn is_typed(letters: Str) -> Bool {
-  letters.char_list().any(letter => ui.is_pressed(:char(letter)))
-}
-
-// An accent may come by itself, after its letter.
-fn is_letter_outside_ascii(typed: Char) -> Bool {
-  Int(typed) > 127 and (unicode.is_letter(typed) or unicode.category(typed) is :nonspacing_mark)
-}
-
-fn has_letter_outside_ascii(event: tui.Event) -> Bool {
-  match event {
-    :key(:char(typed), _) => is_letter_outside_ascii(typed)
-    :paste(text) => text.chars.any(is_letter_outside_ascii)
-    else => false
-  }
-}
-
-// A question takes every key but Ctrl-C.
-fn takes_as_answer(edit app: App, event: tui.Event) -> Bool {
-  if app.question is none or event is :key(:char('c'), :ctrl) { return false }
-  if app.answer(is_yes: event is :key(:char('y'), :plain)) { ui.quit() }
-  true
-}
-
-fn common_keys(edit app: App) {
-  for direction in Direction.all {
-    (arrow, letter) = keys_for(direction)
-    if ui.is_pressed(arrow) { app.move(direction, 1) }
-    if ui.is_pressed(:char(letter)) { app.move(direction, stride_pixels) }
-  }
-
-  if ui.is_pressed(:tab) { app.switch_mode() }
-  if is_typed("+=") { app.camera.zoom_in() }
-  if is_typed("-") { app.camera.zoom_out() }
-  if is_typed("u") { app.undo() }
-  if is_typed("U") { app.redo() }
-  if is_typed("v") { app.switch_look() }
-  if is_typed("?") { app.shows_help = true }
-  if is_typed("q") and app.ask_to_quit() { ui.quit() }
 }
 
 fn title_bar(app: App) {
