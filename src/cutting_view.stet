@@ -72,15 +72,6 @@ fn grades_needed(pattern: Pattern) -> Text {
   }
 }
 
-const count_columns = 7
-
-// The room for a part's number and name. With the counts, it's enough for every line with a name.
-fn name_columns(design: Design) -> Size {
-  widest = design.parts.map(pattern => unicode.display_width(pattern.name)).max()
-    else panic("a shoe has parts")
-  max(15, "{design.parts.size} ".size + widest)
-}
-
 // How many of each part are placed. A mark shows those that the next pair lacks. If the parts don't
 // all fit between the heading and the last row, it shows those around the one in hand.
 fn parts_table(app: App, missing: [Need], rows: Int) {

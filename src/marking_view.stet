@@ -20,6 +20,17 @@ fn marking_keys(edit app: App) {
   if is_typed("]") { app.resize_brush(1) }
 }
 
+// Draws the outline that's being pinned, or else the brush.
+fn add_marker(edit scene: Picture, app: App) {
+  pins = app.marker.pins
+  if pins.is_empty() {
+    return scene.add_spans(grid.disc(app.cursor, app.marker.radius), :trail)
+  }
+
+  scene.add_spans(grid.around(pins + [app.cursor]), :trail)
+  for pin in pins { scene.add_cell(pin, :pin) }
+}
+
 fn centimeters(cells: Int) -> Text { "{F64(cells) / F64(grid.cells_per_cm)}" }
 
 fn marking_panel(app: App) {

@@ -1,4 +1,4 @@
-// What the screen shows, and what each key does.
+// What the screen shows, and what each key does. This file lays out what the two jobs share.
 import unicode
 import extra/term_ui as ui
 import extra/tui { Run, Style }
@@ -22,21 +22,16 @@ const wanted = Style { color: :yellow, bold: true }
 // This runs again after every key or timer, so the state changes only inside handlers.
 pub fn show(edit app: App) {
   ui.intercept_keys(event => intercept(edit app, event))
-  design = app.part.shoe.design.value
-  shoe_line = "Shoe: {design.name}"
-  side_columns = max(name_columns(design) + 2 * count_columns, unicode.display_width(shoe_line))
+  lay_out(edit app)
+  handle_keys(edit app)
+  if app.shows_help { help_dialog(edit app) }
+}
+
+fn lay_out(edit app: App) {
   title_bar(app)
   ui.row(height: :fill, gap: 1, () => {
-    cutting_table(edit app)
-    ui.column(width: :fixed(side_columns), () => {
-      ui.label(shoe_line)
-      match app.mode {
-        :marking => marking_panel(app)
-        :cutting => cutting_panel(app)
-      }
-
-      legend(app)
-    })
+    table_picture(edit app)
+    side_panel(app)
   })
 
   if app.unsaved is some(unsaved) { save_warning(unsaved) }
@@ -44,8 +39,6 @@ pub fn show(edit app: App) {
 
   // The help covers all but the last two rows, so the hint then makes way for the warning.
   if not (app.shows_help and app.unsaved is not none) { ui.label(hint(app.mode), style: muted) }
-  handle_keys(edit app)
-  if app.shows_help { help_dialog(edit app) }
 }
 
 table title(mode: Mode) -> Str {
@@ -69,24 +62,44 @@ fn title_bar(app: App) {
   })
 }
 
-fn cutting_table(edit app: App) {
+fn table_picture(edit app: App) {
   ui.canvas((edit frame) => {
     // Following the cursor a second time changes nothing, so it's safe outside a handler.
     app.camera.follow(app.cursor, app.layout().hide, frame.columns, frame.rows * 2)
     var scene = Picture.new(app.layout(), app.camera, frame.columns, frame.rows)
     match app.mode {
       :cutting => if not app.is_piece_hidden { scene.add_held(app.in_hand(), app.layout()) }
-      :marking if app.marker.pins.is_empty() =>
-        scene.add_spans(grid.disc(app.cursor, app.marker.radius), :trail)
-      :marking => {
-        scene.add_spans(grid.around(app.marker.pins + [app.cursor]), :trail)
-        for pin in app.marker.pins { scene.add_cell(pin, :pin) }
-      }
+      :marking => add_marker(edit scene, app)
     }
 
     scene.add_cell(app.cursor, :cursor)
     scene.draw(edit frame, app.look)
   })
+}
+
+// It's as wide in one job as in the other, so that Tab doesn't shift the picture.
+fn side_panel(app: App) {
+  design = app.part.shoe.design.value
+  shoe_line = "Shoe: {design.name}"
+  columns = max(name_columns(design) + 2 * count_columns, unicode.display_width(shoe_line))
+  ui.column(width: :fixed(columns), () => {
+    ui.label(shoe_line)
+    match app.mode {
+      :marking => marking_panel(app)
+      :cutting => cutting_panel(app)
+    }
+
+    legend(app)
+  })
+}
+
+const count_columns = 7
+
+// The room for a part's number and name. With the counts, it's enough for every line with a name.
+fn name_columns(design: Design) -> Size {
+  widest = design.parts.map(pattern => unicode.display_width(pattern.name)).max()
+    else panic("a shoe has parts")
+  max(15, "{design.parts.size} ".size + widest)
 }
 
 fn legend(app: App) {
