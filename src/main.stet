@@ -14,6 +14,7 @@ import ./document
 import ./grid
 import ./hide { Hide }
 import ./layout { Layout }
+import ./options { Job, Recipe }
 import ./sample
 import ./shoe { Shoe }
 import ./storage { Rescue, Storage }
@@ -22,40 +23,6 @@ import ./view
 
 // A file is only ever replaced by `Storage.save`, which first looks at what it holds.
 claim never uses files except [files.read, io.save_new, Storage.save]
-
-type Centimeters = Int where 1 <= it <= hide.max_extent / grid.cells_per_cm
-
-// This is room for a side of cowhide.
-const usual_width_cm = 240
-const usual_height_cm = 140
-
-// Plans how to cut shoes from a hide, and keeps the layout and its yield in FILE.
-data Options {
-  file: cli.File,
-  sample: Bool,          // start a new FILE with a hide to practice on
-  hide: cli.File?,       // start a new FILE with the hide and shoe from OTHER, without its pieces
-  keep_pieces: Bool,     // with --hide, keep OTHER's pieces too, if the shoe has them and they fit
-  width: Centimeters?,   // start a new FILE with an empty table this wide, instead of 240
-  height: Centimeters?,  // and this high, instead of 140
-  shoe: cli.File?,       // start a new FILE with the shoe that the file SHOE describes
-  report: Bool,          // print FILE's pairs and yield, and exit
-  print_shoe: Bool,      // print FILE's shoe as a shoe file, and exit
-}
-
-Options is cli.Cli {
-  file as "FILE",
-  hide as "--hide OTHER",
-  width as "--width CM",
-  height as "--height CM",
-  shoe as "--shoe SHOE"
-}
-
-// How many ways of getting a new hide were asked for.
-fn Options.hides(self) -> Int {
-  Int(@sample) + Int(@hide is not none) + Int(@width is not none or @height is not none)
-}
-
-fn Options.starts_file(self) -> Bool { @hides() > 0 or @shoe is not none }
 
 // How long the program has to finish after a signal such as SIGTERM, which includes its last save.
 const time_to_stop = 30s
@@ -98,26 +65,24 @@ fn read_shoe(path: Path) -> Shoe {
 }
 
 // The notice is for the status line, until the first key.
-fn new_layout(options: Options) -> (Layout, Notice?) {
-  chosen: Shoe? = if options.shoe is some(file) { read_shoe(file.path()) } else { none }
-  if options.hide is some(file) {
-    other = existing_layout(file.path())
-    if not options.keep_pieces {
-      return (Layout.new(other.hide, chosen else other.shoe), none)
-    }
-
-    carried = other.carried_over(chosen else other.shoe)
-    return (carried, kept_notice(carried.pieces.size, other.pieces.size))
-  }
-
-  (width, height) = (options.width else usual_width_cm, options.height else usual_height_cm)
-  hide = if options.sample {
-    sample.calf_side()
-  } else {
-    Hide.new(width * grid.cells_per_cm, height * grid.cells_per_cm)
+fn new_layout(recipe: Recipe) -> (Layout, Notice?) {
+  chosen: Shoe? = if recipe.shoe is some(file) { read_shoe(file.path()) } else { none }
+  hide = match recipe.hide {
+    :sample => sample.calf_side()
+    :empty_table(width, height) => Hide.new(width * grid.cells_per_cm, height * grid.cells_per_cm)
+    :other(file, keeps_pieces) => return copy_of(existing_layout(file.path()), chosen, keeps_pieces)
   }
 
   (Layout.new(hide, chosen else derby.built_in()), none)
+}
+
+fn copy_of(other: Layout, chosen: Shoe?, keeps_pieces: Bool) -> (Layout, Notice?) {
+  if not keeps_pieces {
+    return (Layout.new(other.hide, chosen else other.shoe), none)
+  }
+
+  carried = other.carried_over(chosen else other.shoe)
+  (carried, kept_notice(carried.pieces.size, other.pieces.size))
 }
 
 fn kept_notice(kept: Size, total: Size) -> Notice {
@@ -161,10 +126,10 @@ fn save_when_due(path: Path, edit state: State) {
 }
 
 fn run_on_screen(path: Path, edit state: State) -> (ui.Ending, Unsaved?) {
-  options = ui.Options { uses_mouse: false, uses_alt: false }
+  settings = ui.Options { uses_mouse: false, uses_alt: false }
   var unsaved: Unsaved? = none
   (ending, received) = terminal.full_screen(time_to_stop, screen => with ScreenIo = screen.io() {
-    outcome = ui.run(edit state, options, (edit draft, edit provider) => {
+    outcome = ui.run(edit state, settings, (edit draft, edit provider) => {
       with ui.View = edit provider {
         // Quitting drops the keys that are waiting.
         if is_told_to_stop() { return ui.quit() }
@@ -196,20 +161,19 @@ fn explain(unsaved: Unsaved, layout: Layout) -> LogLine {
   "can't save the layout, so it's printed above: {unsaved.reason}"
 }
 
-fn run(options: Options) -> ui.Ending {
-  path = options.file.path()
-  if options.report {
+fn run(path: Path, job: Job) -> ui.Ending {
+  if job is :report {
     Console.print(tally.report(existing_layout(path)))
     return :quit
   }
 
-  if options.print_shoe {
+  if job is :print_shoe {
     Console.print(shoe.encode(existing_layout(path).shoe))
     return :quit
   }
 
   (storage, saved) = open(path)
-  if saved is not none and options.starts_file() {
+  if saved is not none and job is :start(_) {
     fail Failure {
       message: "{path.display()} already exists. Open it with no options, or name a new file",
     }
@@ -218,7 +182,7 @@ fn run(options: Options) -> ui.Ending {
   (layout, notice): (Layout, Notice?) = if saved is some(existing) {
     (existing, none)
   } else {
-    new_layout(options)
+    new_layout(if job is :start(recipe) { recipe } else { Recipe {} })
   }
 
   has_colors = terminal.palette(:output) is :ansi256 | :true_color
@@ -235,22 +199,8 @@ fn run(options: Options) -> ui.Ending {
 }
 
 pub fn main() -> u8 {
-  options = cli.read<Options>("hidecut") catch e { return cli.report(e) }
-  if options.hides() + Int(options.report) > 1 {
-    return cli.report(
-      cli.invalid("hidecut", "choose one of --sample, --hide, --report and a table size")
-    )
-  }
-
-  if Int(options.starts_file()) + Int(options.report) + Int(options.print_shoe) > 1 {
-    return cli.report(cli.invalid("hidecut", "--report and --print-shoe take no other option"))
-  }
-
-  if options.keep_pieces and options.hide is none {
-    return cli.report(cli.invalid("hidecut", "--keep-pieces needs --hide"))
-  }
-
-  ending = run(options) catch failure { return io.report(1, "hidecut: {failure.message}") }
+  (path, job) = options.read() catch e { return cli.report(e) }
+  ending = run(path, job) catch failure { return io.report(1, "hidecut: {failure.message}") }
   match ending {
     :quit => 0
     :interrupted => 130  // as a shell reports Ctrl-C
