@@ -44,7 +44,7 @@ pub type App {
   claim @part.shoe == @history.layout().shoe
 
 // Work carries on in the size that was placed last.
-pub fn App.new(take layout: Layout, look: Look) -> App {
+pub fn App.new(take layout: Layout, look: Look, take notice: Notice? = none) -> App {
   size = layout.pieces.last().map(piece => piece.part.size) else layout.shoe.design.size
   App {
     mode: if layout.hide.area() == 0 { :marking } else { :cutting },
@@ -52,6 +52,7 @@ pub fn App.new(take layout: Layout, look: Look) -> App {
     part: tally.holding_back(layout.shoe, layout.pieces, size),
     history: History.new(layout),
     look,
+    notice,
   }
 }
 

@@ -4,19 +4,16 @@
 import cli
 import io
 import screen_io { ScreenIo }
-import system
 import tasks
 import terminal
 import extra/term_ui as ui
-import ./app { App, Notice, Unsaved }
-import ./derby
+import ./app { App, Unsaved }
 import ./document
-import ./grid
-import ./hide { Hide }
+import ./failure { Failure }
 import ./layout { Layout }
-import ./options { Job, Recipe }
-import ./sample
-import ./shoe { Shoe }
+import ./options { Job }
+import ./shoe
+import ./startup { Opened }
 import ./storage { Rescue, Storage }
 import ./tally
 import ./view
@@ -28,66 +25,11 @@ claim never uses files except [files.read, io.save_new, Storage.save]
 const time_to_stop = 30s
 const save_interval = 1s
 
-type Failure { message: LogLine }
-
 type State {
   app: App,
   storage: Storage,
   rescue: Rescue = Rescue.new(),
   last_try_at_saving: MonotonicTime,
-}
-
-fn open(path: Path) -> (Storage, Layout?) {
-  storage.open(path) catch e {
-    message: LogLine = match e {
-      io.Error(problem) => "can't read {problem}"
-      document.Invalid(invalid) =>
-        "{path.display()} isn't a valid layout: {system.unquoted_line(invalid.reason)}"
-    }
-
-    fail Failure { message }
-  }
-}
-
-fn existing_layout(path: Path) -> Layout {
-  open(path).1 else fail Failure { message: "{path.display()} doesn't exist" }
-}
-
-fn read_shoe(path: Path) -> Shoe {
-  storage.read_shoe(path) catch e {
-    message: LogLine = match e {
-      io.Error(problem) => "can't read {problem}"
-      shoe.BadShoe(bad) => "{path.display()} isn't a valid shoe: {system.unquoted_line(bad.reason)}"
-    }
-
-    fail Failure { message }
-  }
-}
-
-// The notice is for the status line, until the first key.
-fn new_layout(recipe: Recipe) -> (Layout, Notice?) {
-  chosen: Shoe? = if recipe.shoe is some(file) { read_shoe(file.path()) } else { none }
-  hide = match recipe.hide {
-    :sample => sample.calf_side()
-    :empty_table(width, height) => Hide.new(width * grid.cells_per_cm, height * grid.cells_per_cm)
-    :other(file, keeps_pieces) => return copy_of(existing_layout(file.path()), chosen, keeps_pieces)
-  }
-
-  (Layout.new(hide, chosen else derby.built_in()), none)
-}
-
-fn copy_of(other: Layout, chosen: Shoe?, keeps_pieces: Bool) -> (Layout, Notice?) {
-  if not keeps_pieces {
-    return (Layout.new(other.hide, chosen else other.shoe), none)
-  }
-
-  carried = other.carried_over(chosen else other.shoe)
-  (carried, kept_notice(carried.pieces.size, other.pieces.size))
-}
-
-fn kept_notice(kept: Size, total: Size) -> Notice {
-  message = "Kept {kept.with_commas()} of {total.with_noun("piece")}."
-  if kept == total { :done(message) } else { :warning(message) }
 }
 
 // Saves the layout in its own file, or failing that in a rescued one.
@@ -161,34 +103,11 @@ fn explain(unsaved: Unsaved, layout: Layout) -> LogLine {
   "can't save the layout, so it's printed above: {unsaved.reason}"
 }
 
-fn run(path: Path, job: Job) -> ui.Ending {
-  if job is :report {
-    Console.print(tally.report(existing_layout(path)))
-    return :quit
-  }
-
-  if job is :print_shoe {
-    Console.print(shoe.encode(existing_layout(path).shoe))
-    return :quit
-  }
-
-  (storage, saved) = open(path)
-  if saved is not none and job is :start(_) {
-    fail Failure {
-      message: "{path.display()} already exists. Open it with no options, or name a new file",
-    }
-  }
-
-  (layout, notice): (Layout, Notice?) = if saved is some(existing) {
-    (existing, none)
-  } else {
-    new_layout(if job is :start(recipe) { recipe } else { Recipe {} })
-  }
-
+fn plan(path: Path, take opened: Opened) -> ui.Ending {
+  Opened { storage, layout, notice } = take opened
   has_colors = terminal.palette(:output) is :ansi256 | :true_color
-  app = App.new(layout, if has_colors { :colors } else { :letters })
+  app = App.new(layout, if has_colors { :colors } else { :letters }, notice)
   var state = State { app, storage, last_try_at_saving: Clock.monotonic() }
-  state.app.notice = notice
   (ending, unsaved) = run_on_screen(path, edit state)
   if unsaved is some(problem) {
     fail Failure { message: explain(problem, state.app.layout()) }
@@ -196,6 +115,17 @@ fn run(path: Path, job: Job) -> ui.Ending {
 
   Console.print(tally.report(state.app.layout()))
   ending
+}
+
+fn run(path: Path, job: Job) -> ui.Ending {
+  match job {
+    :open => return plan(path, startup.open(path))
+    :create(recipe) => return plan(path, startup.create(path, recipe))
+    :report => Console.print(tally.report(startup.existing_layout(path)))
+    :print_shoe => Console.print(shoe.encode(startup.existing_layout(path).shoe))
+  }
+
+  :quit
 }
 
 pub fn main() -> u8 {

@@ -21,7 +21,7 @@ pub data Recipe {
 }
 
 // What to do with FILE. Opening one that isn't there starts it, by the usual recipe.
-pub type Job = open | start(Recipe) | report | print_shoe
+pub type Job = open | create(Recipe) | report | print_shoe
 
 // Plans how to cut shoes from a hide, and keeps the layout and its yield in FILE.
 data Options {
@@ -54,8 +54,8 @@ pub fn read() -> (Path, Job) {
 fn Options.job(self) -> Job {
   match (@hide_sources(), @shoe, @report, @print_shoe) {
     ([], none, false, false) => :open
-    ([], shoe, false, false) => :start(Recipe { shoe })
-    ([hide], shoe, false, false) => :start(Recipe { hide, shoe })
+    ([], shoe, false, false) => :create(Recipe { shoe })
+    ([hide], shoe, false, false) => :create(Recipe { hide, shoe })
     ([], none, true, false) => :report
     ([], none, false, true) => :print_shoe
     ([_, _, ..], _, _, _) | ([_], _, true, _) =>

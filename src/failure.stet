@@ -1,0 +1,2 @@
+// What ends a run with exit code 1.
+pub data Failure { message: LogLine }
