@@ -148,9 +148,8 @@ pub fn Layout.carried_over(self, shoe: Shoe) -> Layout {
 pub fn Layout.lift(edit self, x: Int, y: Int) -> Piece? {
   claim (result is none) == every piece in old @pieces { not piece.covers(x, y) }
   claim if result is some(lifted) { (old @pieces).has(lifted) and lifted.covers(x, y) }
-  claim every piece in old @pieces { @pieces.has(piece) == not piece.covers(x, y) }
 
-  // No piece is added or repeated, and the rest stay in order.
+  // Just that piece goes. None is added or repeated, and the rest stay in order.
   claim @pieces == (old @pieces).filter(piece => not piece.covers(x, y))
   claim @hide == old @hide and @shoe == old @shoe
 

@@ -97,7 +97,6 @@ pub fn holding_back(shoe: Shoe, pieces: [Piece], size: ShoeSize) -> Part {
 }
 
 pub fn pairs_of(shoe: Shoe, pieces: [Piece], size: ShoeSize) -> Size {
-  claim can_make(shoe, pieces, size, result) and not can_make(shoe, pieces, size, result + 1)
   claim result == most_pairs(shoe, pieces, size)
 
   parts_of_pair(shoe, size).map(part => pairs_supplied(pieces, part)).min()
