@@ -5,6 +5,25 @@ import ./helpers { derby_layout, edited }
 import ./hide { Hide }
 import ./machine { add_link, finish, layout_in, parts_in, shows, start, with_hide }
 
+test "README.md's first example runs as it's shown" with scenarios {
+  with_hide(() => {
+    app = start("practice.json --sample")
+    app.type_text("f\r".repeat(12))
+    expect shows(app, "That completes a pair!") and finish(app, "q") == 0
+
+    parts = ["vamp", "toe cap", "outer quarter", "inner quarter", "heel", "tongue"]
+    needs = parts.map(part => "left {part}, right {part}").join(", ")
+    report = [
+      "1 pair from 55.9 dm²: yield 24.7%, used 24.7%",
+      "Size 40: 1 pair. The next needs: {needs}",
+      "Shoe: derby",
+    ]
+
+    expect report.all(line => app.terminal_output().contains(line))
+    expect run_command("practice.json --report").stdout == report.join("\n") + "\n"
+  })
+}
+
 test "a new file starts with the practice hide, or with an empty table" with scenarios {
   with_hide(() => {
     expect finish(start("calf.json --sample"), "q") == 0
