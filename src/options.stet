@@ -11,13 +11,13 @@ const usual_height_cm = 140
 
 pub type HideSource =
   | sample
-  | other(cli.File, keeps_pieces: Bool)
+  | other(Path, keeps_pieces: Bool)
   | empty_table(width: Centimeters, height: Centimeters)
 
 // What a new file starts with. With no shoe file, it has OTHER's shoe or else the derby.
 pub data Recipe {
   hide: HideSource = :empty_table(usual_width_cm, usual_height_cm),
-  shoe: cli.File? = none,
+  shoe: Path? = none,
 }
 
 // What to do with FILE. Opening one that isn't there starts it, by the usual recipe.
@@ -52,7 +52,7 @@ pub fn read() -> (Path, Job) {
 }
 
 fn Options.job(self) -> Job {
-  match (@hide_sources(), @shoe, @report, @print_shoe) {
+  match (@hide_sources(), @shoe?.path(), @report, @print_shoe) {
     ([], none, false, false) => :open
     ([], shoe, false, false) => :create(Recipe { shoe })
     ([hide], shoe, false, false) => :create(Recipe { hide, shoe })
@@ -68,7 +68,7 @@ fn Options.job(self) -> Job {
 fn Options.hide_sources(self) -> List<HideSource> {
   var sources = List<HideSource>()
   if @sample { sources.push(:sample) }
-  if @hide is some(file) { sources.push(:other(file, @keep_pieces)) }
+  if @hide is some(file) { sources.push(:other(file.path(), @keep_pieces)) }
   if @width is not none or @height is not none {
     sources.push(:empty_table(@width else usual_width_cm, @height else usual_height_cm))
   }

@@ -1,6 +1,6 @@
 // A part of a shoe that's turned and set somewhere on the table, and the cells that it covers.
 import ./design { Tolerance }
-import ./footprint { Footprint, FaceCells, Reach }
+import ./footprint { FaceCells, Footprint, Reach }
 import ./grid { Point, Span }
 import ./hide { Axis, Grade }
 import ./outline { Outline }

@@ -37,12 +37,12 @@ pub fn existing_layout(path: Path) -> Layout {
 }
 
 fn by_recipe(take storage: Storage, recipe: Recipe) -> Opened {
-  chosen: Shoe? = if recipe.shoe is some(file) { read_shoe(file.path()) } else { none }
+  chosen: Shoe? = if recipe.shoe is some(path) { read_shoe(path) } else { none }
   hide = match recipe.hide {
     :sample => sample.calf_side()
     :empty_table(width, height) => Hide.new(width * grid.cells_per_cm, height * grid.cells_per_cm)
-    :other(file, keeps_pieces) => {
-      other = existing_layout(file.path())
+    :other(path, keeps_pieces) => {
+      other = existing_layout(path)
       return copy_of(storage, other, chosen else other.shoe, keeps_pieces)
     }
   }
